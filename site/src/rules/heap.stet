@@ -45,12 +45,20 @@ pub fn Heap.lying(self, piglet: Piglet) -> Pose? {
 pub fn Heap.is_full(self) -> Bool { @spots.all((_, spot) => spot is :lying(_)) }
 
 pub fn Heap.is_covered(self, cell: Cell) -> Bool {
+  claim result == any piglet: Piglet { @lying(piglet) is some(pose) and pose.covers(cell) }
+
   @spots.any((_, spot) => spot is :lying(pose) and pose.covers(cell))
 }
 
 // The edges of this back that have a piglet against them. The fence warms nobody.
 pub fn Heap.warm_edges(self, pose: Pose) -> List<Edge> {
   pose.edges(:back).filter(edge => @is_covered(edge.beyond()))
+}
+
+pub fn Heap.warmth(self, pose: Pose) -> Int {
+  claim result == pose.edges(:back).count(edge => @is_covered(edge.beyond()))
+
+  @warm_edges(pose).size
 }
 
 pub fn Heap.has_room(self, piglet: Piglet, pose: Pose) -> Bool {

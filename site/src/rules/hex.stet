@@ -38,6 +38,9 @@ pub data Edge { cell: Cell, direction: Direction }
 // The cell on the other side.
 pub fn Edge.beyond(self) -> Cell { @cell.step(@direction) }
 
+// The same edge, as seen from the other side.
+pub fn Edge.reversed(self) -> Edge { Edge { cell: @beyond(), direction: turned(@direction, 3) } }
+
 // The edges that lead out of a group of cells.
 pub fn border(cells: [Cell]) -> List<Edge> {
   cells
