@@ -1,0 +1,32 @@
+// A puzzle is a pen, a litter and its wishes, along with a heap that shows that it can be solved.
+import ./heap { Heap }
+import ./wish { Wish }
+
+pub type Puzzle { pub readonly answer: Heap, pub readonly wishes: List<Wish> }
+  // All wishes are drawn from one heap that really fits.
+  claim @answer.is_full()
+  claim every wish in @wishes { wish.verdict(@answer) == :granted }
+
+// Gives none unless the answer grants every wish, so whatever proposes them needs no proof.
+pub fn Puzzle.of(take answer: Heap, take wishes: List<Wish>) -> Puzzle? {
+  if not answer.is_full() or wishes.any(wish => wish.verdict(answer) != :granted) { return none }
+  Puzzle { answer, wishes }
+}
+
+pub fn Puzzle.is_solved_by(self, heap: Heap) -> Bool {
+  claim result == (heap.is_full() and every wish in @wishes { wish.verdict(heap) == :granted })
+
+  heap.is_full() and @wishes.all(wish => wish.verdict(heap) == :granted)
+}
+
+pub fn Puzzle.broken_wishes(self, heap: Heap) -> List<Wish> {
+  // A piglet complains only about a wish that is currently broken, and about each of those.
+  claim every wish in result { @wishes.has(wish) and wish.verdict(heap) == :broken }
+  claim every wish in @wishes {
+    if wish.verdict(heap) == :broken { result.has(wish) }
+  }
+
+  claim if @is_solved_by(heap) { result.is_empty() }
+
+  @wishes.filter(wish => wish.verdict(heap) == :broken)
+}
