@@ -1,0 +1,49 @@
+import random
+import ./generate { LitterSize, Recipe }
+import ./pose { poses_within }
+import ./samples { eastward, empty_pen }
+import ./wish { Wish }
+
+// In the answer, Clover lies along the top, Pip in the middle and Dot along the bottom.
+fn three_rows() -> Puzzle {
+  var answer = empty_pen()
+  for i, piglet in answer.litter() { answer.put(piglet, eastward(0, i32(i) - 1)) }
+  Puzzle.of(answer, [Wish { owner: :clover, want: :about(:rival, :dot) }]) else panic("no puzzle")
+}
+
+test "a hint builds on a good start that isn't the puzzle's own answer" {
+  puzzle = three_rows()
+  var heap = empty_pen()
+  heap.put(:clover, eastward(1, 1))
+  heap.put(:dot, eastward(-1, -1))
+  given = hint(puzzle, heap, puzzle.answer) else panic("no hint")
+  expect given.moved == :pip and puzzle.is_solved_by(given.heap)
+  expect given.heap.lying(:clover) == eastward(1, 1) and given.heap.lying(:dot) == eastward(-1, -1)
+  expect hint(puzzle, given.heap, given.plan) is none
+}
+
+test "a hint mends a mistake before it adds a piglet" {
+  puzzle = three_rows()
+  var heap = empty_pen()
+  heap.put(:clover, eastward(0, 0))
+  heap.put(:dot, eastward(-1, -1))
+  given = hint(puzzle, heap, puzzle.answer) else panic("no hint")
+  expect given.moved == :clover and puzzle.broken_wishes(given.heap).is_empty()
+  expect given.heap.lying(:dot) == eastward(-1, -1)
+}
+
+test "from any muddle, hints alone reach a correct heap" (seed: Int, piglets: LitterSize) {
+  set_time_limit(120s)
+  puzzle = generate.generate(Recipe { seed, piglets, spare_cells: 2, wishes_each: 3 })
+  var rng = random.new(seed), heap = puzzle.answer.emptied(), plan = puzzle.answer
+  for piglet in heap.litter() { heap.put(piglet, rng.choice(poses_within(heap.pen))) }
+  for _ in 0..2 * piglets {
+    given = hint(puzzle, heap, plan) else break
+    expect puzzle.is_solved_by(given.plan)
+    expect given.heap.lying(given.moved) == given.plan.lying(given.moved)
+    heap = given.heap
+    plan = given.plan
+  }
+
+  expect puzzle.is_solved_by(heap)
+}
