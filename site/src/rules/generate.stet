@@ -53,7 +53,10 @@ fn pile_up(edit rng: Rng, count: Int) -> List<Pose> {
     covered = covered_by(poses)
     near = ring_round(covered)
     choices = poses_within(near + ring_round(covered + near))
-    scores = choices.map(pose => pose.cells().sum(cell => snugness(cell, covered)))
+    scores = choices.map(pose => {
+      pose.cells().sum(cell => snugness(cell, covered)) + pillow_bonus(pose, poses)
+    })
+
     poses.push(choices[pick_high(edit rng, scores)])
   }
 
@@ -71,9 +74,16 @@ fn fence_in(edit rng: Rng, take covered: List<Cell>, spare_cells: Int) -> List<C
   pen.sorted_by(cell => (cell.r, cell.q))
 }
 
-// Rows far from the middle score less, so that pens come out wider than they're tall.
+// Pillows seldom happen by chance, and they give a player the most to go on.
+fn pillow_bonus(pose: Pose, others: [Pose]) -> Int {
+  has_pillow = others.any(other => Bond.pillow.holds(pose, other) or Bond.pillow.holds(other, pose))
+  if has_pillow { 8 } else { 0 }
+}
+
+// Cells far from the middle score less, in a way that makes pens wider than they're tall.
 fn snugness(cell: Cell, covered: [Cell]) -> Int {
-  10 * cell.neighbors().count(next => covered.has(next)) - 2 * Int(cell.r).pow(2)
+  remoteness = 2 * Int(cell.r).pow(2) + Int(2 * cell.q + cell.r).pow(2) / 5
+  10 * cell.neighbors().count(next => covered.has(next)) - remoteness
 }
 
 // The position of a high score. Luck lets one that's a little lower win.
