@@ -1,0 +1,18 @@
+import ./geometry { cell_at, unit_at }
+
+test "a point just inside any corner of a cell belongs to that cell" (q: i8, r: i8) {
+  cell = Cell { q, r }
+  for corner in 0..6 {
+    expect cell_at(center(cell) + unit_at(30.0 + 60.0 * F64(corner)) * 56.0) == cell
+  }
+}
+
+test "a pixel is found in the scene, whether the element is too wide or too tall" {
+  layout = Layout { corner: Point { x: -50.0 }, size: Point { x: 200.0, y: 100.0 }, stalls: [] }
+  expect layout.point_at(Point { x: 300.0 }, Point { x: 1000.0, y: 200.0 }) == layout.corner
+  expect layout.point_at(Point { y: 225.0 }, Point { x: 100.0, y: 500.0 }) == layout.corner
+}
+
+test "five piglets wait in a row of three and a row of two" {
+  expect Layout([Cell {}], 5).stalls.map(stall => stall.x) == [-165.0, 0.0, 165.0, -82.5, 82.5]
+}
