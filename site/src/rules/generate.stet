@@ -100,6 +100,9 @@ fn draw_wishes(edit rng: Rng, answer: Heap, recipe: Recipe) -> List<Wish> {
       var choices = true_wants(answer, owner, recipe)
         .map(want => Wish { owner, want })
         .filter(wish => not wishes.any(earlier => repeats(wish, earlier)))
+
+      // A bare back is common, and easy to arrange, so one such wish is enough for a litter.
+      if wishes.any(wants_a_bare_back) { choices.retain(wish => not wants_a_bare_back(wish)) }
       rng.shuffle(edit choices)
       rarest = choices.min_by(wish => wishes.count(other => bond_of(other) == bond_of(wish)))
       if rarest is some(wish) { wishes.push(wish) }
@@ -124,6 +127,8 @@ fn true_wants(answer: Heap, owner: Piglet, recipe: Recipe) -> List<Want> {
 
   wants
 }
+
+fn wants_a_bare_back(wish: Wish) -> Bool { wish.want == :warmth(0) }
 
 fn bond_of(wish: Wish) -> Bond? {
   if wish.want is :about(bond, _) { bond } else { none }

@@ -11,6 +11,7 @@ test "every seed makes a puzzle that its own heap solves" (
   expect Set.of(puzzle.answer.pen).size == 3 * piglets + spare_cells
   expect puzzle.is_solved_by(puzzle.answer) and not puzzle.is_solved_by(puzzle.answer.emptied())
   expect Set.of(puzzle.wishes).size == puzzle.wishes.size
+  expect puzzle.wishes.count(wants_a_bare_back) <= 1
   for piglet in puzzle.answer.litter() {
     expect 1 <= puzzle.wishes.count(wish => wish.owner == piglet) <= 3
   }
