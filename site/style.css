@@ -12,8 +12,6 @@
 
 body { background: #241a1c; }
 
-.barn { height: 100dvh; }
-
 /* Each piglet's colors, which its drawing, its card and its name all use. */
 .coat-clover { --skin: #fbbdba; --shade: #f09a9d; --marking: #ec9a9a; --kerchief: #2f7d46; }
 .coat-biscuit { --skin: #f0a169; --shade: #d67c45; --marking: #cc733d; --kerchief: #2b69b3; }

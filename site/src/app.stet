@@ -1,5 +1,13 @@
+import ./panels/toolbar { Toolbar }
 import ./scene/stage { Stage }
 
 view Page() {
-  <main class="barn"><Stage/></main>
+  <div class="barn dark">
+    <main>
+      <section class="play">
+        <div class="scene"><Stage/></div>
+        <Toolbar/>
+      </section>
+    </main>
+  </div>
 }

@@ -25,7 +25,7 @@ table night_title(night: Night) -> Str {
 
 // The seeds were chosen so that each early night has the kind of wish that it introduces.
 table night_recipe(night: Night) -> Recipe {
-  1    => lesson(recipe(11, 2, 1, 1), [:friend])
+  1    => lesson(recipe(12, 2, 1, 1), [:friend])
   2    => lesson(recipe(24, 3, 2, 1), [:friend, :pillow])
   3    => lesson(recipe(35, 4, 2, 1), [:friend, :pillow, :rival])
   4    => lesson(recipe(43, 4, 2, 2), [:friend, :pillow, :rival, :no_snout])

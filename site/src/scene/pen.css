@@ -1,3 +1,4 @@
+.pen { pointer-events: none; }
 path { fill: none; stroke-linecap: round; stroke-linejoin: round; }
 
 .bedding { fill: #dcae52; }

@@ -1,19 +1,12 @@
-.stage { display: block; width: 100%; height: 100%; overflow: visible; user-select: none; }
-
-.actor { transition: translate 0.2s ease-out; }
-.turning { transition: transform 0.22s ease-out; }
-.rolling { transition: scale 0.22s ease-in-out; }
-.rolled { scale: 1 -1; }
-
-.name {
-  font: 700 18px var(--font-sans);
-  text-anchor: middle;
-  dominant-baseline: central;
-  fill: white;
-  stroke: var(--kerchief);
-  stroke-width: 8;
-  stroke-linejoin: round;
-  paint-order: stroke;
+.stage {
+  position: absolute;
+  width: 100%;
+  height: 100%;
+  overflow: visible;
+  touch-action: none;
+  -webkit-user-select: none;
+  user-select: none;
 }
 
-.outside .name { translate: 0 43px; scale: 0.8; }
+.footprint { fill: #fffbe699; stroke: #fffbe6; stroke-width: 3; pointer-events: none; }
+.footprint.blocked { fill: #e0403a66; stroke: #ff7a6b; stroke-dasharray: 7 7; }

@@ -1,43 +1,66 @@
 // The scene: the pen, the yard and everyone in them.
 import ../game
+import ../hand
 import ../rules/piglet { Piglet }
 import ../rules/pose { Pose }
-import ./figure { Figure }
-import ./geometry { angle, center, unit_at }
-import ./layout { Layout, yard_scale }
+import ./actor { Actor }
+import ./geometry { Point, cells_path }
+import ./layout { Layout }
 import ./pen { Pen }
 
 live frame = Layout(game.puzzle.answer.pen, game.litter.size)
 
+// Later piglets are drawn over earlier ones.
+live back_to_front =
+  game.litter.sorted_by(piglet => { (hand.heap.lying(piglet) is none, piglet == game.selected) })
+
+fn point_of(event: PointerEvent) -> Point {
+  @frame.point_at(Point { x: event.x, y: event.y }, Point { x: event.width, y: event.height })
+}
+
 pub view Stage() {
-  <svg class="stage" viewBox={@frame.view_box()} role="img" aria-label="The pen">
+  // A press reaches the piglet under it first, and then bubbles to the scene, which knows where it
+  // is.
+  var pressed: Piglet? = none
+
+  fn begin(event: PointerEvent) {
+    under = @pressed.take()
+    if event.button != 0 { return }
+    match under {
+      some(piglet) => hand.press_piglet(event.id, point_of(event), piglet)
+      none => hand.press_straw(event.id, point_of(event))
+    }
+  }
+
+  <svg
+    class="stage"
+    viewBox={@frame.view_box()}
+    role="img"
+    aria-label="The pen"
+    on.pointerdown={begin(event)}
+    on.pointermove={hand.move_to(event.id, point_of(event))}
+    on.pointerup={hand.release(event.id)}
+    on.pointercancel={hand.cancel()}
+  >
     <Pen cells={game.puzzle.answer.pen}/>
-    for piglet in game.litter { <Actor piglet={piglet}/> }
+    for piglet in @back_to_front {
+      if footprint_of(piglet) is some(pose) { <Footprint piglet={piglet} pose={pose}/> }
+      stall = game.litter.find(piglet) else continue
+      <Actor piglet={piglet} stall={@frame.stalls[stall]} on.pointerdown={@pressed = piglet}/>
+    }
   </svg>
 }
 
-view Actor(piglet: Piglet) {
-  live spot = game.heap.spot(piglet)
-  live pose = @spot.pose() else Pose {}
-  live stall = @frame.stalls[game.litter.find(piglet) else 0]
-  live place = if @spot is :outside { @stall } else { center(@pose.waist) }
-  live ahead = unit_at(angle(@pose.facing)) * (if @spot is :outside { yard_scale } else { 1.0 })
+// The pose that a piglet is about to take, or is trying to.
+fn footprint_of(piglet: Piglet) -> Pose? {
+  if piglet == game.selected and hand.target is some(target) { return target }
+  if hand.heap.spot(piglet) is :clambering(pose) { pose } else { none }
+}
 
-  <g
-    id="piglet-{piglet.name}"
-    class="actor coat-{piglet.name}"
-    class.outside={@spot is :outside}
-    style.translate="{@place.x.round()}px {@place.y.round()}px"
-  >
-    // A browser turns a matrix the short way round, where an angle would unwind from 300° to 0°.
-    <g
-      class="turning"
-      style.transform="matrix({@ahead.x}, {@ahead.y}, {-@ahead.y}, {@ahead.x}, 0, 0)"
-    >
-      <g class="rolling" class.rolled={@pose.is_rolled}>
-        <Figure piglet={piglet} mood={:awake} is_curled={@pose.is_curled}/>
-      </g>
-    </g>
-    <text class="name">{piglet.label}</text>
-  </g>
+view Footprint(piglet: Piglet, pose: Pose) {
+  <path
+    class="footprint"
+    class.blocked={not hand.heap.has_room(piglet, pose)}
+    d={cells_path(pose.cells())}
+  />
 }

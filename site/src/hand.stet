@@ -1,0 +1,108 @@
+// What the pointer is doing. A gesture changes the game only as it ends, so one that's interrupted
+// leaves everything as it was.
+import ./game
+import ./rules/heap { Heap }
+import ./rules/hex { Cell }
+import ./rules/piglet { Piglet }
+import ./rules/placing
+import ./rules/pose { Pose }
+import ./scene/geometry { Point, cell_at, center }
+
+// These are in the scene's units, of which a cell is 100 wide.
+const tap_reach = 14.0
+const drop_reach = 85.0
+
+// Both gestures are about the selected piglet. `grip` leads from its waist to the pointer.
+type Gesture = carry(held: Pose, grip: Point) | trace(trail: List<Cell>)
+data Press { pointer: Int, gesture: Gesture, start: Point, point: Point, is_drag: Bool = false }
+
+var press: Press? = none
+
+// The pose of the piglet that's in the air, and where its waist is.
+pub live carried: (Pose, Point)? = match @press {
+  some(Press { gesture: :carry(held, grip), point, is_drag: true, .. }) => (held, point - grip)
+  else => none
+}
+
+live is_carrying = @carried is not none
+
+// The heap that's on show, which a piglet in the air is no part of.
+pub live heap = if @is_carrying { without_selected() } else { game.heap }
+
+// Where the selected piglet would go if the drag ended now.
+pub live target: Pose? = find_target()
+
+fn without_selected() -> Heap {
+  var rest = game.heap
+  rest.put(game.selected, none)
+  rest
+}
+
+fn selected_pose() -> Pose? { game.heap.spot(game.selected).pose() }
+
+fn find_target() -> Pose? {
+  if @carried is some((held, waist)) {
+    return placing.landing(@heap, game.selected, held, cells_near(waist))
+  }
+
+  some(:trace(trail)) = @press?.gesture else return none
+  placing.along(trail, selected_pose() else Pose {})
+}
+
+fn cells_near(point: Point) -> List<Cell> {
+  game.heap.pen
+    .filter(cell => center(cell).distance_to(point) <= drop_reach)
+    .sorted_by(cell => center(cell).distance_to(point))
+}
+
+pub fn press_piglet(pointer: Int, point: Point, piglet: Piglet) {
+  if is_busy_with_another(pointer) { return }
+  game.select(piglet)
+  grip = if selected_pose() is some(pose) { point - center(pose.waist) } else { Point {} }
+  @press = Press {
+    pointer,
+    gesture: :carry(selected_pose() else Pose {}, grip),
+    start: point,
+    point,
+  }
+}
+
+pub fn press_straw(pointer: Int, point: Point) {
+  if is_busy_with_another(pointer) or not game.heap.pen.has(cell_at(point)) { return }
+  @press = Press { pointer, gesture: :trace([cell_at(point)]), start: point, point }
+}
+
+fn is_busy_with_another(pointer: Int) -> Bool { @press is some(press) and press.pointer != pointer }
+
+pub fn move_to(pointer: Int, point: Point) {
+  if edit @press is some(press) and press.pointer == pointer {
+    press.point = point
+    if point.distance_to(press.start) > tap_reach { press.is_drag = true }
+    if edit press.gesture is :trace(trail) and game.heap.pen.has(cell_at(point)) {
+      placing.extend_trail(edit trail, cell_at(point))
+    }
+  }
+}
+
+pub fn release(pointer: Int) {
+  ended = @press else return
+  if ended.pointer != pointer { return }
+  var next = @heap
+  match ended.gesture {
+    :carry(_, _) => if ended.is_drag { next.put(game.selected, @target) }
+    :trace([cell]) if cell == cell_at(ended.point) =>
+      next.put(game.selected, placing.nestled(@heap, game.selected, cell))
+    :trace(_) => if @target is not none { next.put(game.selected, @target) }
+  }
+
+  @press = none
+  game.commit(next)
+}
+
+pub fn cancel() { @press = none }
+
+// Turns, curls or rolls the selected piglet, whether it's in the pen or in the air.
+pub fn reshape(change: fn(Pose) -> Pose) {
+  if edit @press is some(press) and edit press.gesture is :carry(held, _) { held = change(held) }
+  if not @is_carrying and selected_pose() is some(pose) { game.put_selected(change(pose)) }
+}

@@ -1,0 +1,80 @@
+import test_tabs { css, open_tab }
+import ./player { drag, drawn, drop_at, point_at }
+
+with test_tabs
+
+test "a dragged piglet snaps to the grid, and can be dragged out again" {
+  tab = open_tab("/")
+  drag(tab, "otis", -35.0, 100.0)
+  expect drawn(tab, "otis") == "lying at -50px 87px, 0°" and drawn(tab, "truffle") == "outside"
+  drag(tab, "otis", -50.0, 200.0)
+  expect drawn(tab, "otis") == "outside"
+}
+
+test "a piglet that doesn't fit clambers until it's curled" {
+  tab = open_tab("/")
+  drag(tab, "otis", -50.0, -87.0)
+  expect drawn(tab, "otis") == "clambering at -50px -87px, 0°"
+  expect tab.count(css(".footprint.blocked")) == 1
+  tab.click("Curl")
+  expect drawn(tab, "otis") == "lying at -50px -87px, 0°, curled"
+  expect tab.count(css(".footprint.blocked")) == 0
+}
+
+test "tapping a piglet chooses it without moving it, and tapping the straw sends it there" {
+  tab = open_tab("/")
+  tab.click(css("#piglet-otis .name"))
+  expect drawn(tab, "otis") == "outside" and tab.is_disabled("Undo")
+  point_at(tab, 50.0, 87.0)
+  tab.pointer_down()
+  tab.pointer_up()
+  expect drawn(tab, "otis") == "lying at -50px 87px, 0°"
+}
+
+test "tracing three cells lays the chosen piglet along them, and tracing two does nothing" {
+  tab = open_tab("/")
+  point_at(tab, 50.0, 87.0)
+  tab.pointer_down()
+  drop_at(tab, -50.0, 87.0)
+  expect drawn(tab, "truffle") == "outside"
+
+  point_at(tab, 50.0, 87.0)
+  tab.pointer_down()
+  point_at(tab, -50.0, 87.0)
+  drop_at(tab, -100.0, 0.0)
+  expect drawn(tab, "truffle") == "lying at -50px 87px, -120°, curled"
+}
+
+test "a drag that's interrupted changes nothing" {
+  tab = open_tab("/")
+  tab.finger_down(css(".stage"), 32.0, 203.0)
+  tab.finger_move(css(".stage"), -50.0, 87.0)
+  expect drawn(tab, "otis").starts_with("carried")
+  tab.cancel_touch()
+  expect drawn(tab, "otis") == "outside" and tab.is_disabled("Undo")
+}
+
+test "a second finger doesn't disturb the first one's drag" {
+  tab = open_tab("/")
+  tab.finger_down(css(".stage"), 32.0, 203.0)
+  tab.finger_move(css(".stage"), -50.0, 87.0)
+  tab.finger_down(css(".stage"), -132.0, 203.0, finger: 2)
+  tab.finger_move(css(".stage"), -50.0, -87.0, finger: 2)
+  tab.finger_up(finger: 2)
+  tab.finger_up()
+  expect drawn(tab, "otis") == "lying at -50px 87px, 0°" and drawn(tab, "truffle") == "outside"
+}
+
+test "a clambering piglet lies down when the one under it is picked up" {
+  tab = open_tab("/")
+  drag(tab, "otis", -50.0, 87.0)
+  drag(tab, "truffle", -50.0, 87.0)
+  tab.click("Left")
+  tab.click("Curl")
+  tab.click("Roll over")
+  expect drawn(tab, "truffle") == "clambering at -50px 87px, -60°, curled, rolled"
+  point_at(tab, 70.0, 100.0)
+  tab.pointer_down()
+  drop_at(tab, 70.0, 240.0)
+  expect drawn(tab, "truffle") == "lying at -50px 87px, -60°, curled, rolled"
+}

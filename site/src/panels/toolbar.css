@@ -1,0 +1,27 @@
+.toolbar { display: flex; flex-wrap: wrap; justify-content: center; gap: 0.35rem 0.75rem; }
+
+.tools {
+  display: flex;
+  align-items: center;
+  padding: 0.2rem;
+  border-radius: 16px;
+  background: #ffffff10;
+}
+
+.for-piglet { background: var(--kerchief); transition: background 0.2s; }
+strong { width: 5rem; color: white; text-align: center; }
+
+.tool {
+  flex-direction: column;
+  gap: 0.15rem;
+  width: 3.9rem;
+  height: auto;
+  padding: 0.45rem 0 0.35rem;
+  color: white;
+  font-size: 0.72rem;
+  white-space: nowrap;
+  touch-action: manipulation;
+}
+
+.tool:hover:enabled { background: #ffffff26; }
+.tool :global(svg) { width: 1.3rem; height: 1.3rem; }

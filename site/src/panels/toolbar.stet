@@ -1,0 +1,46 @@
+// The buttons under the pen.
+import icons { Icon }
+import ../commands { Command }
+import ../game
+
+pub view Toolbar() {
+  live is_curled = game.heap.spot(game.selected).pose()?.is_curled else false
+
+  <div class="toolbar">
+    <div
+      class="tools for-piglet coat-{game.selected.name}"
+      role="group"
+      aria-label="Move {game.selected.label}"
+    >
+      <strong>{game.selected.label}</strong>
+      <Tool command={:turn_left} label="Left"><Icon name={icons.rotate_ccw}/></Tool>
+      <Tool command={:turn_right} label="Right"><Icon name={icons.rotate_cw}/></Tool>
+      <Tool command={:curl} label={if @is_curled { "Uncurl" } else { "Curl" }}>
+        <Icon name={if @is_curled { icons.move_horizontal } else { icons.spline }}/>
+      </Tool>
+      <Tool command={:roll} label="Roll over"><Icon name={icons.arrow_up_down}/></Tool>
+      <Tool
+        command={:in_or_out}
+        label={if commands.is_selected_outside { "Put in" } else { "Take out" }}
+      >
+        <Icon name={if commands.is_selected_outside { icons.log_in } else { icons.log_out }}/>
+      </Tool>
+    </div>
+    <div class="tools" role="group" aria-label="The whole heap">
+      <Tool command={:undo} label="Undo"><Icon name={icons.undo_2}/></Tool>
+      <Tool command={:redo} label="Redo"><Icon name={icons.redo_2}/></Tool>
+      <Tool command={:start_over} label="All out"><Icon name={icons.door_open}/></Tool>
+    </div>
+  </div>
+}
+
+view Tool(command: Command, label: Str, children: view()) {
+  <button
+    class="tool ghost"
+    disabled={not commands.is_available(command)}
+    on.click={commands.run(command)}
+  >
+    children()
+    {label}
+  </button>
+}

@@ -1,0 +1,52 @@
+// What the page tests share. Points are the scene's, in which cells are 100 apart and rows 87.
+//
+// The first night's pen, for Truffle and Otis, has these cells:
+//
+//     y = -87           -50    50
+//     y = 0        -100      0
+//     y = 87    -150    -50    50
+import test_tabs { BrowserTab, css, wait }
+
+// A piglet glides to its place, and can't be picked up there until it arrives.
+const glide = 300ms
+
+pub fn point_at(tab: BrowserTab, x: F64, y: F64) { tab.point_at(css(".stage"), x, y) }
+
+pub fn pick_up(tab: BrowserTab, name: Str) {
+  tab.hover(css("#piglet-{name} .name"))
+  tab.pointer_down()
+}
+
+pub fn drop_at(tab: BrowserTab, x: F64, y: F64) {
+  point_at(tab, x, y)
+  tab.pointer_up()
+  wait(glide)
+}
+
+pub fn drag(tab: BrowserTab, name: Str, x: F64, y: F64) {
+  pick_up(tab, name)
+  drop_at(tab, x, y)
+}
+
+// Reads a piglet's drawing back, as in "lying at -50px 87px, 60°, curled".
+pub fn drawn(tab: BrowserTab, name: Str) -> Text {
+  actor = "#piglet-{name}"
+  states = ["outside", "lying", "clambering", "carried"]
+  state = states.filter(word => tab.count(css("{actor}.{word}")) == 1).join(" ")
+  if state == "outside" { return state }
+
+  place = styled(tab, actor, "translate: ").cut(';').0
+  matrix = styled(tab, "{actor} .turning", "matrix(")
+    .split(',')
+    .list()
+    .filter_map(n => n.trim().to_float())
+  degrees = matrix[1].atan2(matrix[0]).to_degrees().round().to_int_clamped()
+  shapes = ["curled", "rolled"].filter(word => tab.count(css("{actor} .{word}")) == 1)
+  "{state} at {place}, {degrees}°{shapes.map(word => ", {word}").join("")}"
+}
+
+// What follows `start` in an element's style.
+pub fn styled(tab: BrowserTab, selector: Str, start: Str) -> Text {
+  style = tab.attribute(css(selector), "style") else panic("it has no style")
+  style.cut_text(start).1 else panic("its style lacks that part")
+}

@@ -1,0 +1,26 @@
+.actor { cursor: grab; transition: translate 0.2s ease-out, scale 0.2s; }
+.turning { transition: transform 0.22s ease-out; }
+.rolling { transition: scale 0.22s ease-in-out; }
+.rolled { scale: 1 -1; }
+
+.clambering, .carried { scale: 1.04; filter: drop-shadow(0 14px 7px #1a0f0a99); }
+.clambering { opacity: 0.85; }
+.carried { cursor: grabbing; transition: scale 0.2s; }
+
+/* A stall makes a small piglet in the yard easy to pick up. */
+.stall { display: none; fill: transparent; }
+.outside .stall { display: inline; }
+.selected .stall { fill: #ffffff14; }
+
+.name {
+  font: 700 17px var(--font-sans);
+  text-anchor: middle;
+  dominant-baseline: central;
+  fill: white;
+  stroke: var(--kerchief);
+  stroke-width: 7;
+  stroke-linejoin: round;
+  paint-order: stroke;
+}
+
+.outside .name { translate: 0 41px; scale: 0.85; }
