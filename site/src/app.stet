@@ -1,3 +1,5 @@
+import ./panels/caption { Caption }
+import ./panels/cards { Cards }
 import ./panels/toolbar { Toolbar }
 import ./scene/stage { Stage }
 
@@ -5,9 +7,11 @@ view Page() {
   <div class="barn dark">
     <main>
       <section class="play">
+        <Caption/>
         <div class="scene"><Stage/></div>
         <Toolbar/>
       </section>
+      <Cards/>
     </main>
   </div>
 }

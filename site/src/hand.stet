@@ -101,6 +101,11 @@ pub fn release(pointer: Int) {
 
 pub fn cancel() { @press = none }
 
+pub fn choose(piglet: Piglet) {
+  cancel()
+  game.select(piglet)
+}
+
 // Turns, curls or rolls the selected piglet, whether it's in the pen or in the air.
 pub fn reshape(change: fn(Pose) -> Pose) {
   if edit @press is some(press) and edit press.gesture is :carry(held, _) { held = change(held) }

@@ -1,0 +1,14 @@
+// How the piglets feel about the heap that's on show.
+import ./game
+import ./hand
+import ./rules/piglet { Piglet }
+import ./scene/figure { Mood }
+
+pub live complaints = game.puzzle.broken_wishes(hand.heap)
+pub live is_asleep = game.puzzle.is_solved_by(hand.heap)
+
+pub fn mood_of(piglet: Piglet) -> Mood {
+  if @is_asleep { return :asleep }
+  if hand.heap.lying(piglet) is none { return :awake }
+  if @complaints.any(wish => wish.owner == piglet) { :cross } else { :content }
+}

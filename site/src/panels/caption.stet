@@ -1,0 +1,38 @@
+// The words above the pen: which night it is, and whatever most needs saying.
+import ../game
+import ../hand
+import ../moods
+import ../rules/level
+import ./words
+
+// In each of these, the selected piglet comes first.
+live loudest = moods.complaints.min_by(wish => wish.owner != game.selected)
+
+live clamberer = game.litter
+  .filter(piglet => hand.heap.spot(piglet) is :clambering(_))
+  .min_by(piglet => piglet != game.selected)
+
+live granted = game.puzzle.wishes.count(wish => wish.verdict(hand.heap) == :granted)
+
+pub view Caption() {
+  live wishes = game.puzzle.wishes.size.with_noun("wish", "wishes")
+
+  <div class="caption">
+    <p class="tally">"{game.level.heading()} · {@granted} of {@wishes} granted"</p>
+    <h2>{game.level.title()}</h2>
+    <p class="message" role="status">
+      if moods.is_asleep {
+        "Shh… the whole heap is snoring."
+      } else if @clamberer is some(piglet) {
+        "{piglet.label} can’t lie down there. Turn, curl or move until there’s room."
+      } else if @loudest is some(wish) {
+        <span class="complaint coat-{wish.owner.name}">
+          <b>"{wish.owner.label}: "</b>
+          "“{words.complaint(wish, hand.heap)}”"
+        </span>
+      } else {
+        {level.advice(game.level)}
+      }
+    </p>
+  </div>
+}

@@ -1,0 +1,64 @@
+ul { margin: 0; padding: 0; list-style: none; }
+
+.cards {
+  display: grid;
+  align-content: safe center;
+  gap: 0.55rem;
+  width: 20rem;
+  padding: 0.5rem;
+  overflow-y: auto;
+}
+
+.wish-card {
+  position: relative;
+  display: grid;
+  grid-template: auto 1fr / auto 1fr;
+  gap: 0.1rem 0.6rem;
+  margin: 0;
+  padding: 0.55rem 0.6rem;
+  border-radius: 12px;
+  background: #f1e2c6;
+  color: #3d2a22;
+  box-shadow: 0 3px 8px #0006;
+  transition: box-shadow 0.15s, background 0.15s;
+}
+
+.wish-card:has([aria-pressed="true"]) {
+  background: #fffaee;
+  box-shadow: 0 0 0 3px var(--kerchief), 0 0 0 5px #fffaee;
+}
+
+.wish-card :global(.portrait) { grid-row: span 2; width: 3.5rem; height: 3.5rem; }
+
+button { justify-self: start; color: var(--kerchief); font: 700 1.1rem/1.25 var(--font-heading); }
+
+/* This makes the whole card a part of its button. */
+button::after { content: ""; position: absolute; inset: 0; }
+
+.wish, .easygoing { display: flex; gap: 0.35rem; margin: 0.15rem 0 0; font-size: 0.875rem; line-height: 1.2; }
+.easygoing { color: #6d5748; font-style: italic; }
+small { color: inherit; font-size: inherit; white-space: nowrap; }
+
+.verdict {
+  display: grid;
+  flex: none;
+  place-content: center;
+  width: 1.15em;
+  height: 1.15em;
+  border-radius: 50%;
+  color: white;
+}
+
+.verdict :global(svg) { width: 0.8em; height: 0.8em; stroke-width: 4; }
+.waiting .verdict { border: 2px solid #b39c7c; }
+.granted .verdict { background: #2f7d46; }
+.broken .verdict { background: #c22f28; }
+.broken { color: #a51f1a; }
+
+/* A large litter gets two columns, where there's room. */
+@media (min-width: 1100px) {
+  .cards:has(> :nth-child(6)) { grid-template-columns: 1fr 1fr; width: 29rem; }
+  .cards:has(> :nth-child(6)) .wish-card { align-items: center; }
+  .cards:has(> :nth-child(6)) :global(.portrait) { grid-row: 1; width: 2.6rem; height: 2.6rem; }
+  .cards:has(> :nth-child(6)) ul { grid-column: span 2; align-self: start; }
+}

@@ -1,0 +1,51 @@
+// A card for each piglet, which lists its wishes and how each one stands.
+import icons { Icon }
+import ../game
+import ../hand
+import ../moods
+import ../rules/piglet { Piglet }
+import ../rules/wish { Wish }
+import ../scene/figure { Portrait }
+import ./words
+
+pub view Cards() {
+  <ul class="cards" aria-label="Wishes">
+    for piglet in game.litter { <Card piglet={piglet}/> }
+  </ul>
+}
+
+view Card(piglet: Piglet) {
+  live wishes = game.puzzle.wishes.filter(wish => wish.owner == piglet)
+
+  <li id="card-{piglet.name}" class="wish-card coat-{piglet.name}">
+    <Portrait piglet={piglet} mood={moods.mood_of(piglet)}/>
+    <button class="plain" aria-pressed={piglet == game.selected} on.click={hand.choose(piglet)}>
+      {piglet.label}
+    </button>
+    <ul>
+      for i, wish in @wishes key i { <WishLine wish={wish}/> }
+      if @wishes.is_empty() { <li class="easygoing">"Happy anywhere"</li> }
+    </ul>
+  </li>
+}
+
+view WishLine(wish: Wish) {
+  live verdict = wish.verdict(hand.heap)
+
+  <li class="wish {@verdict.name}">
+    <span class="verdict" role="img" aria-label={@verdict.name}>
+      if @verdict != :waiting {
+        <Icon name={if @verdict == :granted { icons.check } else { icons.x }}/>
+      }
+    </span>
+    <span>
+      {words.request(wish.want)}
+      if wish.want is :warmth(_)
+          and @verdict != :granted
+          and hand.heap.lying(wish.owner) is some(pose) {
+        " "
+        <small>"(now {hand.heap.warmth(pose)})"</small>
+      }
+    </span>
+  </li>
+}

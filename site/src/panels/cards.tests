@@ -1,0 +1,25 @@
+import test_tabs { css, open_tab }
+import ../player { drag }
+
+with test_tabs
+
+test "the first night's card, tally and message follow the game to its end" {
+  tab = open_tab("/")
+  expect tab.texts(css(".wish-card")) == ["Truffle Touch Otis", "Otis Happy anywhere"]
+  drag(tab, "truffle", -50.0, 87.0)
+  drag(tab, "otis", -50.0, -87.0)
+  expect tab.texts(css(".wish.waiting")) == ["Touch Otis"]
+  expect tab.texts(css(".tally")) == ["Night 1 of 12 · 0 of 1 wish granted"]
+  expect tab.has_text(css(".message"), "Otis can’t lie down there.")
+  tab.click("Curl")
+  expect tab.texts(css(".wish.granted")) == ["Touch Otis"]
+  expect tab.texts(css(".tally")) == ["Night 1 of 12 · 1 of 1 wish granted"]
+  expect tab.is_visible("Shh… the whole heap is snoring.")
+}
+
+test "a card chooses its piglet" {
+  tab = open_tab("/")
+  tab.click(css("#card-otis button"))
+  expect tab.texts(css(".for-piglet strong")) == ["Otis"]
+  expect tab.texts(css(".cards [aria-pressed=true]")) == ["Otis"]
+}
