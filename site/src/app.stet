@@ -1,11 +1,15 @@
+import widgets/toasts
+import ./game
 import ./panels/caption { Caption }
 import ./panels/cards { Cards }
+import ./panels/masthead { Masthead }
 import ./panels/toolbar { Toolbar }
 import ./scene/stage { Stage }
 
 view Page() {
   <div class="barn dark">
-    <main>
+    <Masthead/>
+    <main key={game.level.id()}>
       <section class="play">
         <Caption/>
         <div class="scene"><Stage/></div>
@@ -13,5 +17,6 @@ view Page() {
       </section>
       <Cards/>
     </main>
+    <toasts.ToastList/>
   </div>
 }

@@ -14,6 +14,14 @@ pub var history = undo.History<Heap>.new()
 
 pub live litter = @puzzle.answer.litter()
 
+pub fn open(next: Level) {
+  @level = next
+  @puzzle = generate(next.recipe())
+  @heap = @puzzle.answer.emptied()
+  @selected = @litter[0]
+  @history.clear()
+}
+
 pub fn select(piglet: Piglet) { @selected = piglet }
 
 // Every move comes through here, as one step that can be undone.

@@ -50,3 +50,11 @@ pub fn styled(tab: BrowserTab, selector: Str, start: Str) -> Text {
   style = tab.attribute(css(selector), "style") else panic("it has no style")
   style.cut_text(start).1 else panic("its style lacks that part")
 }
+
+// The first place that each of these piglets finds for itself happens to be right.
+pub fn finish_first_night(tab: BrowserTab) {
+  for name in ["truffle", "otis"] {
+    tab.click(css("#card-{name} button"))
+    tab.click("Put in")
+  }
+}

@@ -1,11 +1,21 @@
-.caption { text-align: center; }
+.caption { position: relative; z-index: 1; text-align: center; }
 p, h2 { margin: 0; }
 
 .tally { color: #e6b964; font-size: 0.72rem; letter-spacing: 0.09em; text-transform: uppercase; }
 h2 { color: #fff3dc; font-size: 1.9rem; line-height: 1.25; }
 
 /* The height is fixed, so that the pen doesn't shift under the pointer when the words change. */
-.message { display: grid; place-content: center; height: 2.6em; color: #e3cfb8; line-height: 1.25; }
+.message {
+  display: flex;
+  align-items: center;
+  justify-content: center;
+  gap: 1em;
+  height: 2.8em;
+  color: #e3cfb8;
+  line-height: 1.25;
+}
+
+.goodnight { color: #dfe4ff; font: italic 1.15em var(--font-heading); }
 
 .complaint { padding: 0.3em 0.9em; border-radius: 1em; background: #fffaee; color: #3d2a22; }
 b { color: var(--kerchief); }

@@ -1,6 +1,7 @@
 // The words above the pen: which night it is, and whatever most needs saying.
 import ../game
 import ../hand
+import ../journey
 import ../moods
 import ../rules/level
 import ./words
@@ -22,7 +23,10 @@ pub view Caption() {
     <h2>{game.level.title()}</h2>
     <p class="message" role="status">
       if moods.is_asleep {
-        "Shh… the whole heap is snoring."
+        <span class="goodnight">"Shh… the whole heap is snoring."</span>
+        <button class="primary" on.click={journey.go_on()}>
+          if journey.next_night is none { "Another litter" } else { "Next night" }
+        </button>
       } else if @clamberer is some(piglet) {
         "{piglet.label} can’t lie down there. Turn, curl or move until there’s room."
       } else if @loudest is some(wish) {

@@ -1,0 +1,58 @@
+import test_tabs { css, open_blank_tab, open_tab }
+import ./player { drawn, finish_first_night }
+
+with test_tabs
+
+test "a finished night leads to the next, which starts afresh" {
+  tab = open_tab("/")
+  expect not tab.is_visible("Next night")
+  finish_first_night(tab)
+  tab.click("Next night")
+  expect tab.address() == "/?heap=night-2" and tab.count(css(".actor.outside")) == 3
+  expect tab.is_disabled("Undo")
+  tab.back()
+  expect tab.texts(css("h2")) == ["Two’s company"]
+}
+
+test "choosing the night that's being played leaves it as it is" {
+  tab = open_tab("/")
+  tab.click("Put in")
+  tab.click("Nights")
+  tab.click(css("#pick-night-1"))
+  expect tab.count(css("dialog")) == 0 and tab.is_enabled("Undo")
+}
+
+test "a friend who's sent the address of some strays gets the same puzzle" {
+  tab = open_tab("/")
+  tab.click("Nights")
+  tab.click("7 strays")
+  friend = open_tab(tab.address(), browser: "friend")
+  expect friend.count(css(".wish-card")) == 7
+  expect friend.texts(css(".wish-card")) == tab.texts(css(".wish-card"))
+}
+
+test "the daily heap goes by the player's own date" {
+  tab = open_blank_tab()
+  tab.set_time_zone("Pacific/Honolulu")
+  tab.visit("/")
+  tab.click("Nights")
+  tab.click(css("#pick-day-2027-02-28"))
+  expect tab.texts(css("h2")) == ["February 28, 2027"]
+}
+
+test "a broken link says so, and opens a night" {
+  tab = open_tab("/?heap=night-99")
+  expect tab.is_visible("That link doesn’t lead to a heap, so here’s another.")
+  expect tab.address() == "/?heap=night-1"
+}
+
+test "going Back in the middle of a drag drops nothing into the other pen" {
+  tab = open_tab("/")
+  tab.click("Nights")
+  tab.click(css("#pick-night-5"))
+  player.pick_up(tab, "fig")
+  player.point_at(tab, 0.0, 0.0)
+  tab.back()
+  tab.pointer_up()
+  expect drawn(tab, "truffle") == "outside" and drawn(tab, "otis") == "outside"
+}

@@ -1,0 +1,5 @@
+header { display: flex; align-items: center; gap: 0.25rem; padding: 0.6rem min(1.5rem, 2.5vw); }
+header :global(.portrait) { flex: none; width: 2.2rem; height: 2.2rem; }
+
+h1 { flex: 1; margin: 0 0.3rem; color: #fff3dc; font-size: min(1.35rem, 4.4vw); white-space: nowrap; }
+button { color: #fff3dc; }
