@@ -21,3 +21,13 @@ body { background: #241a1c; }
 .coat-mabel { --skin: #d9c6d6; --shade: #a894b3; --marking: #a894b3; --kerchief: #6f45b0; }
 .coat-otis { --skin: #d17f5f; --shade: #a85a41; --marking: #6b3a2e; --kerchief: #364168; }
 .coat-fig { --skin: #b08a68; --shade: #8a6548; --marking: #edd7ae; --kerchief: #b0540c; }
+
+/* The colors of a piglet's edges. */
+.part-snout { --part: #ff8fd0; }
+.part-back { --part: #ffa62e; }
+.part-belly { --part: #6fd6ff; }
+.part-tail { --part: #f3ead8; }
+
+@media (prefers-reduced-motion: reduce) {
+  * { animation: none !important; transition: none !important; }
+}

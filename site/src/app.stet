@@ -1,13 +1,16 @@
 import widgets/toasts
 import ./game
+import ./moods
 import ./panels/caption { Caption }
 import ./panels/cards { Cards }
 import ./panels/masthead { Masthead }
 import ./panels/toolbar { Toolbar }
+import ./scene/backdrop { Backdrop }
 import ./scene/stage { Stage }
 
 view Page() {
   <div class="barn dark">
+    <Backdrop is_dark={moods.is_asleep}/>
     <Masthead/>
     <main key={game.level.id()}>
       <section class="play">

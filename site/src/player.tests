@@ -58,3 +58,17 @@ pub fn finish_first_night(tab: BrowserTab) {
     tab.click("Put in")
   }
 }
+
+// Chooses a piglet, takes it out if it's in the pen, and traces it from tail to snout.
+pub fn lay(tab: BrowserTab, name: Str, trail: [(F64, F64)]) {
+  tab.click(css("#card-{name} button"))
+  if tab.is_visible("Take out") {
+    tab.click("Take out")
+    wait(glide)
+  }
+
+  point_at(tab, trail[0].0, trail[0].1)
+  tab.pointer_down()
+  point_at(tab, trail[1].0, trail[1].1)
+  drop_at(tab, trail[2].0, trail[2].1)
+}

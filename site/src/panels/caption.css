@@ -2,7 +2,7 @@
 p, h2 { margin: 0; }
 
 .tally { color: #e6b964; font-size: 0.72rem; letter-spacing: 0.09em; text-transform: uppercase; }
-h2 { color: #fff3dc; font-size: 1.9rem; line-height: 1.25; }
+h2 { color: #fff3dc; font: 700 2rem/1.2 var(--font-heading); }
 
 /* The height is fixed, so that the pen doesn't shift under the pointer when the words change. */
 .message {
@@ -12,6 +12,7 @@ h2 { color: #fff3dc; font-size: 1.9rem; line-height: 1.25; }
   gap: 1em;
   height: 2.8em;
   color: #e3cfb8;
+  font-size: 1rem;
   line-height: 1.25;
 }
 

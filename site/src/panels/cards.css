@@ -12,7 +12,7 @@ ul { margin: 0; padding: 0; list-style: none; }
 .wish-card {
   position: relative;
   display: grid;
-  grid-template: auto 1fr / auto 1fr;
+  grid-template: min-content auto / auto 1fr;
   gap: 0.1rem 0.6rem;
   margin: 0;
   padding: 0.55rem 0.6rem;

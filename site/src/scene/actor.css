@@ -24,3 +24,17 @@
 }
 
 .outside .name { translate: 0 41px; scale: 0.85; }
+
+/* A cross piglet shoves toward the edge that bothers it. */
+.fidget.cross { animation: shove 1.3s ease-in-out infinite; }
+.fidget.asleep { animation: breathe 3.6s ease-in-out infinite; }
+.actor:nth-child(odd) .asleep { animation-delay: 1.8s; }
+.asleep + .name { opacity: 0; transition: opacity 1.5s; }
+
+@keyframes shove {
+  0%, 20%, 40%, 60% { translate: 0 0; rotate: 0deg; }
+  10%, 50% { translate: var(--shove-x) var(--shove-y); rotate: 1.5deg; }
+  30% { translate: var(--shove-x) var(--shove-y); rotate: -1.5deg; }
+}
+
+@keyframes breathe { 45% { scale: 1.035; } }

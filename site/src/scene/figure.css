@@ -25,3 +25,18 @@ path { stroke-linecap: round; stroke-linejoin: round; }
 
 .shut-eyes, .scowl, .cross .smile, :is(.content, .asleep) .open-eyes { display: none; }
 .cross .scowl, :is(.content, .asleep) .shut-eyes { display: inline; }
+
+.head { transform-origin: 60px 0; }
+.tail { transform-origin: -126px -6px; }
+
+.awake .tail { animation: wag 0.5s ease-in-out infinite alternate; }
+.cross .leg { animation: wag 0.2s ease-in-out infinite alternate; }
+.sore-head .head, .sore-rump .hind { animation: flinch 1.3s ease-in-out infinite; }
+
+@keyframes wag { from { transform: rotate(-13deg); } to { transform: rotate(13deg); } }
+
+@keyframes flinch {
+  0%, 60% { transform: none; }
+  10%, 30%, 50% { transform: rotate(-5deg); }
+  20%, 40% { transform: rotate(5deg); }
+}

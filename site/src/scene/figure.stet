@@ -4,8 +4,19 @@ import ../rules/piglet { Piglet }
 
 pub type Mood = awake | content | cross | asleep
 
-pub view Figure(piglet: Piglet, mood: Mood, is_curled: Bool = false) {
-  <g class="figure coat-{piglet.name} {mood.name}" class.curled={is_curled}>
+pub view Figure(
+  piglet: Piglet,
+  mood: Mood,
+  is_curled: Bool = false,
+  has_sore_head: Bool = false,
+  has_sore_rump: Bool = false,
+) {
+  <g
+    class="figure coat-{piglet.name} {mood.name}"
+    class.curled={is_curled}
+    class.sore-head={has_sore_head}
+    class.sore-rump={has_sore_rump}
+  >
     <g class="hind">
       <path class="tail" d="M-126 -6 c-10 -2 -20 -8 -17 -16 c3 -7 12 -2 8 6 c-3 6 -10 8 -15 4"/>
       <Legs x={-92}/>
@@ -34,8 +45,12 @@ pub view Figure(piglet: Piglet, mood: Mood, is_curled: Bool = false) {
 // Just the face, for a card.
 pub view Portrait(piglet: Piglet, mood: Mood) {
   <svg class="portrait" viewBox="42 -58 112 112" aria-hidden="true">
-    <g class="coat-{piglet.name} {mood.name}"><Head/></g>
+    <Face piglet={piglet} mood={mood}/>
   </svg>
+}
+
+pub view Face(piglet: Piglet, mood: Mood) {
+  <g class="coat-{piglet.name} {mood.name}"><Head/></g>
 }
 
 const hind_half =

@@ -9,7 +9,7 @@ pub view Pen(cells: List<Cell>) {
   live rails = edges_path(@fence)
 
   <g class="pen">
-    <path class="stalks spilled" d={straw_path(cells, 4, 170.0)}/>
+    <path class="stalks spilled" d={straw_path(cells, 14, 100.0)}/>
     <path class="bedding" d={@floor}/>
     <path class="stalks shaded" d={straw_path(cells, 16, 42.0)}/>
     <path class="stalks pale" d={straw_path(cells, 22, 42.0)}/>

@@ -1,11 +1,13 @@
 // The scene: the pen, the yard and everyone in them.
 import ../game
 import ../hand
+import ../moods
 import ../rules/piglet { Piglet }
 import ../rules/pose { Pose }
 import ./actor { Actor }
 import ./geometry { Point, cells_path }
 import ./layout { Layout }
+import ./marks { Marks, Snores }
 import ./pen { Pen }
 
 live frame = Layout(game.puzzle.answer.pen, game.litter.size)
@@ -48,6 +50,7 @@ pub view Stage() {
       stall = game.litter.find(piglet) else continue
       <Actor piglet={piglet} stall={@frame.stalls[stall]} on.pointerdown={@pressed = piglet}/>
     }
+    if moods.is_asleep { <Snores/> } else { <Marks/> }
   </svg>
 }
 

@@ -1,0 +1,40 @@
+.marks, .snore { pointer-events: none; }
+path { fill: none; stroke-linecap: round; stroke-linejoin: round; }
+
+.anatomy-casing { stroke: #2c1718; stroke-width: 6.5; opacity: 0.7; }
+.anatomy { stroke: var(--part); stroke-width: 3.5; }
+
+.heart { fill: #f0508a; stroke: white; stroke-width: 2; animation: pop 0.35s ease-out; }
+.ember { fill: #ff9d1f; stroke: #fff3d0; stroke-width: 2; animation: pop 0.35s ease-out; }
+.flame { fill: #f4491e; stroke: #ffe9a8; stroke-width: 2.5; }
+.casing { stroke: white; stroke-width: 8.5; }
+.core { stroke: #e01f1f; stroke-width: 4.5; }
+.cold .core { stroke: #2c86e0; stroke-width: 3; }
+.flame, .casing, .core { animation: throb 0.35s ease-in-out infinite alternate; }
+
+.daydream { animation: bob 1.2s ease-in-out infinite alternate; }
+.daydream circle { fill: white; stroke: #c22f28; stroke-width: 2; }
+
+.snore text {
+  font: italic 700 34px var(--font-heading);
+  fill: white;
+  stroke: #39407a;
+  stroke-width: 4;
+  paint-order: stroke;
+  opacity: 0;
+  animation: drift 3.6s linear infinite;
+}
+
+@keyframes pop { from { scale: 0; } 70% { scale: 1.5; } }
+@keyframes throb { from { scale: 0.9; } to { scale: 1.08; } }
+@keyframes bob { to { translate: 0 -5px; } }
+
+@keyframes drift {
+  from { translate: 10px -20px; scale: 0.4; }
+  20%, 70% { opacity: 1; }
+  to { translate: 50px -105px; scale: 1.3; }
+}
+
+@media (prefers-reduced-motion: reduce) {
+  .snore text:first-child { opacity: 1; translate: 20px -35px; }
+}

@@ -1,0 +1,100 @@
+// What's drawn over the heap, to show how it feels.
+import ../game
+import ../hand
+import ../moods
+import ../rules/feeling { Feeling, feelings }
+import ../rules/piglet { Piglet }
+import ../rules/pose { Part, Pose }
+import ../rules/wish { Wish }
+import ./figure { Face }
+import ./geometry { angle, center, edges_path, midpoint }
+
+const heart = "M0 8 C-16 -3 -6 -13 0 -5 C6 -13 16 -3 0 8Z"
+const zigzag = "M0 -22 L6 -15 L-6 -5 L6 5 L-6 15 L0 22"
+
+const flame =
+  "M1 -15 C3 -6 11 -3 10 4 A10 9 0 0 1 -10 4 C-10 -1 -7 -4 -5 -7 L-3 -3 C-1 -6 -3 -10 1 -15Z"
+
+const snowflake = "M0 -10 V10 M-8.7 -5 L8.7 5 M-8.7 5 L8.7 -5"
+
+pub view Marks() {
+  <g class="marks">
+    if hand.heap.lying(game.selected) is some(pose) { <Anatomy pose={pose}/> }
+    for i, wish in game.puzzle.wishes key i { <WishMarks wish={wish}/> }
+  </g>
+}
+
+// Outlines a piglet's cells, with a color for each part of its body.
+pub view Anatomy(pose: Pose) {
+  <path class="anatomy-casing" d={edges_path(Part.all.flat_map(part => pose.edges(part)))}/>
+  for part in Part.all {
+    <path class="anatomy part-{part.name}" d={edges_path(pose.edges(part))}/>
+  }
+}
+
+view WishMarks(wish: Wish) {
+  live felt = feelings(wish, hand.heap)
+
+  <g class="felt-by-{wish.owner.name}">
+    if wish.want is :about(bond, other) and bond.is_fond {
+      // One heart is enough, however long the contact is.
+      if @felt.get(@felt.size / 2) is some(feeling) {
+        <g transform="translate({midpoint(feeling.edge).svg()})"><path class="heart" d={heart}/></g>
+      }
+      if wish.verdict(hand.heap) == :broken and hand.heap.lying(wish.owner) is some(pose) {
+        <Daydream pose={pose} about={other} place={longings_of(wish.owner).find(wish) else 0}/>
+      }
+    } else {
+      for i, feeling in @felt key i { <Mark feeling={feeling}/> }
+    }
+  </g>
+}
+
+fn longings_of(piglet: Piglet) -> List<Wish> {
+  moods.complaints.filter(
+    wish => wish.owner == piglet and wish.want is :about(bond, _) and bond.is_fond
+  )
+}
+
+view Mark(feeling: Feeling) {
+  // Warmth is marked just inside its edge, which shows whose back it's on.
+  live inset = if feeling.sensation == :chafed { 0.0 } else { 0.2 }
+  live place = midpoint(feeling.edge) * (1.0 - @inset) + center(feeling.edge.cell) * @inset
+
+  <g class="mark {feeling.sensation.name}" transform="translate({@place.svg()})">
+    match feeling.sensation {
+      :chafed => <g transform="rotate({angle(feeling.edge.direction)})"><Cased path={zigzag}/></g>
+      :cold => <Cased path={snowflake}/>
+      :hot => <path class="flame" d={flame}/>
+      :snug => <circle class="ember" r="5"/>
+    }
+  </g>
+}
+
+// A line with a pale border, so that it shows on any coat.
+view Cased(path: Str) {
+  <path class="casing" d={path}/>
+  <path class="core" d={path}/>
+}
+
+// A thought bubble that has the face of whoever is missed. A piglet may have several in a row.
+view Daydream(pose: Pose, about: Piglet, place: Int) {
+  <g transform="translate({center(pose.head()).svg()}) translate({34 - 46 * place} -52)">
+    <g class="daydream">
+      <circle cx={if place == 0 { -14 } else { 8 }} cy="27" r="5"/>
+      <circle r="22"/>
+      <g transform="scale(0.35) translate(-97 3)"><Face piglet={about} mood={:awake}/></g>
+    </g>
+  </g>
+}
+
+pub view Snores() {
+  for i, piglet in game.litter key i {
+    pose = hand.heap.lying(piglet) else continue
+    <g class="snore" transform="translate({center(pose.head()).svg()})">
+      for puff in 0..3 {
+        <text style.animation-delay="{i * 370 + puff * 1200}ms">"z"</text>
+      }
+    </g>
+  }
+}
