@@ -1,10 +1,12 @@
 // The game that's being played.
+import storage
 import extra/undo
 import ./rules/generate { generate }
 import ./rules/heap { Heap }
 import ./rules/level { Level }
 import ./rules/piglet { Piglet }
 import ./rules/pose { Pose }
+import ./rules/progress { Progress }
 
 pub var level = Level.night(1)
 pub var puzzle = generate(@level.recipe())
@@ -14,10 +16,14 @@ pub var history = undo.History<Heap>.new()
 
 pub live litter = @puzzle.answer.litter()
 
+live saved = storage.slot("piglets", Progress())
+pub live progress = @saved.value
+
 pub fn open(next: Level) {
   @level = next
   @puzzle = generate(next.recipe())
   @heap = @puzzle.answer.emptied()
+  @progress.restore(next, edit @heap)
   @selected = @litter[0]
   @history.clear()
 }
@@ -29,6 +35,7 @@ pub fn commit(take next: Heap) {
   if next == @heap { return }
   @history.record(@heap)
   @heap = next
+  save()
 }
 
 pub fn put_selected(target: Pose?) {
@@ -37,5 +44,15 @@ pub fn put_selected(target: Pose?) {
   commit(next)
 }
 
-pub fn undo_move() { @history.undo(edit @heap) }
-pub fn redo_move() { @history.redo(edit @heap) }
+pub fn undo_move() {
+  if @history.undo(edit @heap) { save() }
+}
+
+pub fn redo_move() {
+  if @history.redo(edit @heap) { save() }
+}
+
+fn save() {
+  (played, reached, is_solved) = (@level, @heap, @puzzle.is_solved_by(@heap))
+  @saved.change(it => it.record(played, reached, is_solved))
+}

@@ -18,7 +18,7 @@ task follow_address {
       toasts.show("That link doesn’t lead to a heap, so here’s another.")
     }
 
-    router.replace("?heap={Level.night(1).id()}")
+    router.replace("?heap={game.progress.level_to_resume().id()}")
   }
 }
 

@@ -28,5 +28,7 @@ small { display: block; color: #c4b09c; }
   font-weight: 700;
 }
 
+.finished .moon { background: #ffe39a; color: #3d2a22; box-shadow: 0 0 12px #ffe39a88; }
+
 .sizes { display: flex; gap: 0.5rem; }
 .sizes button { flex: 1; }

@@ -38,9 +38,12 @@ pub view Picker(on.close) {
 }
 
 view Choice(level: Level, badge: Str, on.choose) {
+  live is_finished = game.progress.has_finished(level)
+
   <button
     id="pick-{level.id()}"
     class="choice plain"
+    class.finished={@is_finished}
     aria-current={level == game.level}
     on.click={
       journey.go_to(level)
@@ -48,6 +51,11 @@ view Choice(level: Level, badge: Str, on.choose) {
     }
   >
     <span class="moon">{badge}</span>
-    <span>{level.title()} <small>"{level.recipe().piglets} piglets"</small></span>
+    <span>
+      {level.title()}
+      <small>
+        if @is_finished { "Fast asleep" } else { "{level.recipe().piglets} piglets" }
+      </small>
+    </span>
   </button>
 }

@@ -1,0 +1,38 @@
+import test_tabs { css, open_blank_tab, open_tab }
+import ./player { finish_first_night }
+
+with test_tabs
+
+test "a reload keeps the heap, including what was undone" {
+  tab = open_tab("/")
+  finish_first_night(tab)
+  tab.click("Undo")
+  tab.reload()
+  expect tab.texts(css(".actor.lying")) == ["Truffle"]
+}
+
+test "a finished night is ticked off, and the next visit starts after it" {
+  tab = open_tab("/")
+  finish_first_night(tab)
+  tab.click("All out")
+  tab.visit("/")
+  expect tab.address() == "/?heap=night-2"
+  tab.click("Nights")
+  expect tab.texts(css(".choice.finished")) == ["1 Two’s company Fast asleep"]
+}
+
+test "two tabs keep each other's progress" {
+  (one, other) = (open_tab("/?heap=night-1"), open_tab("/?heap=night-5"))
+  finish_first_night(one)
+  other.click("Put in")
+  one.reload()
+  other.reload()
+  expect one.count(css(".snore")) == 2 and other.texts(css(".actor.lying")) == ["Biscuit"]
+}
+
+test "a save that can't be read starts a new game" {
+  tab = open_blank_tab()
+  tab.store(:local, "piglets", "oink")
+  tab.visit("/")
+  expect tab.count(css(".actor.outside")) == 2
+}

@@ -1,0 +1,68 @@
+// What's remembered between visits.
+import json { Json }
+import ./heap { Heap }
+import ./hex { Cell, Direction }
+import ./level { Level, last_night }
+import ./piglet { Piglet }
+import ./pose { Pose }
+
+// Strays are endless, so only the heaps that were most recently touched are kept.
+const heaps_kept = 50
+
+data SavedPiglet { name: Text, q: i32, r: i32, facing: Direction, is_curled: Bool, is_rolled: Bool }
+SavedPiglet is Json
+
+data SavedHeap { level: Text, piglets: List<SavedPiglet> }
+SavedHeap is Json
+
+// The latest heap is last.
+pub type Progress { finished: List<Text> = [], heaps: List<SavedHeap> = [] }
+pub Progress is Json
+
+pub fn Progress.new() -> Progress { Progress {} }
+
+pub fn Progress.has_finished(self, level: Level) -> Bool { @finished.has(level.id()) }
+
+pub fn Progress.record(edit self, level: Level, heap: Heap, is_solved: Bool) {
+  // A level that has been finished stays finished, even if its heap is woken again.
+  claim every id in old @finished { @finished.has(id) }
+
+  id = level.id()
+  if is_solved and not @finished.has(id) { @finished.push(id) }
+  @heaps.retain(saved => saved.level != id)
+  @heaps.push(SavedHeap { level: id, piglets: saved_piglets(heap) })
+  if @heaps.size > heaps_kept { _ = @heaps.remove(0) }
+}
+
+// Those that are lying come first, so that they get their cells back ahead of any clamberers.
+fn saved_piglets(heap: Heap) -> List<SavedPiglet> {
+  heap.litter().sorted_by(piglet => heap.lying(piglet) is none).filter_map(piglet => {
+    Pose { waist, facing, is_curled, is_rolled } = try heap.spot(piglet).pose()
+    SavedPiglet { name: piglet.name, q: waist.q, r: waist.r, facing, is_curled, is_rolled }
+  })
+}
+
+// The piglets are put back by ordinary moves, so nothing that was saved can break a heap's rules.
+pub fn Progress.restore(self, level: Level, edit heap: Heap) {
+  saved = @heaps.first_where(saved => saved.level == level.id()) else return
+  for SavedPiglet { name, q, r, facing, is_curled, is_rolled } in saved.piglets {
+    piglet = Piglet.from_name(name) else continue
+    waist = Cell { q, r }
+    if heap.spots.has(piglet) and heap.pen.has(waist) {
+      heap.put(piglet, Pose { waist, facing, is_curled, is_rolled })
+    }
+  }
+}
+
+// Where someone who comes back begins: where they broke off, or at the first unfinished night.
+pub fn Progress.level_to_resume(self) -> Level {
+  if Level.from_id(@heaps.last()?.level else "") is some(latest) and not @has_finished(latest) {
+    return latest
+  }
+
+  for night in 1..last_night {
+    if not @has_finished(:night(night)) { return :night(night) }
+  }
+
+  :night(last_night)
+}

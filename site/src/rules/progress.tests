@@ -1,0 +1,32 @@
+import ./samples { eastward, empty_pen }
+
+test "a heap comes back as it was, with the same piglet on top" {
+  var heap = empty_pen(), progress = Progress(), restored = empty_pen()
+  heap.put(:dot, eastward(0, 0).turn(2).roll())
+  heap.put(:clover, eastward(1, 0).roll().curl().turn(3))
+  expect heap.spot(:clover) is :clambering(_)
+  progress.record(:night(1), heap, false)
+  progress.restore(:night(2), edit restored)
+  expect restored == empty_pen()
+  progress.restore(:night(1), edit restored)
+  expect restored == heap
+}
+
+test "saved piglets that don't belong in this pen are left out" {
+  var foreign = Heap([Cell { q: 90 }], [:fig, :pip]), progress = Progress(), restored = empty_pen()
+  foreign.put(:fig, eastward(0, 0))
+  foreign.put(:pip, eastward(90, 0))
+  progress.record(:night(1), foreign, false)
+  progress.restore(:night(1), edit restored)
+  expect restored == empty_pen()
+}
+
+test "play resumes at an unfinished heap, or else at the first unfinished night" {
+  var progress = Progress()
+  expect progress.level_to_resume() == :night(1)
+  progress.record(:night(1), empty_pen(), true)
+  progress.record(:night(7), empty_pen(), false)
+  expect progress.level_to_resume() == :night(7)
+  for seed in 0..60 { progress.record(:strays(3, seed), empty_pen(), true) }
+  expect progress.level_to_resume() == :night(2) and progress.heaps.size == 50
+}
