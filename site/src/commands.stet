@@ -1,9 +1,19 @@
 // The things that a button can ask for.
 import ./game
 import ./hand
+import ./moods
 import ./rules/placing
 
-pub type Command = turn_left | turn_right | curl | roll | in_or_out | undo | redo | start_over
+pub type Command =
+  | turn_left
+  | turn_right
+  | curl
+  | roll
+  | in_or_out
+  | undo
+  | redo
+  | start_over
+  | hint
 
 pub live is_selected_outside = game.heap.spot(game.selected) is :outside
 
@@ -14,6 +24,7 @@ pub fn is_available(command: Command) -> Bool {
     :undo => game.history.can_undo()
     :redo => game.history.can_redo()
     :start_over => game.heap != game.heap.emptied()
+    :hint => not moods.is_asleep
   }
 }
 
@@ -29,6 +40,7 @@ pub fn run(command: Command) {
     :undo => game.undo_move()
     :redo => game.redo_move()
     :start_over => game.commit(game.heap.emptied())
+    :hint => game.take_hint()
   }
 }
 

@@ -3,6 +3,7 @@ import storage
 import extra/undo
 import ./rules/generate { generate }
 import ./rules/heap { Heap }
+import ./rules/hint { Hint }
 import ./rules/level { Level }
 import ./rules/piglet { Piglet }
 import ./rules/pose { Pose }
@@ -13,8 +14,16 @@ pub var puzzle = generate(@level.recipe())
 pub var heap = @puzzle.answer.emptied()
 pub var selected = @heap.litter()[0]
 pub var history = undo.History<Heap>.new()
+var last_hint: Hint? = none
 
 pub live litter = @puzzle.answer.litter()
+
+// The piglet that a hint moved, until the heap changes again.
+pub live tucked_in: Piglet? = if @last_hint is some(given) and given.heap == @heap {
+  given.moved
+} else {
+  none
+}
 
 live saved = storage.slot("piglets", Progress())
 pub live progress = @saved.value
@@ -25,6 +34,7 @@ pub fn open(next: Level) {
   @heap = @puzzle.answer.emptied()
   @progress.restore(next, edit @heap)
   @selected = @litter[0]
+  @last_hint = none
   @history.clear()
 }
 
@@ -42,6 +52,13 @@ pub fn put_selected(target: Pose?) {
   var next = @heap
   next.put(@selected, target)
   commit(next)
+}
+
+pub fn take_hint() {
+  given = hint.hint(@puzzle, @heap, @last_hint?.plan else @puzzle.answer) else return
+  @selected = given.moved
+  commit(given.heap)
+  @last_hint = given
 }
 
 pub fn undo_move() {

@@ -27,6 +27,8 @@ pub view Caption() {
         <button class="primary" on.click={journey.go_on()}>
           if journey.next_night is none { "Another litter" } else { "Next night" }
         </button>
+      } else if game.tucked_in is some(piglet) {
+        "Mum nudges {piglet.label} into a good spot."
       } else if @clamberer is some(piglet) {
         "{piglet.label} can’t lie down there. Turn, curl or move until there’s room."
       } else if @loudest is some(wish) {
