@@ -1,5 +1,7 @@
 import widgets/toasts
+import widgets/tooltips
 import ./game
+import ./keys
 import ./moods
 import ./panels/caption { Caption }
 import ./panels/cards { Cards }
@@ -9,7 +11,7 @@ import ./scene/backdrop { Backdrop }
 import ./scene/stage { Stage }
 
 view Page() {
-  <div class="barn dark">
+  <div class="barn dark" on.keydown={keys.press(event)}>
     <Backdrop is_dark={moods.is_asleep}/>
     <Masthead/>
     <main key={game.level.id()}>
@@ -21,5 +23,6 @@ view Page() {
       <Cards/>
     </main>
     <toasts.ToastList/>
+    <tooltips.Tooltips delay={700ms}/>
   </div>
 }

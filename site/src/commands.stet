@@ -1,8 +1,8 @@
-// The things that a button can ask for.
+// The things that a button or a key can ask for.
 import ./game
 import ./hand
 import ./moods
-import ./rules/placing
+import ./rules/placing { Arrow }
 
 pub type Command =
   | turn_left
@@ -14,13 +14,16 @@ pub type Command =
   | redo
   | start_over
   | hint
+  | next_piglet
+  | slide(Arrow)
+  | let_go
 
 pub live is_selected_outside = game.heap.spot(game.selected) is :outside
 
 pub fn is_available(command: Command) -> Bool {
   match command {
     :turn_left | :turn_right | :curl | :roll => not @is_selected_outside or hand.carried is not none
-    :in_or_out => true
+    :in_or_out | :next_piglet | :slide(_) | :let_go => true
     :undo => game.history.can_undo()
     :redo => game.history.can_redo()
     :start_over => game.heap != game.heap.emptied()
@@ -41,7 +44,21 @@ pub fn run(command: Command) {
     :redo => game.redo_move()
     :start_over => game.commit(game.heap.emptied())
     :hint => game.take_hint()
+    :next_piglet => select_next()
+    :slide(arrow) => slide(arrow)
+    :let_go => {}
   }
+}
+
+fn select_next() {
+  position = game.litter.find(game.selected) else panic("the selected piglet isn't in the litter")
+  game.select(game.litter[(position + 1) % game.litter.size])
+}
+
+fn slide(arrow: Arrow) {
+  pose = game.heap.spot(game.selected).pose() else return send_in()
+  cell = placing.cell_toward(pose.waist, arrow)
+  if game.heap.pen.has(cell) { game.put_selected(pose.at(cell)) }
 }
 
 fn send_in() {

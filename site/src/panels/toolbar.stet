@@ -2,6 +2,7 @@
 import icons { Icon }
 import ../commands { Command }
 import ../game
+import ../keys
 
 pub view Toolbar() {
   live is_curled = game.heap.spot(game.selected).pose()?.is_curled else false
@@ -36,8 +37,17 @@ pub view Toolbar() {
 }
 
 view Tool(command: Command, label: Str, children: view()) {
+  live binding = keys.binding_of(command)
+  live letter: Text? = if @binding is some(bound) and bound.keys.size == 1 {
+    bound.keys.upper_ascii()
+  } else {
+    none
+  }
+
   <button
     class="tool ghost"
+    data-tip={@binding?.label}
+    data-tip-keys={@letter}
     disabled={not commands.is_available(command)}
     on.click={commands.run(command)}
   >

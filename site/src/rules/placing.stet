@@ -52,3 +52,16 @@ pub fn along(trail: [Cell], before: Pose) -> Pose? {
   choices = poses_at(waist).filter(pose => pose.head() == head and pose.rump() == rump)
   choices.min_by(pose => pose.is_rolled != before.is_rolled)
 }
+
+pub type Arrow = left | right | up | down
+
+// No cell is straight above another, so up and down zigzag.
+pub fn cell_toward(cell: Cell, arrow: Arrow) -> Cell {
+  leans_east = cell.r % 2 == 0
+  cell.step(match arrow {
+    :right => 0
+    :left => 3
+    :down => if leans_east { 1 } else { 2 }
+    :up => if leans_east { 5 } else { 4 }
+  })
+}

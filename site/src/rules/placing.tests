@@ -35,3 +35,9 @@ test "a trail slithers on, backs up and cuts sharp corners" {
   expect trail_through([(0, 0), (1, 0), (0, 1)]) == [Cell {}, Cell { r: 1 }]
   expect along(trail_through([(0, 0), (1, 0)]), Pose {}) is none
 }
+
+test "up undoes down, and two steps down go straight down" (q: i8, r: i8) {
+  cell = Cell { q, r }
+  expect cell_toward(cell_toward(cell, :down), :up) == cell
+  expect cell_toward(cell_toward(cell, :down), :down) == Cell { q: cell.q - 1, r: cell.r + 2 }
+}
