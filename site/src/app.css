@@ -11,3 +11,4 @@ main {
 
 .play { display: flex; flex: 1; flex-direction: column; gap: 0.5rem; min-width: 0; max-width: max(105dvh, 44rem); }
 .scene { position: relative; flex: 1; min-height: 0; }
+aside { display: flex; flex-direction: column; justify-content: center; min-height: 0; }

@@ -5,6 +5,7 @@ import ./keys
 import ./moods
 import ./panels/caption { Caption }
 import ./panels/cards { Cards }
+import ./panels/legend { Legend }
 import ./panels/masthead { Masthead }
 import ./panels/toolbar { Toolbar }
 import ./scene/backdrop { Backdrop }
@@ -20,7 +21,10 @@ view Page() {
         <div class="scene"><Stage/></div>
         <Toolbar/>
       </section>
-      <Cards/>
+      <aside>
+        <Cards/>
+        <Legend/>
+      </aside>
     </main>
     <toasts.ToastList/>
     <tooltips.Tooltips delay={700ms}/>

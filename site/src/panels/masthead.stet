@@ -1,10 +1,12 @@
 // The bar along the top, and the dialogs that it opens.
 import icons { Icon }
 import ../scene/figure { Portrait }
+import ./help { Help }
 import ./picker { Picker }
 
 pub view Masthead() {
   var is_picking = false
+  var is_reading = false
 
   <header>
     <Portrait piglet={:clover} mood={:content}/>
@@ -13,6 +15,11 @@ pub view Masthead() {
       <Icon name={icons.moon_star}/>
       <span class="wide-only">"Nights"</span>
     </button>
+    <button class="ghost" aria-label="How to play" on.click={@is_reading = true}>
+      <Icon name={icons.book_open}/>
+      <span class="wide-only">"How to play"</span>
+    </button>
   </header>
+  if @is_reading { <Help on.close={@is_reading = false}/> }
   if @is_picking { <Picker on.close={@is_picking = false}/> }
 }

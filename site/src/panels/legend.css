@@ -1,0 +1,3 @@
+.legend { display: flex; justify-content: center; gap: 0.9rem; margin: 0.4rem 0; color: #e3cfb8; font-size: 0.8rem; }
+span { display: flex; align-items: center; gap: 0.35rem; }
+span::before { content: ""; width: 1rem; height: 4px; border-radius: 2px; background: var(--part); }
