@@ -8,6 +8,7 @@ import ./rules/level { Level }
 import ./rules/piglet { Piglet }
 import ./rules/pose { Pose }
 import ./rules/progress { Progress }
+import ./sound
 
 pub var level = Level.night(1)
 pub var puzzle = generate(@level.recipe())
@@ -43,9 +44,14 @@ pub fn select(piglet: Piglet) { @selected = piglet }
 // Every move comes through here, as one step that can be undone.
 pub fn commit(take next: Heap) {
   if next == @heap { return }
+  sound.respond(if breaks_another_wish(next) { :squeal } else { :grunt })
   @history.record(@heap)
   @heap = next
   save()
+}
+
+fn breaks_another_wish(next: Heap) -> Bool {
+  @puzzle.broken_wishes(next).any(wish => wish.verdict(@heap) != :broken)
 }
 
 pub fn put_selected(target: Pose?) {

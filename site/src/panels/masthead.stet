@@ -1,6 +1,7 @@
 // The bar along the top, and the dialogs that it opens.
 import icons { Icon }
 import ../scene/figure { Portrait }
+import ../sound
 import ./help { Help }
 import ./picker { Picker }
 
@@ -18,6 +19,9 @@ pub view Masthead() {
     <button class="ghost" aria-label="How to play" on.click={@is_reading = true}>
       <Icon name={icons.book_open}/>
       <span class="wide-only">"How to play"</span>
+    </button>
+    <button class="ghost" aria-label="Sound" aria-pressed={sound.is_on} on.click={sound.toggle()}>
+      <Icon name={if sound.is_on { icons.volume_2 } else { icons.volume_x }}/>
     </button>
   </header>
   if @is_reading { <Help on.close={@is_reading = false}/> }
