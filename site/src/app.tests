@@ -14,3 +14,17 @@ test "the help explains each kind of wish" {
   tab.click("Close")
   expect not tab.is_visible("Head on Pip’s belly")
 }
+
+test "on a phone, the largest litter's controls fit, and the chosen card comes into view" {
+  tab = open_tab("/?heap=night-12")
+  tab.resize(360, 700)
+  expect not tab.overflows_horizontally(css("header, main, .toolbar, .cards"))
+  for _ in 0..7 { tab.press("n") }
+  card = tab.bounding_box(css(".wish-card:last-child"))
+  expect card.y + card.height <= 700.0 and tab.bounding_box(css(".stage")).height >= 240.0
+}
+
+test "no run of clicks, keys and reloads breaks the page" {
+  set_time_limit(120s)
+  open_tab("/?heap=night-6").run_random_steps(60)
+}

@@ -20,3 +20,13 @@ h2 { color: #fff3dc; font: 700 2rem/1.2 var(--font-heading); }
 
 .complaint { padding: 0.3em 0.9em; border-radius: 1em; background: #fffaee; color: #3d2a22; }
 b { color: var(--kerchief); }
+
+@media (max-width: 600px), (max-height: 500px) {
+  .tally { font-size: 0.62rem; }
+  h2 { font-size: 1.3rem; }
+  .message { font-size: 0.85rem; }
+}
+
+@media (max-height: 500px) {
+  h2 { display: none; }
+}

@@ -7,6 +7,7 @@ ul { margin: 0; padding: 0; list-style: none; }
   width: 20rem;
   padding: 0.5rem;
   overflow-y: auto;
+  scroll-padding: 0.5rem;
 }
 
 .wish-card {
@@ -56,9 +57,32 @@ small { color: inherit; font-size: inherit; white-space: nowrap; }
 .broken { color: #a51f1a; }
 
 /* A large litter gets two columns, where there's room. */
-@media (min-width: 1100px) {
+@media (orientation: landscape) and (min-width: 1100px) {
   .cards:has(> :nth-child(6)) { grid-template-columns: 1fr 1fr; width: 29rem; }
   .cards:has(> :nth-child(6)) .wish-card { align-items: center; }
   .cards:has(> :nth-child(6)) :global(.portrait) { grid-row: 1; width: 2.6rem; height: 2.6rem; }
   .cards:has(> :nth-child(6)) ul { grid-column: span 2; align-self: start; }
+}
+
+@media (orientation: portrait) {
+  .cards { grid-template-columns: repeat(auto-fit, minmax(min(15rem, 45%), 1fr)); width: auto; }
+
+  /* The fade shows that there are more cards below. */
+  .cards:has(> :nth-child(5)) {
+    padding-bottom: 1.5rem;
+    scroll-padding-bottom: 1.5rem;
+    mask-image: linear-gradient(to top, transparent, black 1.75rem);
+  }
+}
+
+@media (max-width: 600px), (max-height: 500px) {
+  .wish-card { align-items: center; gap: 0 0.3rem; padding: 0.25rem 0.45rem 0.4rem; }
+  .wish-card :global(.portrait) { grid-row: 1; width: 1.7rem; height: 1.7rem; }
+  .wish-card ul { grid-column: span 2; align-self: start; }
+  button { font-size: 1rem; }
+  .wish, .easygoing { font-size: 0.75rem; }
+}
+
+@media (orientation: landscape) and (max-height: 500px) {
+  .cards { width: 15rem; }
 }

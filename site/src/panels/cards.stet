@@ -9,6 +9,12 @@ import ../scene/figure { Portrait }
 import ./words
 
 pub view Cards() {
+  task show_selected {
+    restart on game.selected
+
+    Window.scroll_into_view("card-{game.selected.name}")
+  }
+
   <ul class="cards" aria-label="Wishes">
     for piglet in game.litter { <Card piglet={piglet}/> }
   </ul>
