@@ -5,6 +5,7 @@
 .choice {
   display: flex;
   align-items: center;
+  justify-content: start;
   gap: 0.6rem;
   padding: 0.55rem 0.6rem;
   border-radius: 12px;

@@ -4,6 +4,7 @@ pub view Backdrop(is_dark: Bool) {
     <div class="lamplight"></div>
     <div class="moonlight"></div>
     <svg class="lantern" viewBox="-50 -70 100 140">
+      <ellipse cy="51" rx="40" ry="8" opacity="0.3"/>
       <path class="wire" d="M-20 -34 C-34 -74 34 -74 20 -34"/>
       <path class="glass" d="M-15 -26 C-36 0 -28 26 -16 36 H16 C28 26 36 0 15 -26Z"/>
       <path class="wick" d="M0 -8 C14 12 11 28 0 28 C-11 28 -14 12 0 -8Z"/>

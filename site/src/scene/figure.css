@@ -11,7 +11,7 @@ path { stroke-linecap: round; stroke-linejoin: round; }
 .trotter { fill: #6e4540; stroke: var(--outline); stroke-width: 2.5; }
 .pupil { fill: #2c1718; }
 .glint { fill: white; }
-.tail { fill: none; stroke: color-mix(in srgb, var(--shade) 70%, var(--outline)); stroke-width: 5; }
+.tail { fill: none; stroke: color-mix(in srgb, var(--skin) 80%, var(--outline)); stroke-width: 5; }
 .sheen { fill: none; stroke: white; stroke-width: 6; opacity: 0.25; }
 .crease { fill: none; stroke: var(--outline); stroke-width: 2.5; opacity: 0.3; }
 .nostrils { stroke: #8c3b47; stroke-width: 5; }

@@ -8,7 +8,7 @@ pub const yard_scale = 0.5
 const margin = 90.0
 const stall_width = 165.0
 const stall_height = 88.0
-const stalls_per_row = 4
+const stalls_per_row = 5
 
 pub data Layout { corner: Point, size: Point, stalls: List<Point> }
 

@@ -13,6 +13,7 @@ test "a pixel is found in the scene, whether the element is too wide or too tall
   expect layout.point_at(Point { y: 225.0 }, Point { x: 100.0, y: 500.0 }) == layout.corner
 }
 
-test "five piglets wait in a row of three and a row of two" {
-  expect Layout([Cell {}], 5).stalls.map(stall => stall.x) == [-165.0, 0.0, 165.0, -82.5, 82.5]
+test "seven piglets wait in a row of four and a row of three" {
+  expect Layout([Cell {}], 7).stalls.map(stall => stall.x)
+    == [-247.5, -82.5, 82.5, 247.5, -165.0, 0.0, 165.0]
 }

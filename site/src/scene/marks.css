@@ -16,25 +16,25 @@ path { fill: none; stroke-linecap: round; stroke-linejoin: round; }
 .daydream circle { fill: white; stroke: #c22f28; stroke-width: 2; }
 
 .snore text {
-  font: italic 700 34px var(--font-heading);
+  font: italic 700 40px var(--font-heading);
   fill: white;
   stroke: #39407a;
   stroke-width: 4;
   paint-order: stroke;
-  opacity: 0;
   animation: drift 3.6s linear infinite;
 }
+
+/* These are their places if nothing is animated. */
+.snore text:nth-child(1) { translate: 18px -38px; scale: 0.6; }
+.snore text:nth-child(2) { translate: 31px -54px; scale: 0.85; }
+.snore text:nth-child(3) { translate: 46px -76px; scale: 1.15; }
 
 @keyframes pop { from { scale: 0; } 70% { scale: 1.5; } }
 @keyframes throb { from { scale: 0.9; } to { scale: 1.08; } }
 @keyframes bob { to { translate: 0 -5px; } }
 
 @keyframes drift {
-  from { translate: 10px -20px; scale: 0.4; }
+  from { translate: 10px -20px; scale: 0.4; opacity: 0; }
   20%, 70% { opacity: 1; }
-  to { translate: 50px -105px; scale: 1.3; }
-}
-
-@media (prefers-reduced-motion: reduce) {
-  .snore text:first-child { opacity: 1; translate: 20px -35px; }
+  to { translate: 50px -105px; scale: 1.3; opacity: 0; }
 }

@@ -93,7 +93,7 @@ pub view Snores() {
     pose = hand.heap.lying(piglet) else continue
     <g class="snore" transform="translate({center(pose.head()).svg()})">
       for puff in 0..3 {
-        <text style.animation-delay="{i * 370 + puff * 1200}ms">"z"</text>
+        <text style.animation-delay="{-370 * i - 1200 * puff}ms">"z"</text>
       }
     </g>
   }

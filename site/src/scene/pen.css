@@ -6,7 +6,7 @@ path { fill: none; stroke-linecap: round; stroke-linejoin: round; }
 .spilled { stroke: #c79a48; opacity: 0.3; }
 .shaded { stroke: #c2923a; }
 .pale { stroke: #f0cd7a; }
-.grid { stroke: #8a5f22; stroke-width: 2; opacity: 0.6; }
+.grid { stroke: #8a5f22; stroke-width: 2.5; opacity: 0.75; }
 
 .rails { stroke: #5c3a20; stroke-width: 11; }
 .rails.shadow { stroke: #1a0f0a; stroke-width: 18; opacity: 0.25; translate: 0 4px; }

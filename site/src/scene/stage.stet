@@ -36,6 +36,7 @@ pub view Stage() {
 
   <svg
     class="stage"
+    class.hushed={moods.is_asleep}
     viewBox={@frame.view_box()}
     role="img"
     aria-label="The pen"
