@@ -1,5 +1,11 @@
 type SpareCells = Int where 0 <= it <= 5
 
+fn is_one_piece(pen: [Cell]) -> Bool {
+  var reached: List<Cell> = [pen[0]]
+  for _ in pen { reached += ring_round(reached).filter(cell => pen.has(cell)) }
+  reached.size == pen.size
+}
+
 test "every seed makes a puzzle that its own heap solves" (
   seed: Int,
   piglets: LitterSize,
@@ -9,6 +15,7 @@ test "every seed makes a puzzle that its own heap solves" (
   puzzle = generate(Recipe { seed, piglets, spare_cells, wishes_each: 3 })
   expect puzzle.answer.litter().size == piglets
   expect Set.of(puzzle.answer.pen).size == 3 * piglets + spare_cells
+  expect is_one_piece(puzzle.answer.pen)
   expect puzzle.is_solved_by(puzzle.answer) and not puzzle.is_solved_by(puzzle.answer.emptied())
   expect Set.of(puzzle.wishes).size == puzzle.wishes.size
   expect puzzle.wishes.count(wants_a_bare_back) <= 1

@@ -23,7 +23,9 @@ pub type Heap { pub readonly pen: List<Cell>, pub readonly spots: Map<Piglet, Sp
   }
   claim every piglet, spot in @spots {
     every other, theirs in @spots {
-      if piglet != other and spot is :lying(pose) { not theirs.blocks(pose) }
+      if piglet != other and spot is :lying(pose) and theirs is :lying(next) {
+        not next.overlaps(pose)
+      }
     }
   }
 
@@ -42,7 +44,11 @@ pub fn Heap.lying(self, piglet: Piglet) -> Pose? {
   if @spot(piglet) is :lying(pose) { pose } else { none }
 }
 
-pub fn Heap.is_full(self) -> Bool { @spots.all((_, spot) => spot is :lying(_)) }
+pub fn Heap.is_full(self) -> Bool {
+  claim result == every piglet, _ in @spots { @lying(piglet) is not none }
+
+  @spots.all((_, spot) => spot is :lying(_))
+}
 
 pub fn Heap.is_covered(self, cell: Cell) -> Bool {
   claim result == any piglet: Piglet { @lying(piglet) is some(pose) and pose.covers(cell) }
@@ -62,6 +68,12 @@ pub fn Heap.warmth(self, pose: Pose) -> Int {
 }
 
 pub fn Heap.has_room(self, piglet: Piglet, pose: Pose) -> Bool {
+  spec is_clear = every other: Piglet {
+    if other != piglet and @lying(other) is some(theirs) { not theirs.overlaps(pose) }
+  }
+
+  claim result == (pose.is_within(@pen) and is_clear)
+
   pose.is_within(@pen) and @spots.all((other, spot) => other == piglet or not spot.blocks(pose))
 }
 
