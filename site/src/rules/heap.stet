@@ -93,8 +93,13 @@ pub fn Heap.put(edit self, piglet: Piglet, target: Pose?) {
   }
 
   @spots[piglet] = if target is some(pose) { :clambering(pose) } else { :outside }
+  prove if target is some(pose) and old @has_room(piglet, pose) { @has_room(piglet, pose) }
   @settle(piglet)
-  for other in Piglet.all { @settle(other) }
+  for other in Piglet.all {
+    invariant if target is some(pose) and old @has_room(piglet, pose) { @lying(piglet) == pose }
+
+    @settle(other)
+  }
 }
 
 fn Heap.settle(edit self, piglet: Piglet) {
