@@ -35,7 +35,9 @@ pub fn drawn(tab: BrowserTab, name: Str) -> Text {
   state = states.filter(word => tab.count(css("{actor}.{word}")) == 1).join(" ")
   if state == "outside" { return state }
 
-  place = styled(tab, actor, "translate: ").cut(';').0
+  // The browser leaves out a y of zero.
+  offset = styled(tab, actor, "translate: ").cut(';').0
+  place = if offset.has(' ') { "{offset}" } else { "{offset} 0px" }
   matrix = styled(tab, "{actor} .turning", "matrix(")
     .split(',')
     .list()
