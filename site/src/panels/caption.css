@@ -30,3 +30,8 @@ b { color: var(--kerchief); }
 @media (max-height: 500px) {
   h2 { display: none; }
 }
+
+/* This keeps a long line clear of the lantern. */
+@media (min-width: 1001px) {
+  .message { padding-inline: 5.5rem; text-wrap: balance; }
+}
