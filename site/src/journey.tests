@@ -31,6 +31,24 @@ test "a friend who's sent the address of some strays gets the same puzzle" {
   expect friend.texts(css(".wish-card")) == tab.texts(css(".wish-card"))
 }
 
+// The rules' own tests run as native code, so these check that the browser draws the same lots.
+test "an address leads to the cards that it always has, even with the largest seed" {
+  tab = open_tab("/?heap=strays-3-9223372036854775807")
+  expect tab.texts(css(".wish-card")) == [
+    "Clover Don’t touch Biscuit Nobody on my back",
+    "Biscuit Touch Pip",
+    "Pip Exactly 4 back edges warm Head on Clover’s belly",
+  ]
+  tab.visit("/?heap=day-9999-12-31")
+  expect tab.texts(css(".wish-card")) == [
+    "Mabel Touch Biscuit Touch Otis Don’t touch Fig",
+    "Otis Nobody on my back Touch Fig",
+    "Fig Avoid Dot’s snout Head on Dot’s belly Touch Biscuit",
+    "Biscuit Don’t touch Otis Avoid Fig’s snout Avoid Dot’s snout",
+    "Dot Head on Otis’s belly Exactly 5 back edges warm Avoid Otis’s snout",
+  ]
+}
+
 test "the daily heap goes by the player's own date" {
   tab = open_blank_tab()
   tab.set_time_zone("Pacific/Honolulu")
