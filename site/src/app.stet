@@ -10,6 +10,9 @@ import ./panels/masthead { Masthead }
 import ./panels/toolbar { Toolbar }
 import ./scene/backdrop { Backdrop }
 import ./scene/stage { Stage }
+import ./speaker { Speaker, WebAudio }
+
+with Speaker = WebAudio {}
 
 view Page() {
   <div class="barn dark" on.keydown={keys.press(event)}>

@@ -1,23 +1,12 @@
-// Grunts, squeals and snores. Each is a buzz that's shaped by a filter, as a voice is by a throat.
-import browser
+// When the piglets are heard.
 import storage
 import ./moods
+import ./speaker { Noise, Speaker }
 
 const breaths = 6
 
-// The buzz slides from one pitch to another. The pitches and the throat are in hertz.
-pub table Noise | from: F64 | to: F64 | throat: F64 | seconds: F64 | volume: F64 {
-  grunt         | 150.0     | 85.0    | 520.0       | 0.16         | 0.35
-  squeal        | 620.0     | 980.0   | 1500.0      | 0.22         | 0.1
-  snore         | 24.0      | 40.0    | 330.0       | 1.3          | 0.6
-  whistle       | 700.0     | 430.0   | 520.0       | 1.1          | 0.025
-}
-
 live setting = storage.slot("piglets-sound", true)
 pub live is_on = @setting.value
-
-// A browser allows sound only after a click or a key press, so this is made at the first move.
-var audio: AudioContext? = none
 
 pub fn toggle() {
   @setting.set(not @is_on)
@@ -27,8 +16,8 @@ pub fn toggle() {
 // Makes a noise in answer to something that the player has just done.
 pub fn respond(noise: Noise) {
   if not @is_on { return }
-  if @audio is none and window.supports("AudioContext") { @audio = AudioContext() }
-  play(noise, 1.0)
+  Speaker.switch_on()
+  Speaker.play(noise, 1.0)
 }
 
 // The snoring fades away, so that a tab that's left open goes quiet.
@@ -38,30 +27,9 @@ task snoring {
   for breath in 0..breaths {
     loudness = 1.0 - F64(breath) / F64(breaths)
     await sleep(400ms)
-    play(:snore, loudness)
+    Speaker.play(:snore, loudness)
     await sleep(1500ms)
-    play(:whistle, loudness)
+    Speaker.play(:whistle, loudness)
     await sleep(1700ms)
   }
-}
-
-fn play(noise: Noise, loudness: F64) {
-  context = @audio else return
-  start = context.current_time
-  end = start + noise.seconds
-
-  buzz = OscillatorNode(context, type: :sawtooth)
-  buzz.frequency.set_value_at_time(noise.from, start)
-  buzz.frequency.exponential_ramp_to_value_at_time(noise.to, end)
-  throat = BiquadFilterNode(context, type: :bandpass, frequency: noise.throat, q: 2.0)
-  swell = GainNode(context)
-  swell.gain.set_value_at_time(0.0, start)
-  swell.gain.linear_ramp_to_value_at_time(noise.volume * loudness, start + noise.seconds * 0.4)
-  swell.gain.linear_ramp_to_value_at_time(0.0, end)
-
-  buzz.connect(throat)
-  throat.connect(swell)
-  swell.connect(context.destination)
-  buzz.start(start)
-  buzz.stop(end)
 }

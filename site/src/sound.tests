@@ -1,5 +1,5 @@
 import test_tabs { css, open_tab, wait }
-import ./player { drag }
+import ./player { drag, finish_first_night }
 
 with test_tabs
 
@@ -18,4 +18,63 @@ test "the heap sleeps on after its snores have played out" {
   drag(tab, "otis", -50.0, 87.0)
   wait(25s)
   expect tab.count(css(".snore")) == 2
+}
+
+type FakeSpeaker {}
+
+FakeSpeaker is Speaker {
+  fn switch_on(self) {}
+  fn play(self, _noise: Noise, _loudness: F64) {}
+}
+
+fn heard() -> List<Noise> { Speaker.play.calls.map(call => call.args.noise) }
+
+test "a move squeals if it breaks another wish, or else grunts" with Speaker = FakeSpeaker {} {
+  tab = open_tab("/?heap=night-5")
+  tab.click(css("#card-otis button"))
+  expect heard().is_empty()
+
+  // Otis puts his back to the fence, rolls away from it, and rolls back.
+  for button in ["Put in", "Roll over", "Roll over"] { tab.click(button) }
+  expect heard() == [:squeal, :grunt, :squeal]
+
+  // Biscuit brings complaints of her own. When she leaves, Otis's is no news.
+  tab.click(css("#card-biscuit button"))
+  for button in ["Put in", "Take out"] { tab.click(button) }
+  expect heard()[3..] == [:squeal, :grunt] and tab.count(css(".wish.broken")) == 1
+}
+
+test "a correct heap snores six times, ever more softly" with Speaker = FakeSpeaker {} {
+  tab = open_tab("/")
+  wait(1m)
+  finish_first_night(tab)
+  wait(10m)
+  expect heard().size == 14 and heard()[..2] == [:grunt, :grunt]
+  for breath in heard()[2..].chunks(2) { expect breath == [:snore, :whistle] }
+  snores = Speaker.play.calls.filter(call => call.args.noise == :snore)
+  for i in 1..6 {
+    expect 0.0 < snores[i].args.loudness < snores[i - 1].args.loudness
+  }
+}
+
+test "the snoring stops when the heap wakes, or the sound goes off" with Speaker = FakeSpeaker {} {
+  tab = open_tab("/")
+  finish_first_night(tab)
+  wait(1s)
+  tab.click(each("Undo", "Sound"))
+  wait(1m)
+  expect heard() == [:grunt, :grunt, :snore]
+}
+
+test "nothing is heard while the sound is off" with Speaker = FakeSpeaker {} {
+  tab = open_tab("/")
+  tab.click("Sound")
+  finish_first_night(tab)
+  wait(1m)
+  tab.visit("/?heap=night-5")
+  tab.click(css("#card-otis button"))
+  tab.click("Put in")
+  expect heard().is_empty() and tab.count(css(".wish.broken")) == 1
+  tab.click("Sound")
+  expect heard() == [:grunt]
 }
