@@ -1,0 +1,79 @@
+// Serves the built site on the loopback address, and opens it in a headless Chromium.
+import { spawn } from "node:child_process"
+import { once } from "node:events"
+import { mkdtemp, readFile, rm } from "node:fs/promises"
+import { createServer } from "node:http"
+import { tmpdir } from "node:os"
+import { extname, join } from "node:path"
+
+const timeLimit = 120_000
+const types = { ".html": "text/html", ".js": "text/javascript", ".css": "text/css" }
+
+async function serveFile(request, response) {
+  const { pathname } = new URL(request.url, "http://127.0.0.1")
+  const file = join(process.env.SITE, pathname === "/" ? "index.html" : pathname)
+  const body = await readFile(file).catch(() => null)
+  response.writeHead(body ? 200 : 404, { "content-type": types[extname(file)] ?? "text/plain" })
+  response.end(body)
+}
+
+// Gives a function that sends one DevTools command. On this pipe, each message ends with a zero.
+function connect(chromium) {
+  const waiting = []
+  let unread = ""
+  chromium.stdio[4].setEncoding("utf8").on("data", text => {
+    const messages = (unread + text).split("\0")
+    unread = messages.pop()
+    for (const reply of messages.map(message => JSON.parse(message))) waiting[reply.id]?.(reply)
+  })
+  chromium.on("exit", () => waiting.forEach(answer => answer({ error: "Chromium has stopped" })))
+  return (method, params, sessionId) => new Promise((resolve, reject) => {
+    const id = waiting.length
+    waiting.push(({ result, error }) => error ? reject(Error(JSON.stringify(error))) : resolve(result))
+    chromium.stdio[3].write(JSON.stringify({ id, method, params, sessionId }) + "\0")
+  })
+}
+
+// `check` is given `visit(address)`, and `run(f, ...args)`, which calls `f` inside the page.
+export async function withPage(check) {
+  const server = createServer(serveFile).listen(0, "127.0.0.1").unref()
+  await once(server, "listening")
+  const profile = await mkdtemp(join(tmpdir(), "piglets-"))
+  const flags = ["--headless", "--remote-debugging-pipe", `--user-data-dir=${profile}`]
+
+  // Root can't have Chromium's sandbox.
+  if (process.getuid?.() === 0) flags.push("--no-sandbox")
+  const chromium = spawn(process.env.CHROME_PATH ?? "chromium", flags, {
+    stdio: ["ignore", "ignore", "ignore", "pipe", "pipe"],
+    timeout: timeLimit,
+  })
+  const stopped = once(chromium, "exit")
+  try {
+    const send = connect(chromium)
+    const { targetId } = await send("Target.createTarget", { url: "about:blank" })
+    const { sessionId } = await send("Target.attachToTarget", { targetId, flatten: true })
+
+    async function run(f, ...args) {
+      const expression = `(${f})(...${JSON.stringify(args)})`
+      const options = { expression, awaitPromise: true, returnByValue: true, userGesture: true }
+      const { result, exceptionDetails } = await send("Runtime.evaluate", options, sessionId)
+      if (exceptionDetails) throw Error(result.description)
+      return result.value
+    }
+
+    async function visit(address) {
+      const url = `http://127.0.0.1:${server.address().port}${address}`
+      await send("Page.navigate", { url }, sessionId)
+      await run(async () => {
+        while (!document.querySelector(".actor")) await new Promise(requestAnimationFrame)
+        await new Promise(requestAnimationFrame)
+      })
+    }
+
+    await check({ visit, run })
+  } finally {
+    chromium.kill()
+    await stopped
+    await rm(profile, { recursive: true, force: true, maxRetries: 10 })
+  }
+}
