@@ -16,27 +16,62 @@ pub fn Spot.pose(self) -> Pose? {
 
 fn Spot.blocks(self, pose: Pose) -> Bool { self is :lying(own) and own.overlaps(pose) }
 
+// This and `settle` take a heap's parts, since they're used while a move is only half made.
+fn fits(pen: [Cell], spots: Map<Piglet, Spot>, piglet: Piglet, pose: Pose) -> Bool {
+  pose.is_within(pen) and spots.all((other, spot) => other == piglet or not spot.blocks(pose))
+}
+
 pub type Heap { pub readonly pen: List<Cell>, pub readonly spots: Map<Piglet, Spot> }
   // Whoever is lying down is wholly in the pen, and shares no cell with another who is.
-  claim every _, spot in @spots {
-    if spot is :lying(pose) { pose.is_within(@pen) }
+  claim are_within(@pen, @spots) and are_apart(@spots)
+  // Nobody is left clambering where there's room to lie down, whoever's move made that room.
+  claim every piglet: Piglet { is_settled(@pen, @spots, piglet) }
+
+spec fn are_within(pen: [Cell], spots: Map<Piglet, Spot>) -> Bool {
+  every _, spot in spots {
+    if spot is :lying(pose) { pose.is_within(pen) }
   }
-  claim every piglet, spot in @spots {
-    every other, theirs in @spots {
+}
+
+spec fn are_apart(spots: Map<Piglet, Spot>) -> Bool {
+  every piglet, spot in spots {
+    every other, theirs in spots {
       if piglet != other and spot is :lying(pose) and theirs is :lying(next) {
         not next.overlaps(pose)
       }
     }
   }
+}
+
+spec fn is_settled(pen: [Cell], spots: Map<Piglet, Spot>, piglet: Piglet) -> Bool {
+  not (spots.get(piglet) is some(:clambering(pose)) and fits(pen, spots, piglet, pose))
+}
 
 // An empty pen, with the litter waiting outside.
 pub fn Heap.new(take pen: List<Cell>, litter: [Piglet]) -> Heap {
+  claim result.pen == old pen
+  claim every piglet: Piglet {
+    result.spots.has(piglet) == litter.has(piglet) and result.spot(piglet) == :outside
+  }
+
   Heap { pen, spots: Map.of(litter, piglet => (piglet, Spot.outside)) }
 }
 
 pub fn Heap.litter(self) -> List<Piglet> { @spots.keys() }
 
-pub fn Heap.emptied(self) -> Heap { Heap(@pen, @litter()) }
+pub fn Heap.has_pen_and_litter_of(self, other: Heap) -> Bool {
+  spec is_same_litter = every piglet: Piglet { @spots.has(piglet) == other.spots.has(piglet) }
+  claim result == (@pen == other.pen and is_same_litter)
+
+  @pen == other.pen and Piglet.all.all(piglet => @spots.has(piglet) == other.spots.has(piglet))
+}
+
+pub fn Heap.emptied(self) -> Heap {
+  claim result.has_pen_and_litter_of(self)
+  claim every piglet: Piglet { result.spot(piglet) == :outside }
+
+  Heap(@pen, @litter())
+}
 
 pub fn Heap.spot(self, piglet: Piglet) -> Spot { @spots.get(piglet) else :outside }
 
@@ -74,14 +109,14 @@ pub fn Heap.has_room(self, piglet: Piglet, pose: Pose) -> Bool {
 
   claim result == (pose.is_within(@pen) and is_clear)
 
-  pose.is_within(@pen) and @spots.all((other, spot) => other == piglet or not spot.blocks(pose))
+  fits(@pen, @spots, piglet, pose)
 }
 
 // Moves a piglet to `target`, or out of the pen if that's none. If that makes room for one that
 // was clambering, it lies down.
 pub fn Heap.put(edit self, piglet: Piglet, target: Pose?) {
   require @spots.has(piglet)
-  claim @pen == old @pen and @spot(piglet).pose() == target
+  claim @has_pen_and_litter_of(old self) and @spot(piglet).pose() == target
   claim if target is some(pose) and old @has_room(piglet, pose) { @lying(piglet) == pose }
 
   // Nobody else is moved, and nobody who was lying down is made to get up.
@@ -93,17 +128,35 @@ pub fn Heap.put(edit self, piglet: Piglet, target: Pose?) {
   }
 
   @spots[piglet] = if target is some(pose) { :clambering(pose) } else { :outside }
-  prove if target is some(pose) and old @has_room(piglet, pose) { @has_room(piglet, pose) }
-  @settle(piglet)
-  for other in Piglet.all {
-    invariant if target is some(pose) and old @has_room(piglet, pose) { @lying(piglet) == pose }
+  spec moved = @spots
+  settle(@pen, edit @spots, piglet)
+  for at, other in Piglet.all {
+    invariant are_within(@pen, @spots) and are_apart(@spots) and only_lie_down(moved, @spots)
+    invariant if target is some(pose) and old @has_room(piglet, pose) {
+      @spots.get(piglet) == :lying(pose)
+    }
 
-    @settle(other)
+    invariant every earlier in Piglet.all[..at] { is_settled(@pen, @spots, earlier) }
+
+    settle(@pen, edit @spots, other)
   }
 }
 
-fn Heap.settle(edit self, piglet: Piglet) {
-  if @spot(piglet) is :clambering(pose) and @has_room(piglet, pose) {
-    @spots[piglet] = :lying(pose)
+spec fn only_lie_down(before: Map<Piglet, Spot>, after: Map<Piglet, Spot>) -> Bool {
+  every piglet: Piglet {
+    after.get(piglet) == before.get(piglet)
+      or (before.get(piglet) is some(:clambering(pose)) and after.get(piglet) == :lying(pose))
+  }
+}
+
+fn settle(pen: [Cell], edit spots: Map<Piglet, Spot>, piglet: Piglet) {
+  proved require are_within(pen, spots) and are_apart(spots)
+  claim are_within(pen, spots) and are_apart(spots) and only_lie_down(old spots, spots)
+  claim every other: Piglet {
+    if other == piglet or is_settled(pen, old spots, other) { is_settled(pen, spots, other) }
+  }
+
+  if spots.get(piglet) is some(:clambering(pose)) and fits(pen, spots, piglet, pose) {
+    spots[piglet] = :lying(pose)
   }
 }
