@@ -24,8 +24,8 @@ pub fn is_available(command: Command) -> Bool {
   match command {
     :turn_left | :turn_right | :curl | :roll => not @is_selected_outside or hand.carried is not none
     :in_or_out | :next_piglet | :slide(_) | :let_go => true
-    :undo => game.history.can_undo()
-    :redo => game.history.can_redo()
+    :undo => game.can_undo
+    :redo => game.can_redo
     :start_over => game.heap != game.heap.emptied()
     :hint => not moods.is_asleep
   }
@@ -39,11 +39,11 @@ pub fn run(command: Command) {
     :turn_right => hand.reshape(pose => pose.turn(1))
     :curl => hand.reshape(pose => pose.curl())
     :roll => hand.reshape(pose => pose.roll())
-    :in_or_out => if @is_selected_outside { send_in() } else { game.put_selected(none) }
+    :in_or_out => if @is_selected_outside { send_in() } else { game.make(:put(none)) }
     :undo => game.undo_move()
     :redo => game.redo_move()
-    :start_over => game.commit(game.heap.emptied())
-    :hint => game.take_hint()
+    :start_over => game.make(:all_out)
+    :hint => game.make(:hint)
     :next_piglet => select_next()
     :slide(arrow) => slide(arrow)
     :let_go => {}
@@ -58,9 +58,7 @@ fn select_next() {
 fn slide(arrow: Arrow) {
   pose = game.heap.spot(game.selected).pose() else return send_in()
   cell = placing.cell_toward(pose.waist, arrow)
-  if game.heap.pen.has(cell) { game.put_selected(pose.at(cell)) }
+  if game.heap.pen.has(cell) { game.make(:put(pose.at(cell))) }
 }
 
-fn send_in() {
-  game.put_selected(placing.anywhere(game.heap, game.selected))
-}
+fn send_in() { game.make(:put(placing.anywhere(game.heap, game.selected))) }

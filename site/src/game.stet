@@ -1,78 +1,48 @@
-// The game that's being played.
+// The game that's being played, and the saves and noises that go with each move.
 import storage
-import extra/undo
-import ./rules/generate { generate }
 import ./rules/heap { Heap }
-import ./rules/hint { Hint }
 import ./rules/level { Level }
 import ./rules/piglet { Piglet }
-import ./rules/pose { Pose }
+import ./rules/play { Move, Play }
 import ./rules/progress { Progress }
 import ./sound
 
-pub var level = Level.night(1)
-pub var puzzle = generate(@level.recipe())
-pub var heap = @puzzle.answer.emptied()
-pub var selected = @heap.litter()[0]
-pub var history = undo.History<Heap>.new()
-var last_hint: Hint? = none
+var play = Play(:night(1), Progress())
 
+pub live level = @play.level
+pub live puzzle = @play.puzzle
 pub live litter = @puzzle.answer.litter()
-
-// The piglet that a hint moved, until the heap changes again.
-pub live tucked_in: Piglet? = if @last_hint is some(given) and given.heap == @heap {
-  given.moved
-} else {
-  none
-}
+pub live heap = @play.heap
+pub live selected = @play.selected
+pub live tucked_in = @play.tucked_in()
+pub live can_undo = @play.history.can_undo()
+pub live can_redo = @play.history.can_redo()
 
 live saved = storage.slot("piglets", Progress())
 pub live progress = @saved.value
 
-pub fn open(next: Level) {
-  @level = next
-  @puzzle = generate(next.recipe())
-  @heap = @puzzle.answer.emptied()
-  @progress.restore(next, edit @heap)
-  @selected = @litter[0]
-  @last_hint = none
-  @history.clear()
-}
+pub fn open(next: Level) { @play = Play(next, @progress) }
 
-pub fn select(piglet: Piglet) { @selected = piglet }
+pub fn select(piglet: Piglet) { @play.select(piglet) }
 
-// Every move comes through here, as one step that can be undone.
-pub fn commit(take next: Heap) {
-  if next == @heap { return }
-  sound.respond(if breaks_another_wish(next) { :squeal } else { :grunt })
-  @history.record(@heap)
-  @heap = next
+pub fn make(move: Move) {
+  before = copy @heap
+  @play.make(move)
+  if @heap == before { return }
+  sound.respond(if has_new_complaint(before) { :squeal } else { :grunt })
   save()
 }
 
-fn breaks_another_wish(next: Heap) -> Bool {
-  @puzzle.broken_wishes(next).any(wish => wish.verdict(@heap) != :broken)
-}
-
-pub fn put_selected(target: Pose?) {
-  var next = @heap
-  next.put(@selected, target)
-  commit(next)
-}
-
-pub fn take_hint() {
-  given = hint.hint(@puzzle, @heap, @last_hint?.plan else @puzzle.answer) else return
-  @selected = given.moved
-  commit(given.heap)
-  @last_hint = given
+fn has_new_complaint(before: Heap) -> Bool {
+  @puzzle.broken_wishes(@heap).any(wish => wish.verdict(before) != :broken)
 }
 
 pub fn undo_move() {
-  if @history.undo(edit @heap) { save() }
+  if @play.undo() { save() }
 }
 
 pub fn redo_move() {
-  if @history.redo(edit @heap) { save() }
+  if @play.redo() { save() }
 }
 
 fn save() {

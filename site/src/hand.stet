@@ -87,16 +87,14 @@ pub fn move_to(pointer: Int, point: Point) {
 pub fn release(pointer: Int) {
   ended = @press else return
   if ended.pointer != pointer { return }
-  var next = @heap
-  match ended.gesture {
-    :carry(_, _) => if ended.is_drag { next.put(game.selected, @target) }
-    :trace([cell]) if cell == cell_at(ended.point) =>
-      next.put(game.selected, placing.nestled(@heap, game.selected, cell))
-    :trace(_) => if @target is not none { next.put(game.selected, @target) }
-  }
-
+  destination = @target
   @press = none
-  game.commit(next)
+  match ended.gesture {
+    :carry(_, _) => if ended.is_drag { game.make(:carry(destination)) }
+    :trace([cell]) if cell == cell_at(ended.point) =>
+      game.make(:put(placing.nestled(@heap, game.selected, cell)))
+    :trace(_) => if destination is not none { game.make(:put(destination)) }
+  }
 }
 
 pub fn cancel() { @press = none }
@@ -109,5 +107,5 @@ pub fn choose(piglet: Piglet) {
 // Turns, curls or rolls the selected piglet, whether it's in the pen or in the air.
 pub fn reshape(change: fn(Pose) -> Pose) {
   if edit @press is some(press) and edit press.gesture is :carry(held, _) { held = change(held) }
-  if not @is_carrying and selected_pose() is some(pose) { game.put_selected(change(pose)) }
+  if not @is_carrying and selected_pose() is some(pose) { game.make(:put(change(pose))) }
 }

@@ -70,7 +70,7 @@ pub fn Heap.emptied(self) -> Heap {
   claim result.has_pen_and_litter_of(self)
   claim every piglet: Piglet { result.spot(piglet) == :outside }
 
-  Heap(@pen, @litter())
+  Heap(copy @pen, @litter())
 }
 
 pub fn Heap.spot(self, piglet: Piglet) -> Spot { @spots.get(piglet) else :outside }

@@ -13,6 +13,10 @@ pub data Hint { moved: Piglet, heap: Heap, plan: Heap }
 
 // Pass the last hint's plan, or at first the puzzle's answer, so that hints don't go in circles.
 pub fn hint(puzzle: Puzzle, heap: Heap, last_plan: Heap) -> Hint? {
+  claim if result is some(given) {
+    given.heap.has_pen_and_litter_of(heap) and heap.spots.has(given.moved)
+  }
+
   if puzzle.is_solved_by(heap) { return none }
   plan = choose_plan(puzzle, heap, last_plan)
   latecomers = heap.litter().filter(piglet => heap.lying(piglet) is none)

@@ -44,6 +44,8 @@ fn saved_piglets(heap: Heap) -> List<SavedPiglet> {
 
 // The piglets are put back by ordinary moves, so nothing that was saved can break a heap's rules.
 pub fn Progress.restore(self, level: Level, edit heap: Heap) {
+  claim heap.has_pen_and_litter_of(old heap)
+
   saved = @heaps.first_where(saved => saved.level == level.id()) else return
   for SavedPiglet { name, q, r, facing, is_curled, is_rolled } in saved.piglets {
     piglet = Piglet.from_name(name) else continue

@@ -9,14 +9,23 @@ pub type Puzzle { pub readonly answer: Heap, pub readonly wishes: List<Wish> }
 
 // Gives none unless the answer grants every wish, so whatever proposes them needs no proof.
 pub fn Puzzle.of(take answer: Heap, take wishes: List<Wish>) -> Puzzle? {
+  spec are_granted = every wish in old wishes { wish.verdict(old answer) == :granted }
+  claim (result is not none) == (old answer.is_full() and are_granted)
+  claim if result is some(puzzle) {
+    identical(puzzle.answer, old answer) and puzzle.wishes == old wishes
+  }
+
   if not answer.is_full() or wishes.any(wish => wish.verdict(answer) != :granted) { return none }
   Puzzle { answer, wishes }
 }
 
 pub fn Puzzle.is_solved_by(self, heap: Heap) -> Bool {
-  claim result == (heap.is_full() and every wish in @wishes { wish.verdict(heap) == :granted })
+  spec are_granted = every wish in @wishes { wish.verdict(heap) == :granted }
+  claim result == (heap.has_pen_and_litter_of(@answer) and heap.is_full() and are_granted)
 
-  heap.is_full() and @wishes.all(wish => wish.verdict(heap) == :granted)
+  heap.is_full()
+    and heap.has_pen_and_litter_of(@answer)
+    and @wishes.all(wish => wish.verdict(heap) == :granted)
 }
 
 pub fn Puzzle.broken_wishes(self, heap: Heap) -> List<Wish> {

@@ -1,0 +1,86 @@
+// One level as it's being played. Nothing else can change these fields, so its claims hold after
+// every move, hint, undo, reload and change of level.
+import extra/undo
+import ./generate { generate }
+import ./heap { Heap }
+import ./hint { Hint }
+import ./level { Level }
+import ./piglet { Piglet }
+import ./pose { Pose }
+import ./progress { Progress }
+import ./puzzle { Puzzle }
+
+// The first two move the selected piglet. One that's carried leaves the heap on its way, so a
+// clambering piglet may take its place meanwhile.
+pub type Move = put(Pose?) | carry(Pose?) | all_out | hint
+
+pub type Play {
+  pub readonly level: Level,
+  pub readonly puzzle: Puzzle,
+  pub readonly heap: Heap,
+  pub readonly selected: Piglet,
+  pub readonly history: undo.History<Heap> = undo.History<Heap>.new(),
+  last_hint: Hint? = none,
+}
+  // The puzzle is the level's, the heap is the puzzle's, and the selected piglet is in the litter.
+  claim identical(@puzzle, generate(@level.recipe()))
+  claim @heap.has_pen_and_litter_of(@puzzle.answer)
+  claim @heap.spots.has(@selected)
+
+// Takes a level up where it was left.
+pub fn Play.new(level: Level, progress: Progress) -> Play {
+  claim result.level == level
+
+  puzzle = generate(level.recipe())
+  var heap = puzzle.answer.emptied()
+  progress.restore(level, edit heap)
+  Play { level, puzzle, selected: heap.litter()[0], heap }
+}
+
+pub fn Play.select(edit self, piglet: Piglet) {
+  require @heap.spots.has(piglet)
+
+  @selected = piglet
+}
+
+// Every move comes through here, as one step that can be undone.
+pub fn Play.make(edit self, move: Move) {
+  before = copy @heap
+  match move {
+    :put(target) => @heap.put(@selected, target)
+    :carry(target) => {
+      @heap.put(@selected, none)
+      @heap.put(@selected, target)
+    }
+    :all_out => @heap = @heap.emptied()
+    :hint => @take_hint()
+  }
+
+  if @heap != before { @history.record(before) }
+}
+
+fn Play.take_hint(edit self) {
+  given = hint.hint(@puzzle, @heap, @last_hint?.plan else @puzzle.answer) else return
+  @heap = given.heap
+  @selected = given.moved
+  @last_hint = given
+}
+
+// The piglet that a hint moved, until the heap changes again.
+pub fn Play.tucked_in(self) -> Piglet? {
+  if @last_hint is some(given) and given.heap == @heap { given.moved } else { none }
+}
+
+// No claim can see the heaps inside a History, so these two check the one that comes out. Each
+// returns false if there's no step to take.
+pub fn Play.undo(edit self) -> Bool {
+  has_moved = @history.undo(edit @heap)
+  if not @heap.has_pen_and_litter_of(@puzzle.answer) { panic("Undo found another puzzle's heap") }
+  has_moved
+}
+
+pub fn Play.redo(edit self) -> Bool {
+  has_moved = @history.redo(edit @heap)
+  if not @heap.has_pen_and_litter_of(@puzzle.answer) { panic("Redo found another puzzle's heap") }
+  has_moved
+}
