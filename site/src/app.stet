@@ -8,11 +8,16 @@ import ./panels/cards { Cards }
 import ./panels/legend { Legend }
 import ./panels/masthead { Masthead }
 import ./panels/toolbar { Toolbar }
+import ./rules/play { Play }
+import ./rules/progress { Progress }
 import ./scene/backdrop { Backdrop }
 import ./scene/stage { Stage }
 import ./speaker { Speaker, WebAudio }
 
 with Speaker = WebAudio {}
+
+// No handler can go round the rule about what finishes a level.
+claim never uses Progress.record except [Play.save_in]
 
 view Page() {
   <div class="barn dark" on.keydown={keys.press(event)}>

@@ -46,6 +46,6 @@ pub fn redo_move() {
 }
 
 fn save() {
-  (played, reached, is_solved) = (@level, @heap, @puzzle.is_solved_by(@heap))
-  @saved.change(it => it.record(played, reached, is_solved))
+  reached = @play
+  @saved.change(it => reached.save_in(edit it))
 }

@@ -1,5 +1,5 @@
 import test_tabs { css, open_blank_tab, open_tab }
-import ./player { finish_first_night }
+import ./player { drawn, finish_first_night }
 
 with test_tabs
 
@@ -35,4 +35,23 @@ test "a save that can't be read starts a new game" {
   tab.store(:local, "piglets", "oink")
   tab.visit("/")
   expect tab.count(css(".actor.outside")) == 2
+}
+
+test "a reload keeps what was redone" {
+  tab = open_tab("/")
+  for button in ["Put in", "Undo", "Redo"] { tab.click(button) }
+  tab.reload()
+  expect tab.texts(css(".actor.lying")) == ["Truffle"]
+}
+
+test "a save that the first version wrote still means the same" {
+  otis = `{"name":"otis","q":1,"r":1,"facing":5,"is_curled":true,"is_rolled":true}`
+  start = `{"finished":["night-2"],"heaps":[{"level":"night-5","piglets":[`
+  tab = open_blank_tab()
+  tab.store(:local, "piglets", start + otis + "]}]}")
+  tab.visit("/")
+  expect tab.address() == "/?heap=night-5"
+  expect drawn(tab, "otis") == "lying at 150px 87px, -60°, curled, rolled"
+  tab.click("Nights")
+  expect tab.texts(css(".choice.finished")) == ["2 A belly for a pillow Fast asleep"]
 }

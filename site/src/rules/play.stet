@@ -84,3 +84,11 @@ pub fn Play.redo(edit self) -> Bool {
   if not @heap.has_pen_and_litter_of(@puzzle.answer) { panic("Redo found another puzzle's heap") }
   has_moved
 }
+
+pub fn Play.save_in(self, edit progress: Progress) {
+  // It takes a correct heap of the level's own puzzle to finish it.
+  claim progress.has_finished(@level)
+    == (@puzzle.is_solved_by(@heap) or old progress.has_finished(@level))
+
+  progress.record(@level, @heap, @puzzle.is_solved_by(@heap))
+}

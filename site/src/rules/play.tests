@@ -46,7 +46,7 @@ test "undo, redo and reopening a level bring back the very heaps that were left"
       future.clear()
     }
 
-    progress.record(play.level, play.heap, false)
+    play.save_in(edit progress)
     left[play.level.id()] = play.heap
   }
 }

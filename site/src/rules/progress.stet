@@ -2,7 +2,7 @@
 import json { Json }
 import ./heap { Heap }
 import ./hex { Cell, Direction }
-import ./level { Level, last_night }
+import ./level { Level, Night, last_night }
 import ./piglet { Piglet }
 import ./pose { Pose }
 
@@ -26,6 +26,15 @@ pub fn Progress.has_finished(self, level: Level) -> Bool { @finished.has(level.i
 pub fn Progress.record(edit self, level: Level, heap: Heap, is_solved: Bool) {
   // A level that has been finished stays finished, even if its heap is woken again.
   claim every id in old @finished { @finished.has(id) }
+
+  // Solving a level finishes it, and nothing else finishes any level.
+  claim @has_finished(level) == (is_solved or old @has_finished(level))
+  claim every id in @finished { id == level.id() or old @finished.has(id) }
+
+  // This heap replaces the level's last one, and only the oldest of the others is ever dropped.
+  spec others = old @heaps.filter(saved => saved.level != level.id())
+  claim @heaps.last() == SavedHeap { level: level.id(), piglets: saved_piglets(heap) }
+  claim @heaps[..@heaps.size - 1] == if others.size < heaps_kept { others } else { others[1..] }
 
   id = level.id()
   if is_solved and not @finished.has(id) { @finished.push(id) }
@@ -58,6 +67,11 @@ pub fn Progress.restore(self, level: Level, edit heap: Heap) {
 
 // Where someone who comes back begins: where they broke off, or at the first unfinished night.
 pub fn Progress.level_to_resume(self) -> Level {
+  // Nobody is sent back to a finished level while there's a night left to play.
+  claim if @has_finished(result) {
+    every night: Night { @has_finished(:night(night)) }
+  }
+
   if Level.from_id(@heaps.last()?.level else "") is some(latest) and not @has_finished(latest) {
     return latest
   }
