@@ -28,7 +28,11 @@ fn hurts(wish: Wish, heap: Heap) -> List<Feeling> {
   match wish.want {
     :about(_, _) => felt(:chafed, touched)
     :warmth(wanted) if touched.size > wanted => felt(:hot, touched)
-    :warmth(_) => felt(:cold, mine.edges(:back).filter(edge => not touched.has(edge)))
+    :warmth(_) => {
+      // With no bare edge, the back is too short: the piglet has to curl to get any warmer.
+      bare = mine.edges(:back).filter(edge => not touched.has(edge))
+      felt(:cold, if bare.is_empty() { touched } else { bare })
+    }
   }
 }
 
