@@ -39,10 +39,18 @@ pub data Edge { cell: Cell, direction: Direction }
 pub fn Edge.beyond(self) -> Cell { @cell.step(@direction) }
 
 // The same edge, as seen from the other side.
-pub fn Edge.reversed(self) -> Edge { Edge { cell: @beyond(), direction: turned(@direction, 3) } }
+pub fn Edge.reversed(self) -> Edge {
+  claim result.cell == @beyond() and result.beyond() == @cell
+
+  Edge { cell: @beyond(), direction: turned(@direction, 3) }
+}
 
 // The edges that lead out of a group of cells.
 pub fn border(cells: [Cell]) -> List<Edge> {
+  claim every edge: Edge {
+    result.has(edge) == (cells.has(edge.cell) and not cells.has(edge.beyond()))
+  }
+
   cells
     .flat_map(cell => directions.map(direction => Edge { cell, direction }))
     .filter(edge => not cells.has(edge.beyond()))

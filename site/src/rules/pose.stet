@@ -109,8 +109,7 @@ pub proof fn touching_is_mutual(one: Pose, other: Pose) {
   }
 }
 
-pub proof fn cannot_cover_its_own_back(pose: Pose) {
-  claim every edge in pose.edges(:back) {
-    pose.covers(edge.cell) and not pose.covers(edge.beyond())
-  }
+// So no piglet can warm its own back, or poke itself with its own snout.
+pub proof fn edges_lead_outward(pose: Pose, part: Part) {
+  claim every edge in pose.edges(part) { pose.covers(edge.cell) and not pose.covers(edge.beyond()) }
 }

@@ -1,8 +1,8 @@
 // What piglets wish for, and when a wish is granted or broken.
 import ./heap { Heap }
-import ./hex { Cell, Edge, border }
+import ./hex { Cell, Edge, border, directions }
 import ./piglet { Piglet }
-import ./pose { Pose }
+import ./pose { Pose, edges_lead_outward }
 
 // How one piglet feels about another. Each is about a kind of contact, wanted or not.
 pub table Bond | is_fond: Bool {
@@ -31,6 +31,8 @@ pub fn Bond.holds(self, mine: Pose, theirs: Pose) -> Bool {
 
 // The edges of `mine` that have the contact which this bond is about.
 pub fn Bond.contacts(self, mine: Pose, theirs: Pose) -> List<Edge> {
+  claim every edge: Edge { result.has(edge) == is_contact(self, mine, theirs, edge) }
+
   border(mine.cells()).filter(edge => match self {
     :friend | :rival => theirs.covers(edge.beyond())
     :pillow => edge.cell == mine.head() and theirs.edges(:belly).has(edge.reversed())
@@ -46,7 +48,7 @@ pub fn Wish.verdict(self, heap: Heap) -> Verdict {
   claim if heap.lying(@owner) is not none {
     match @want {
       :about(_, other) => (result == :waiting) == (heap.lying(other) is none)
-      :warmth(_) => if heap.is_full() { result != :waiting }
+      :warmth(wanted) => (result == :waiting) == may_yet_warm_up(heap, @owner, wanted)
     }
   }
 
@@ -87,6 +89,22 @@ spec fn is_kept(bond: Bond, mine: Pose, theirs: Pose) -> Bool {
     :pillow => any edge in theirs.edges(:belly) { edge.beyond() == mine.head() }
     :no_snout => every edge in theirs.edges(:snout) { not mine.covers(edge.beyond()) }
   }
+}
+
+// Whether this edge of `mine` is where it has the contact that the bond is about.
+pub spec fn is_contact(bond: Bond, mine: Pose, theirs: Pose, edge: Edge) -> Bool {
+  mine.covers(edge.cell) and not mine.covers(edge.beyond()) and match bond {
+    :friend | :rival => theirs.covers(edge.beyond())
+    :pillow => edge.cell == mine.head() and theirs.edges(:belly).has(edge.reversed())
+    :no_snout => theirs.edges(:snout).has(edge.reversed())
+  }
+}
+
+// The back is too cold, someone has yet to lie down, and the fence leaves it enough edges.
+spec fn may_yet_warm_up(heap: Heap, piglet: Piglet, wanted: Int) -> Bool {
+  mine = heap.lying(piglet) else return false
+  not heap.is_full()
+    and heap.warmth(mine) < wanted <= mine.edges(:back).count(edge => heap.pen.has(edge.beyond()))
 }
 
 // Whether `later` is what `now` becomes if more piglets lie down, and nobody else stirs.
@@ -134,5 +152,42 @@ proof fn latecomers_only_add_warmth(pose: Pose, now: Heap, later: Heap) {
   if now.is_full() {
     prove every piglet: Piglet { now.lying(piglet) == later.lying(piglet) }
     prove every cell: Cell { now.is_covered(cell) == later.is_covered(cell) }
+  }
+}
+
+// A contact keeps a fond bond, and breaks any other.
+pub proof fn a_contact_decides_its_bond(bond: Bond, mine: Pose, theirs: Pose, edge: Edge) {
+  require is_contact(bond, mine, theirs, edge)
+  claim bond.holds(mine, theirs) == bond.is_fond
+
+  prove directions.has(edge.direction) and mine.cells().has(edge.cell)
+  prove if theirs.covers(edge.beyond()) { mine.touches(theirs) }
+}
+
+// Nothing but a contact does.
+pub proof fn some_contact_decides_a_bond(bond: Bond, mine: Pose, theirs: Pose) {
+  require not mine.overlaps(theirs) and bond.holds(mine, theirs) == bond.is_fond
+  claim any edge: Edge { is_contact(bond, mine, theirs, edge) }
+
+  match bond {
+    :friend | :rival => prove every cell in mine.cells() {
+      every direction in directions {
+        if theirs.covers(cell.step(direction)) {
+          is_contact(bond, mine, theirs, Edge { cell, direction })
+        }
+      }
+    }
+    :pillow => {
+      edges_lead_outward(theirs, :belly)
+      prove every edge in theirs.edges(:belly) {
+        if edge.beyond() == mine.head() { is_contact(bond, mine, theirs, edge.reversed()) }
+      }
+    }
+    :no_snout => {
+      edges_lead_outward(theirs, :snout)
+      prove every edge in theirs.edges(:snout) {
+        if mine.covers(edge.beyond()) { is_contact(bond, mine, theirs, edge.reversed()) }
+      }
+    }
   }
 }
