@@ -79,6 +79,15 @@ pub fn Heap.lying(self, piglet: Piglet) -> Pose? {
   if @spot(piglet) is :lying(pose) { pose } else { none }
 }
 
+// Whether everyone who was lying down in `earlier` lies in just the same way here.
+pub fn Heap.keeps(self, earlier: Heap) -> Bool {
+  claim result == every piglet: Piglet {
+    if earlier.lying(piglet) is some(pose) { @lying(piglet) == pose }
+  }
+
+  Piglet.all.all(piglet => earlier.lying(piglet) is none or @lying(piglet) == earlier.lying(piglet))
+}
+
 pub fn Heap.is_full(self) -> Bool {
   claim result == every piglet, _ in @spots { @lying(piglet) is not none }
 

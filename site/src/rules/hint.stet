@@ -5,9 +5,6 @@ import ./piglet { Piglet }
 import ./puzzle { Puzzle }
 import ./solve
 
-// This keeps a hint quick, even for eight piglets.
-const tries_per_search = 2000
-
 // `heap` is how things lie after the move, and `plan` is the correct heap that it leads toward.
 pub data Hint { moved: Piglet, heap: Heap, plan: Heap }
 
@@ -34,9 +31,9 @@ pub fn hint(puzzle: Puzzle, heap: Heap, last_plan: Heap) -> Hint? {
 
 fn choose_plan(puzzle: Puzzle, heap: Heap, last_plan: Heap) -> Heap {
   if misplaced(heap, last_plan).is_empty() { return last_plan }
-  if solve.finish(puzzle, heap, tries_per_search) is some(plan) { return plan }
+  if solve.finish(puzzle, heap) is some(plan) { return plan }
   for piglet in heap.litter().filter(piglet => heap.lying(piglet) is not none) {
-    if solve.finish(puzzle, without(heap, piglet), tries_per_search) is some(plan) { return plan }
+    if solve.finish(puzzle, without(heap, piglet)) is some(plan) { return plan }
   }
 
   last_plan

@@ -1,5 +1,6 @@
 import random
 import ./generate { LitterSize, Recipe }
+import ./level { Level }
 import ./pose { poses_within }
 import ./samples { eastward, empty_pen }
 import ./wish { Wish }
@@ -46,4 +47,14 @@ test "from any muddle, hints alone reach a correct heap" (seed: Int, piglets: Li
   }
 
   expect puzzle.is_solved_by(heap)
+}
+
+test "a start on the tenth night that takes a long search is kept" {
+  puzzle = generate.generate(Level.night(10).recipe())
+  otis = eastward(-1, -1).turn(2).curl().roll()
+  var heap = puzzle.answer.emptied()
+  heap.put(:otis, otis)
+  given = hint(puzzle, heap, puzzle.answer) else panic("no hint")
+  expect given.heap.lying(:otis) == otis and given.plan.lying(:otis) == otis
+  expect puzzle.is_solved_by(given.plan)
 }

@@ -1,62 +1,167 @@
-// Looks for a way to finish a heap, without moving anyone who's already lying down.
+// Looks for a way to finish a heap, without moving anyone who's already lying down. It never gives
+// up, so to stay quick, it rules out all that it can before each guess.
+import ./bed { Bed, Cells }
 import ./heap { Heap }
 import ./piglet { Piglet }
 import ./pose { Pose, poses_within }
 import ./puzzle { Puzzle }
-import ./wish { Wish }
+import ./wish { Bond, Wish }
 
-// The poses that are still open to a piglet.
-data Options { piglet: Piglet, poses: List<Pose> }
+// Gives none only if there's no way, which is tested and not proved.
+pub fn finish(puzzle: Puzzle, heap: Heap) -> Heap? {
+  claim if result is some(plan) { puzzle.is_solved_by(plan) and plan.keeps(heap) }
 
-// Gives none if there's no way, or if it hasn't found one after trying `max_tries` poses.
-pub fn finish(puzzle: Puzzle, heap: Heap, max_tries: Int) -> Heap? {
-  var start = heap, options = List<Options>(), tries_left = max_tries
-  poses = poses_within(heap.pen)
-  for piglet in heap.litter().filter(piglet => heap.lying(piglet) is none) {
-    start.put(piglet, none)
-    options.push(Options { piglet, poses })
-  }
-
-  for piglet, spot in heap.spots {
-    if spot is :lying(pose) { options = narrow(options, puzzle.wishes, piglet, pose) }
-  }
-
-  search(puzzle, start, options, edit tries_left)
+  plan = try propose(puzzle.wishes, heap)
+  if not puzzle.is_solved_by(plan) or not plan.keeps(heap) { panic("the solver's heap is wrong") }
+  plan
 }
 
-fn search(puzzle: Puzzle, heap: Heap, options: [Options], edit tries_left: Int) -> Heap? {
-  // No latecomer mends a broken wish, so there's nothing to find past one.
-  if puzzle.wishes.any(wish => wish.verdict(heap) == :broken) { return none }
-  if puzzle.is_solved_by(heap) { return heap }
+// What one piglet's bed has to do. The first two are for its own wishes, and the rest for others'.
+// From here on, a piglet is its position in the litter.
+type Need =
+  | warmth(wanted: Int)
+  | bond_with(Bond, other: Size)
+  | bond_of(Bond, owner: Size)
+  | back_of(owner: Size, wanted: Int)
 
-  fussiest = try options.min_by(option => option.poses.size)
-  var next = copy heap
-  for pose in fussiest.poses {
-    if tries_left <= 0 { return none }
-    tries_left -= 1
-    next.put(fussiest.piglet, pose)
-    rest = narrow(options, puzzle.wishes, fussiest.piglet, pose)
-    if search(puzzle, next, rest, edit tries_left) is some(found) { return found }
+// The beds that are still open to a piglet, as positions in `Search.beds`. `surely` has the cells
+// that all of them have, and `maybe` those that any has.
+data Options { open: List<u16>, surely: Bed, maybe: Bed }
+
+fn Options.has_its_cells(self) -> Bool { @surely.body == @maybe.body }
+
+// The most contact that a fond bond could get, or the least that another has to put up with.
+fn Options.at_best(self, bond: Bond) -> read Bed {
+  if bond.is_fond { @maybe } else { @surely }
+}
+
+// `dead_ends` counts how often each piglet has been left with nowhere to lie.
+type Search { beds: List<Bed>, needs: List<List<Need>>, dead_ends: List<Int> }
+
+fn propose(wishes: [Wish], heap: Heap) -> Heap? {
+  (litter, poses) = (heap.litter(), poses_within(heap.pen))
+  var search = Search {
+    beds: poses.map(pose => Bed(pose, heap.pen)),
+    needs: needs_of(litter, wishes),
+    dead_ends: List.filled(litter.size, 0),
+  }
+
+  every_bed = List.filled_by(poses.size, at => u16(at))
+  var start = List<Options>()
+  for piglet in litter {
+    own = heap.lying(piglet)
+    start.push(try search.options(every_bed.filter(at => own is none or own == poses[at])))
+  }
+
+  found = try search.run(start)
+  var plan = heap.emptied()
+  for i, piglet in litter { plan.put(piglet, poses[found[i].open[0]]) }
+  plan
+}
+
+fn needs_of(litter: [Piglet], wishes: [Wish]) -> List<List<Need>> {
+  var needs = List.filled(litter.size, List<Need>())
+  for wish in wishes {
+    owner = litter.find(wish.owner) else panic("a wish's owner isn't in the litter")
+    if wish.want is :warmth(wanted) { needs[owner].push(:warmth(wanted)) }
+    for other, piglet in litter {
+      if other == owner { continue }
+      match wish.want {
+        :warmth(wanted) => needs[other].push(:back_of(owner, wanted))
+        :about(bond, whom) => if whom == piglet {
+          needs[owner].push(:bond_with(bond, other))
+          needs[other].push(:bond_of(bond, owner))
+        }
+      }
+    }
+  }
+
+  needs
+}
+
+// Gives none if no bed is open.
+fn Search.options(self, take open: List<u16>) -> Options? {
+  var surely = @beds[try open.first()], maybe = surely
+  for at in open {
+    surely.merge(@beds[at], (one, other) => one & other)
+    maybe.merge(@beds[at], (one, other) => one | other)
+  }
+
+  Options { open, surely, maybe }
+}
+
+// Leaves each piglet just one bed. It tries a guess, and if that leads nowhere, rules it out.
+fn Search.run(edit self, take start: List<Options>) -> List<Options>? {
+  var litter = start
+  while @narrow(edit litter) {
+    piglet = @fussiest(litter) else return litter
+    guess = try @guess(litter, piglet)
+    var trial = litter
+    trial[piglet] = try @options(guess)
+    if @run(trial) is some(found) { return found }
+    litter[piglet] = try @options(litter[piglet].open.filter(at => not guess.has(at)))
   }
 
   none
 }
 
-// What's left for the others, once `placed` lies in `pose`.
-fn narrow(options: [Options], wishes: [Wish], placed: Piglet, pose: Pose) -> List<Options> {
-  var rest = List<Options>()
-  for option in options {
-    piglet = option.piglet
-    if piglet == placed { continue }
-    var poses = option.poses.filter(other => not other.overlaps(pose))
-    for wish in wishes {
-      :about(bond, whom) = wish.want else continue
-      if wish.owner == piglet and whom == placed { poses.retain(mine => bond.holds(mine, pose)) }
-      if wish.owner == placed and whom == piglet { poses.retain(other => bond.holds(pose, other)) }
+// Who to guess about: one with few beds left, who has often been the trouble. Everyone gets cells
+// before anyone picks a way to face on them, or a bad packing would be tried again for each way.
+fn Search.fussiest(self, litter: [Options]) -> Int? {
+  undecided = List.filled_by(litter.size, i => Int(i)).filter(i => litter[i].open.size > 1)
+  undecided.min_by(i => {
+    (litter[i].has_its_cells(), 1000 * litter[i].open.size / (1 + @dead_ends[i]))
+  })
+}
+
+// The beds on the snuggest cells that are open to the piglet, or one of them if it has its cells.
+fn Search.guess(self, litter: [Options], piglet: Int) -> List<u16>? {
+  var free: Cells = 0
+  for options in litter { free |= options.maybe.body & ~options.surely.body }
+  own = litter[piglet]
+  snuggest = try own.open.min_by(at => (@beds[at].around & free).count_ones())
+  if own.has_its_cells() { return [snuggest] }
+  own.open.filter(at => @beds[at].body == @beds[snuggest].body)
+}
+
+// Goes round the litter, closing beds that can't work, until a whole round closes none. Returns
+// false if that leaves someone nowhere to lie.
+fn Search.narrow(edit self, edit litter: List<Options>) -> Bool {
+  var piglet = 0, unchanged = 0
+  while unchanged < litter.size {
+    open = @still_open(litter, piglet)
+    if open.size < litter[piglet].open.size {
+      unchanged = 0
+      litter[piglet] = @options(open) else {
+        @dead_ends[piglet] += 1
+        return false
+      }
     }
 
-    rest.push(Options { piglet, poses })
+    unchanged += 1
+    piglet = (piglet + 1) % litter.size
   }
 
-  rest
+  true
+}
+
+fn Search.still_open(self, litter: [Options], piglet: Int) -> List<u16> {
+  // The cells that the others are sure to cover, and those that they might.
+  var taken: Cells = 0, in_reach: Cells = 0
+  for other, options in litter {
+    if other == piglet { continue }
+    taken |= options.surely.body
+    in_reach |= options.maybe.body
+  }
+
+  litter[piglet].open.filter(at => {
+    bed = @beds[at]
+    has_room = (bed.body & taken) == 0 and (bed.body | in_reach).count_ones() >= 3 * litter.size
+    has_room and @needs[piglet].all(need => match need {
+      :warmth(wanted) => bed.warmth(taken) <= wanted <= bed.warmth(in_reach)
+      :bond_with(bond, other) => bed.has_contact(bond, litter[other].at_best(bond)) == bond.is_fond
+      :bond_of(bond, owner) => litter[owner].at_best(bond).has_contact(bond, bed) == bond.is_fond
+      :back_of(owner, wanted) => litter[owner].surely.warmth(taken | bed.body) <= wanted
+    })
+  })
 }
