@@ -2,34 +2,88 @@
 // for one that keeps what the player has already done.
 import ./heap { Heap }
 import ./piglet { Piglet }
+import ./pose { Pose }
 import ./puzzle { Puzzle }
 import ./solve
+import ./wish { no_latecomer_mends_a_broken_wish }
 
 // `heap` is how things lie after the move, and `plan` is the correct heap that it leads toward.
 pub data Hint { moved: Piglet, heap: Heap, plan: Heap }
 
 // Pass the last hint's plan, or at first the puzzle's answer, so that hints don't go in circles.
 pub fn hint(puzzle: Puzzle, heap: Heap, last_plan: Heap) -> Hint? {
+  proved require heap.has_pen_and_litter_of(puzzle.answer) and puzzle.is_solved_by(last_plan)
+  claim (result is none) == puzzle.is_solved_by(heap)
   claim if result is some(given) {
     given.heap.has_pen_and_litter_of(heap) and heap.spots.has(given.moved)
+  }
+
+  // The piglet lies down somewhere new, which is its place in a correct heap.
+  claim if result is some(given) {
+    puzzle.is_solved_by(given.plan)
+      and given.plan.lying(given.moved) is some(pose)
+      and given.heap.lying(given.moved) == pose
+      and heap.lying(given.moved) != pose
+  }
+
+  // If the solver can finish the player's start, nobody who's lying down is disturbed.
+  claim if result is some(given) and solve.finish(puzzle, heap) is not none {
+    given.heap.keeps(heap)
   }
 
   if puzzle.is_solved_by(heap) { return none }
   plan = choose_plan(puzzle, heap, last_plan)
   latecomers = heap.litter().filter(piglet => heap.lying(piglet) is none)
+  prove if heap.is_full() and plan.keeps(heap) { puzzle.is_solved_by(heap) } by {
+    a_full_heap_is_its_own_plan(puzzle, heap, plan)
+  }
+
   moved = try (misplaced(heap, plan) + latecomers).first()
+  prove heap.spots.has(moved)
   target = try plan.lying(moved)
+  Hint { moved, heap: tuck_in(heap, moved, target), plan }
+}
+
+// Whoever is in the way is sent out of the pen.
+fn tuck_in(heap: Heap, moved: Piglet, target: Pose) -> Heap {
+  proved require target.is_within(heap.pen)
+  claim result.has_pen_and_litter_of(heap) and result.lying(moved) == target
+  claim every piglet: Piglet {
+    if piglet != moved and heap.lying(piglet) is some(pose) and not pose.overlaps(target) {
+      result.lying(piglet) == pose
+    }
+  }
 
   var after = heap
   for piglet, spot in heap.spots {
+    invariant after.has_pen_and_litter_of(heap)
+    invariant every other: Piglet {
+      if _rest.has(other) {
+        after.spot(other).pose() == heap.spot(other).pose()
+      } else {
+        not (after.spot(other).pose() is some(pose) and pose.overlaps(target))
+      }
+    }
+
+    invariant every other: Piglet {
+      if heap.lying(other) is some(pose) and not pose.overlaps(target) {
+        after.lying(other) == pose
+      }
+    }
+
     if spot.pose() is some(pose) and pose.overlaps(target) { after.put(piglet, none) }
   }
 
+  prove after.has_room(moved, target)
   after.put(moved, target)
-  Hint { moved, heap: after, plan }
+  after
 }
 
 fn choose_plan(puzzle: Puzzle, heap: Heap, last_plan: Heap) -> Heap {
+  proved require heap.has_pen_and_litter_of(puzzle.answer) and puzzle.is_solved_by(last_plan)
+  claim puzzle.is_solved_by(result)
+  claim if solve.finish(puzzle, heap) is not none { result.keeps(heap) }
+
   if misplaced(heap, last_plan).is_empty() { return last_plan }
   if solve.finish(puzzle, heap) is some(plan) { return plan }
   for piglet in heap.litter().filter(piglet => heap.lying(piglet) is not none) {
@@ -50,5 +104,23 @@ fn without(heap: Heap, absent: Piglet) -> Heap {
 }
 
 fn misplaced(heap: Heap, plan: Heap) -> List<Piglet> {
+  claim every piglet: Piglet {
+    result.has(piglet) == (heap.lying(piglet) is some(pose) and plan.lying(piglet) != pose)
+  }
+
+  claim result.is_empty() == plan.keeps(heap)
+
   heap.litter().filter(piglet => heap.lying(piglet) is some(pose) and plan.lying(piglet) != pose)
+}
+
+proof fn a_full_heap_is_its_own_plan(puzzle: Puzzle, heap: Heap, plan: Heap) {
+  require heap.has_pen_and_litter_of(puzzle.answer) and heap.is_full()
+  require puzzle.is_solved_by(plan) and plan.keeps(heap)
+  claim puzzle.is_solved_by(heap)
+
+  prove every piglet: Piglet { heap.lying(piglet) == plan.lying(piglet) }
+  prove every wish in puzzle.wishes { wish.verdict(heap) == :granted } by {
+    prove wish.verdict(plan) == :granted
+    if wish.verdict(heap) == :broken { no_latecomer_mends_a_broken_wish(wish, heap, plan) }
+  }
 }

@@ -26,6 +26,8 @@ pub type Play {
   claim identical(@puzzle, generate(@level.recipe()))
   claim @heap.has_pen_and_litter_of(@puzzle.answer)
   claim @heap.spots.has(@selected)
+  // Mum never has another puzzle's plan in mind.
+  claim if @last_hint is some(given) { @puzzle.is_solved_by(given.plan) }
 
 // Takes a level up where it was left.
 pub fn Play.new(level: Level, progress: Progress) -> Play {

@@ -9,6 +9,7 @@ import ./wish { Bond, Wish }
 
 // Gives none only if there's no way, which is tested and not proved.
 pub fn finish(puzzle: Puzzle, heap: Heap) -> Heap? {
+  proved require heap.has_pen_and_litter_of(puzzle.answer)
   claim if result is some(plan) { puzzle.is_solved_by(plan) and plan.keeps(heap) }
 
   plan = try propose(puzzle.wishes, heap)
