@@ -113,14 +113,13 @@ fn misplaced(heap: Heap, plan: Heap) -> List<Piglet> {
   heap.litter().filter(piglet => heap.lying(piglet) is some(pose) and plan.lying(piglet) != pose)
 }
 
+// So a heap that isn't solved always has someone who's misplaced, or has yet to lie down.
 proof fn a_full_heap_is_its_own_plan(puzzle: Puzzle, heap: Heap, plan: Heap) {
   require heap.has_pen_and_litter_of(puzzle.answer) and heap.is_full()
   require puzzle.is_solved_by(plan) and plan.keeps(heap)
   claim puzzle.is_solved_by(heap)
 
-  prove every piglet: Piglet { heap.lying(piglet) == plan.lying(piglet) }
   prove every wish in puzzle.wishes { wish.verdict(heap) == :granted } by {
-    prove wish.verdict(plan) == :granted
     if wish.verdict(heap) == :broken { no_latecomer_mends_a_broken_wish(wish, heap, plan) }
   }
 }

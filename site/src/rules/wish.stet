@@ -120,18 +120,8 @@ pub proof fn no_latecomer_mends_a_broken_wish(wish: Wish, now: Heap, later: Heap
   require grows_into(now, later) and wish.verdict(now) == :broken
   claim wish.verdict(later) != :granted
 
-  prove later.lying(wish.owner) == now.lying(wish.owner)
-
-  if wish.want is :about(_, other) {
-    prove later.lying(other) == now.lying(other)
-    prove not is_true(wish, later)
-  }
-
   if wish.want is :warmth(wanted) and now.lying(wish.owner) is some(pose) {
     latecomers_only_add_warmth(pose, now, later)
-    prove judge_warmth(now, pose, wanted) == :broken
-    prove later.warmth(pose) != wanted
-    prove not is_true(wish, later)
   }
 }
 
