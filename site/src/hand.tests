@@ -78,3 +78,16 @@ test "a clambering piglet lies down when the one under it is picked up" {
   drop_at(tab, 70.0, 240.0)
   expect drawn(tab, "truffle") == "lying at -50px 87px, -60°, curled, rolled"
 }
+
+test "a piglet that's dropped where it was finds that a clamberer has taken its place" {
+  tab = open_tab("/")
+  drag(tab, "otis", -50.0, 87.0)
+  drag(tab, "truffle", -50.0, 87.0)
+  for button in ["Left", "Curl", "Roll over"] { tab.click(button) }
+  point_at(tab, 70.0, 100.0)
+  tab.pointer_down()
+  point_at(tab, 70.0, 240.0)
+  drop_at(tab, 70.0, 100.0)
+  expect drawn(tab, "otis") == "clambering at -50px 87px, 0°"
+  expect drawn(tab, "truffle") == "lying at -50px 87px, -60°, curled, rolled"
+}

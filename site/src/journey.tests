@@ -74,3 +74,15 @@ test "going Back in the middle of a drag drops nothing into the other pen" {
   tab.pointer_up()
   expect drawn(tab, "truffle") == "outside" and drawn(tab, "otis") == "outside"
 }
+
+test "asking for strays again brings another litter" {
+  tab = open_tab("/")
+  var litters = Set<List<Text>>()
+  for _ in 0..3 {
+    tab.click("Nights")
+    tab.click("4 strays")
+    litters.add(tab.texts(css(".wish-card")))
+  }
+
+  expect litters.size == 3
+}

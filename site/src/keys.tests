@@ -43,3 +43,15 @@ test "keys don't reach the pen through a dialog" {
   tab.press("escape")
   expect tab.count(css(".actor.outside")) == 2 and tab.count(css("dialog")) == 0
 }
+
+test "keys also move a piglet up, turn it left, redo a move and ask for a hint" {
+  tab = open_tab("/")
+  for key in ["i", "down", "up", "q"] { tab.press(key) }
+  expect drawn(tab, "truffle") == "clambering at -50px -87px, -60°, curled"
+  tab.press("ctrl+z")
+  expect drawn(tab, "truffle") == "lying at -50px -87px, 0°, curled"
+  tab.press("ctrl+shift+z")
+  expect drawn(tab, "truffle") == "clambering at -50px -87px, -60°, curled"
+  tab.press("h")
+  expect tab.is_visible("Mum nudges Truffle into a good spot.")
+}

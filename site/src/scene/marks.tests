@@ -4,7 +4,7 @@
 //     y = 0     -100     0   100   200
 //     y = 87        -50    50   150   250
 import test_tabs { BrowserTab, css, open_tab }
-import ../player { lay, styled }
+import ../player { lay, pick_up, point_at, styled }
 
 with test_tabs
 
@@ -19,7 +19,7 @@ test "nobody complains in an empty pen, and three in a row snore" {
     "Fig Touch Otis Head on Biscuit’s belly",
     "Otis Exactly 4 back edges warm Avoid Fig’s snout",
   ]
-  expect tab.count(css(".wish.waiting")) == 6 and tab.count(css(".cross, .mark")) == 0
+  expect tab.count(css(".wish.waiting")) == 6 and tab.count(css(".cross, .mark, .daydream")) == 0
   lay_northwest(tab, "otis", 200.0)
   expect tab.texts(css("#card-otis .waiting small")) == ["(now 0)"]
     and tab.count(css(".cross")) == 0
@@ -50,7 +50,7 @@ test "a rival wriggles at the very edge that's touched, until that's mended" {
 test "a back against the fence is cold" {
   tab = open_tab("/?heap=night-5")
   lay(tab, "otis", [(-50.0, -87.0), (50.0, -87.0), (150.0, -87.0)])
-  expect tab.count(css(".felt-by-otis .cold")) == 4
+  expect tab.count(css(".felt-by-otis .cold")) == 4 and tab.count(css(".cold .core")) == 4
   expect tab.texts(css(".complaint")) == ["Otis: “My back is cold!”"]
 }
 
@@ -59,7 +59,7 @@ test "a back is no pillow, and gets too hot" {
   lay(tab, "fig", [(-50.0, -87.0), (50.0, -87.0), (100.0, 0.0)])
   lay(tab, "biscuit", [(-50.0, 87.0), (50.0, 87.0), (150.0, 87.0)])
   expect tab.texts(css(".wish.broken")) == ["Nobody on my back (now 2)", "Head on Biscuit’s belly"]
-  expect tab.count(css(".felt-by-biscuit .hot")) == 2
+  expect tab.count(css(".felt-by-biscuit .hot")) == 2 and tab.count(css(".hot .flame")) == 2
   expect tab.count(css(".felt-by-fig .daydream .coat-biscuit")) == 1
   expect tab.texts(css(".complaint")) == ["Biscuit: “My back is too hot!”"]
 }
@@ -72,4 +72,16 @@ test "an unwelcome snout chafes only where it pokes" {
   expect tab.attribute(css(".chafed"), "transform") == "translate(25.0 43.3)"
   expect tab.count(css("#piglet-otis .sore-rump:not(.sore-head)")) == 1
   expect tab.count(css("#piglet-fig .figure.content")) == 1
+  expect styled(tab, "#piglet-fig .fidget", "--shove-x: ") == "0px; --shove-y: 0px;"
+}
+
+test "nobody complains about a piglet that's in the air" {
+  tab = open_tab("/?heap=night-5")
+  lay(tab, "otis", [(50.0, 87.0), (150.0, 87.0), (250.0, 87.0)])
+  lay(tab, "fig", [(150.0, -87.0), (50.0, -87.0), (0.0, 0.0)])
+  pick_up(tab, "fig")
+  point_at(tab, 100.0, -87.0)
+  expect tab.count(css(".chafed, .cross, .complaint, .wish.broken")) == 0
+  tab.press("escape")
+  expect tab.texts(css(".complaint")) == ["Otis: “Get your wet snout off me, Fig!”"]
 }

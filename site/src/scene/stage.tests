@@ -1,5 +1,6 @@
-import test_tabs { BrowserTab, css, open_tab }
+import test_tabs { BoundingBox, BrowserTab, css, open_tab }
 import ../player { drag, drawn, pick_up, point_at }
+import ../rules/hex { Cell }
 
 with test_tabs
 
@@ -42,4 +43,26 @@ test "a piglet that's picked up by its head is carried by its head" {
   tab.pointer_down()
   player.drop_at(tab, 0.0, 0.0)
   expect drawn(tab, "otis") == "clambering at -100px 0px, 0°"
+}
+
+// The cell that the middle of an element is on, in the first night's pen. That pen's straw is 300
+// wide, and its own middle is at (-50, 0).
+fn cell_under(tab: BrowserTab, selector: Str) -> Cell {
+  straw = tab.bounding_box(css(".bedding"))
+  offset = middle(tab.bounding_box(css(selector))) - middle(straw)
+  geometry.cell_at(Point { x: -50.0 } + offset * (300.0 / straw.width))
+}
+
+fn middle(box: BoundingBox) -> Point {
+  Point { x: box.x + box.width / 2.0, y: box.y + box.height / 2.0 }
+}
+
+test "a curled piglet is drawn on the cells that it covers, whichever side it lies on" {
+  tab = open_tab("/")
+  (east, west) = (Cell { r: 1 }, Cell { q: -1 })
+  (rump, head) = each((east, west), (west, east))
+  trail = [rump, Cell { q: -1, r: 1 }, head].map(geometry.center)
+  player.lay(tab, "otis", trail.map(point => (point.x, point.y)))
+  expect cell_under(tab, "#piglet-otis .nose") == head
+  expect cell_under(tab, "#piglet-otis .crease") == rump
 }
