@@ -4,16 +4,16 @@ A bedtime puzzle. Turn and curl piglets in the straw until each one touches its 
 
 There are twelve nights that teach the game, a daily heap, and endless litters of three to eight strays. Each puzzle has its own address to send to a friend, and your progress is kept in the browser.
 
-    stet run --watch    # serves the page, and prints its address
-    stet test           # needs Node 22.15 or later, and Chromium
+    stet run --watch     # serves the page, and prints its address
+    stet test --scripts  # needs Node 22.15 or later, and `chromium` on the PATH
     stet prove
-    stet release        # writes the site to site/dist
+    stet release         # writes the site to site/dist
 
 It's written in Stet, whose pages are experimental. It has only been tried in Chromium.
 
 ## How to play
 
-Drag a piglet into the pen, and use the buttons to turn it, curl it or roll it over. Or choose a piglet, and trace three empty cells from its tail to its snout. The cards tick off each wish. **Hint** has Mum move one piglet toward a correct heap, and she keeps your work if she can find a way to. Everything can be done by keys too, which **How to play** lists.
+Drag a piglet into the pen, and use the buttons to turn it, curl it or roll it over. Or choose a piglet, and trace three empty cells from its tail to its snout. The cards tick off each wish. **Hint** has Mum move one piglet toward a correct heap, and send out whoever is in its way. If your start can be finished, she disturbs nobody who's lying down. Everything can be done by keys too, which **How to play** lists.
 
 | A card says | It means | If it's broken, you see |
 |-|-|-|
@@ -29,40 +29,60 @@ The brief left these open:
 - Only piglets are warm. The fence covers nothing.
 - A piglet that's put where it doesn't fit *clambers* there, touching nobody, and lies down when there's room.
 - A wish about another piglet waits until both are lying down. A cold back waits until everyone is, unless the fence already leaves it too few edges.
+- Snowflakes go on a cold back's bare edges. If it has none, the piglet has to curl, and they go on all four.
+- A move squeals if it breaks a wish that wasn't broken before, and otherwise grunts. Undo and Redo make no noise of their own.
 - Any heap that grants every wish wins. Most puzzles have many.
 
 ## The rules, and how they're kept
 
-These are proved, in site/src/rules:
+These are proved, in site/src/rules. A proof says nothing about a call that panics or never ends, and none covers what's drawn or heard.
 
 - Piglets that are lying down are inside the pen, and never share a cell.
-- Putting a piglet somewhere moves nobody else, and it lies down if there's room.
+- Putting a piglet somewhere moves nobody else, and it lies down if there's room. Nobody is ever left clambering where there's room, whoever's move made it.
 - Two piglets touch exactly when they share a whole cell edge, and touching is mutual.
-- Warmth is the exact count of back edges that have a piglet against them, and no piglet covers its own back. Which edges are back, belly, snout and tail is only tested, in all 24 poses.
-- A wish is granted exactly when it's true, and a heap is solved exactly when everyone is lying down and every wish is granted.
+- Warmth is the exact count of back edges that have a piglet against them, and no piglet covers its own back. Which edges are back, belly, snout and tail is only tested.
+- A wish is granted exactly when it's true, and waits just as the list above says. A heap is solved exactly when it has the puzzle's pen and litter, everyone is lying down and every wish is granted.
 - The complaints are exactly the wishes that are broken now. Nobody complains about something that the remaining piglets could mend by lying down.
-- Every puzzle holds a heap that fits and grants all of its wishes. That's because it's checked each time that a puzzle is made. That the generator always passes the check is only tested.
-- Recording a move never forgets a finished level.
+- A wish is felt at just the edges that it's about, as snug, chafed, hot or cold. Every complaint is felt at some edge, unless it's about a missed friend or pillow. Drawing the marks and the daydreams is only tested.
+- The puzzle in play is the level's own, the heap in play has its pen and litter, and the selected piglet is in that litter. That holds after every move, hint, reload and change of level. For Undo and Redo, it rests on a check that's listed below.
+- There's a hint unless the heap is solved, and it lays a piglet somewhere new, in its place in a correct heap. If the solver finds a way to finish your start, nobody who's lying down is disturbed. That it finds one whenever there is one is only tested.
+- Saving marks a level finished exactly when its heap is solved or it was finished before. It marks no other level, and forgets none. That two levels never share a name is only tested.
+- Saving a heap drops no other level's, apart from the oldest once there are more than 50.
+
+These are checked on every call. If one failed, the page would report an error and not use the bad value.
+
+- A new puzzle holds a heap that fits and grants all of its wishes.
+- A heap that the solver finds is correct, and keeps the player's start.
+- A heap that Undo or Redo brings back has the puzzle's pen and litter. No claim can see inside extra/undo.
 
 These are only tested:
 
+- The generator, the solver, Undo and Redo always pass those checks.
+- The solver misses no way to finish. It's compared with trying every pose for up to four piglets, and given parts of known answers for up to eight.
 - Hints alone reach a correct heap, from random muddles.
-- Drops, taps, traces, keys and Undo do what they should, and an interrupted drag changes nothing.
-- Heaps come back after a reload, and an address leads to the same puzzle for everyone.
-- The pen, the piglets, their marks, the cards and the tally show what the rules say, and fit a phone.
+- Hint is quick. Its search has no limit: on litters of six to eight it usually takes under 50 ms, and the hardest of 18,000 random starts took 0.7 s.
+- Drops, taps, traces, keys, Undo and Redo do what they should, and an interrupted drag changes nothing.
+- Heaps come back after a reload, just as they were left.
+- An address leads to the puzzle that it always has. That's pinned for every night, 70 litters of strays and 34 days. No two of 400 days in a row have the same heap.
+- The pen, the piglets, their marks, the cards, the complaints and the tally show what the rules say, and fit a phone.
+- A cross piglet wriggles toward its sore edge, a content one lies still, and a correct heap breathes and gives off snores.
+- Each noise is played when it should be, and none is started while the sound is off.
 
-No test judges how the animations move or how the noises sound.
+No test judges whether the animations look good, or how the noises sound.
 
 ## The code
 
 | In site/src | |
 |-|-|
-| rules/ | The grid, poses, heaps and wishes, the generator, the solver and what's saved. It has no vars or views. |
+| rules/ | The grid, poses, heaps and wishes, the generator, the solver, the level in play and what's saved. It has no vars or views. |
 | game, hand, journey, moods | The state: the heap, the gesture in progress, the level's address, and who's cross |
-| commands, keys, sound | What the buttons and keys do, and the noises |
+| commands, keys | What the buttons and keys do |
+| sound, speaker | When there's a noise, and the port that makes it |
 | scene/ | The SVG drawing |
 | panels/ | The cards, the buttons and the dialogs |
 
-A level is only a seed, so a change to rules/generate.stet changes every puzzle, including those that people have saved or shared.
+The scripts in test/ open the built site in Chromium, for what page tests can't see: animations, Web Audio and real time.
+
+A level is only a seed, so a change to rules/generate.stet changes every puzzle, including those that people have saved or shared. The fingerprints in rules/level.tests fail if that happens. The solver takes pens of up to 32 cells, and the largest level has 28.
 
 The page uses Stet's look, icons, dialog, toasts, tooltips, shortcuts and undo. It leaves extra/sortable, which puts rows in order, and extra/gestures, which pans and zooms, since neither drags a piece onto a grid.

@@ -3,7 +3,7 @@ import ./hex { Cell }
 import ./pose { Part, Pose }
 import ./wish { Bond }
 
-pub const largest_pen = 32
+const largest_pen = 32
 
 // Each bit stands for the cell that's at that position in the pen.
 pub type Cells = u32
