@@ -91,6 +91,9 @@ pub fn Play.save_in(self, edit progress: Progress) {
   // It takes a correct heap of the level's own puzzle to finish it.
   claim progress.has_finished(@level)
     == (@puzzle.is_solved_by(@heap) or old progress.has_finished(@level))
+  claim every other: Level {
+    other.id() == @level.id() or progress.has_finished(other) == old progress.has_finished(other)
+  }
 
   progress.record(@level, @heap, @puzzle.is_solved_by(@heap))
 }
