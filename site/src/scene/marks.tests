@@ -27,6 +27,9 @@ test "nobody complains in an empty pen, and three in a row snore" {
   expect tab.count(css(".felt-by-otis .ember")) == 4 and tab.count(css(".heart")) == 1
   expect tab.texts(css(".tally")) == ["Night 5 of 12 · 3 of 6 wishes granted"]
   expect tab.count(css(".snore")) == 0
+
+  // Fig doesn't pine for his pillow while Biscuit is still outside.
+  expect tab.count(css(".daydream")) == 0
   lay_northwest(tab, "biscuit", 0.0)
   expect tab.count(css(".snore")) == 3 and tab.count(css(".figure.asleep")) == 3
   tab.click("Roll over")
