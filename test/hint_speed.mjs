@@ -4,8 +4,8 @@ import assert from "node:assert/strict"
 import { withPage } from "./support/chromium.mjs"
 import { click, saveHeap } from "./support/player.mjs"
 
-// This is many times what they take, so that only a search that has gone wrong will fail.
-const limit = 5000
+// The slower one takes 0.7 s, but took over 4 s on a machine that was busy with other tests.
+const limit = 20_000
 
 // These took the longest searches, of 18,000 random starts.
 const starts = {
