@@ -30,6 +30,15 @@ test "two tabs keep each other's progress" {
   expect one.count(css(".snore")) == 2 and other.texts(css(".actor.lying")) == ["Biscuit"]
 }
 
+test "a move in a tab that was left open keeps what another tab did to that heap" {
+  (forgotten, other) = (open_tab("/?heap=night-5"), open_tab("/?heap=night-5"))
+  for _ in 0..2 { other.click("Hint") }
+  forgotten.click(css("#card-otis button"))
+  forgotten.click("Put in")
+  other.reload()
+  expect other.texts(css(".actor.lying")) == ["Fig", "Otis", "Biscuit"]
+}
+
 test "a save that can't be read starts a new game" {
   tab = open_blank_tab()
   tab.store(:local, "piglets", "oink")
