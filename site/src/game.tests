@@ -1,4 +1,4 @@
-import test_tabs { css, open_blank_tab, open_tab }
+import test_tabs { BrowserTab, css, open_blank_tab, open_tab }
 import ./player { drawn, finish_first_night }
 
 with test_tabs
@@ -37,6 +37,53 @@ test "a move in a tab that was left open keeps what another tab did to that heap
   forgotten.click("Put in")
   other.reload()
   expect other.texts(css(".actor.lying")) == ["Fig", "Otis", "Biscuit"]
+}
+
+type Tab = one | other
+type Step = move | undo | redo | reload | change_night
+type Steps = List<(Tab, Step)> where it.size <= 12
+
+fn in_the_yard(tab: BrowserTab) -> List<Text> { tab.texts(css(".actor.outside")).sorted() }
+
+test "every tab shows its night's latest heap, and can undo only its own moves" (steps: Steps) {
+  set_time_limit(120s)
+  tabs = [open_tab("/?heap=night-1"), open_tab("/?heap=night-1")]
+  tabs[0].click("Sound")  // The simulated browser, which is quicker, has none.
+  var nights = [1, 1], undos = [0, 0], redos = [0, 0], latest = Map<Int, List<Text>>()
+  for (who, step) in steps {
+    (mine, theirs) = (Int(who), 1 - Int(who))
+    tab = tabs[mine]
+    before = in_the_yard(tab)
+    match step {
+      :move => for key in ["n", "i"] { tab.press(key) }
+      :undo => tab.press("ctrl+z")
+      :redo => tab.press("ctrl+shift+z")
+      :reload => tab.reload()
+      :change_night => {
+        nights[mine] = 3 - nights[mine]
+        tab.visit("/?heap=night-{nights[mine]}")
+      }
+    }
+
+    if step is :reload | :change_night {
+      undos[mine] = 0
+      redos[mine] = 0
+    } else if in_the_yard(tab) != before {
+      latest[nights[mine]] = in_the_yard(tab)
+      onward = if step == :undo { -1 } else { 1 }
+      undos[mine] += onward
+      redos[mine] = if step == :move { 0 } else { redos[mine] - onward }
+      if nights[theirs] == nights[mine] {
+        undos[theirs] = 0
+        redos[theirs] = 0
+      }
+    }
+
+    for i, shown in tabs {
+      if latest.get(nights[i]) is some(yard) { expect in_the_yard(shown) == yard }
+      expect (shown.is_enabled("Undo"), shown.is_enabled("Redo")) == (undos[i] > 0, redos[i] > 0)
+    }
+  }
 }
 
 test "a save that can't be read starts a new game" {
