@@ -18,8 +18,10 @@ pub live tucked_in = @play.tucked_in()
 pub live can_undo = @play.history.can_undo()
 pub live can_redo = @play.history.can_redo()
 
-live saved = storage.slot("piglets", Progress())
+live saved = storage.slot("piglets", Progress(), on.outside_change: catch_up())
 pub live progress = @saved.value
+
+fn catch_up() { @play.catch_up(@progress) }
 
 pub fn open(next: Level) { @play = Play(next, @progress) }
 

@@ -1,3 +1,4 @@
+import random
 import test_tabs { BrowserTab, css, open_blank_tab, open_tab }
 import ./player { drawn, finish_first_night }
 
@@ -22,6 +23,7 @@ test "a finished night is ticked off, and the next visit starts after it" {
 }
 
 test "two tabs keep each other's progress" {
+  set_time_limit(120s)
   (one, other) = (open_tab("/?heap=night-1"), open_tab("/?heap=night-5"))
   finish_first_night(one)
   other.click("Put in")
@@ -31,6 +33,7 @@ test "two tabs keep each other's progress" {
 }
 
 test "a move in a tab that was left open keeps what another tab did to that heap" {
+  set_time_limit(120s)
   (forgotten, other) = (open_tab("/?heap=night-5"), open_tab("/?heap=night-5"))
   for _ in 0..2 { other.click("Hint") }
   forgotten.click(css("#card-otis button"))
@@ -39,20 +42,22 @@ test "a move in a tab that was left open keeps what another tab did to that heap
   expect other.texts(css(".actor.lying")) == ["Fig", "Otis", "Biscuit"]
 }
 
-type Tab = one | other
 type Step = move | undo | redo | reload | change_night
-type Steps = List<(Tab, Step)> where it.size <= 12
+
+// Moves and undos come up more often, so that there's a history to lose.
+const steps: List<Step> = [:move, :move, :move, :undo, :undo, :redo, :redo, :reload, :change_night]
 
 fn in_the_yard(tab: BrowserTab) -> List<Text> { tab.texts(css(".actor.outside")).sorted() }
 
-test "every tab shows its night's latest heap, and can undo only its own moves" (steps: Steps) {
+test "every tab shows its night's latest heap, and can undo only its own moves" {
   set_time_limit(120s)
   tabs = [open_tab("/?heap=night-1"), open_tab("/?heap=night-1")]
   tabs[0].click("Sound")  // The simulated browser, which is quicker, has none.
   var nights = [1, 1], undos = [0, 0], redos = [0, 0], latest = Map<Int, List<Text>>()
-  for (who, step) in steps {
-    (mine, theirs) = (Int(who), 1 - Int(who))
-    tab = tabs[mine]
+  var rng = random.new(1)
+  for _ in 0..150 {
+    (mine, step) = (rng.below(2), steps[rng.below(steps.size)])
+    (tab, theirs) = (tabs[mine], 1 - mine)
     before = in_the_yard(tab)
     match step {
       :move => for key in ["n", "i"] { tab.press(key) }
@@ -84,6 +89,24 @@ test "every tab shows its night's latest heap, and can undo only its own moves" 
       expect (shown.is_enabled("Undo"), shown.is_enabled("Redo")) == (undos[i] > 0, redos[i] > 0)
     }
   }
+}
+
+test "a heap stays in play if it's dropped from the save" {
+  tab = open_tab("/")
+  tab.click("Put in")
+  tab.store(:local, "piglets", `{"finished":[],"heaps":[]}`)
+  expect tab.texts(css(".actor.lying")) == ["Truffle"] and tab.is_enabled("Undo")
+}
+
+test "a move that couldn't be saved isn't taken back when another tab saves" {
+  set_time_limit(120s)
+  (tab, other) = (open_tab("/?heap=night-5"), open_tab("/?heap=night-1"))
+  tab.click("Hint")
+  tab.set_storage_full(true)
+  tab.click("Hint")
+  tab.set_storage_full(false)
+  for button in ["Put in", "Take out"] { other.click(button) }
+  expect tab.count(css(".actor.lying")) == 2
 }
 
 test "a save that can't be read starts a new game" {

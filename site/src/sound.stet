@@ -24,6 +24,8 @@ pub fn respond(noise: Noise) {
 task snoring {
   run while moods.is_asleep and @is_on
 
+  // A heap that was finished in another tab is heard from there.
+  if not Window.is_visible() { return }
   for breath in 0..breaths {
     loudness = 1.0 - F64(breath) / F64(breaths)
     await sleep(400ms)

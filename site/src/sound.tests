@@ -66,6 +66,14 @@ test "the snoring stops when the heap wakes, or the sound goes off" with Speaker
   expect heard() == [:grunt, :grunt, :snore]
 }
 
+test "a hidden tab doesn't join in with the snoring" with Speaker = FakeSpeaker {} {
+  (hidden, tab) = (open_tab("/"), open_tab("/"))
+  hidden.hide()
+  finish_first_night(tab)
+  wait(1s)
+  expect hidden.count(css(".snore")) == 2 and heard() == [:grunt, :grunt, :snore]
+}
+
 test "nothing is heard while the sound is off" with Speaker = FakeSpeaker {} {
   tab = open_tab("/")
   tab.click("Sound")

@@ -39,6 +39,17 @@ pub fn Play.new(level: Level, progress: Progress) -> Play {
   Play { level, puzzle, selected: heap.litter()[0], heap }
 }
 
+// Takes on the heap that another tab has saved, so that no move or Undo here can wipe it out.
+pub fn Play.catch_up(edit self, progress: Progress) {
+  if not progress.has_heap(@level) { return }
+  var saved = @heap.emptied()
+  progress.restore(@level, edit saved)
+  if saved != @heap {
+    @heap = saved
+    @history.clear()
+  }
+}
+
 pub fn Play.select(edit self, piglet: Piglet) {
   require @heap.spots.has(piglet)
 

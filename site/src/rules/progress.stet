@@ -23,6 +23,11 @@ pub fn Progress.new() -> Progress { Progress {} }
 
 pub fn Progress.has_finished(self, level: Level) -> Bool { @finished.has(level.id()) }
 
+pub fn Progress.has_heap(self, level: Level) -> Bool {
+  id = level.id()
+  @heaps.any(saved => saved.level == id)
+}
+
 pub fn Progress.record(edit self, level: Level, heap: Heap, is_solved: Bool) {
   // A level that has been finished stays finished, even if its heap is woken again.
   claim every id in old @finished { @finished.has(id) }
