@@ -30,3 +30,13 @@ test "play resumes at an unfinished heap, or else at the first unfinished night"
   for seed in 0..60 { progress.record(:strays(3, seed), empty_pen(), true) }
   expect progress.level_to_resume() == :night(2) and progress.heaps.size == 50
 }
+
+test "a night that's half done outlasts any number of finished heaps" {
+  var begun = empty_pen(), progress = Progress(), restored = empty_pen()
+  begun.put(:dot, eastward(0, 0))
+  progress.record(:night(12), begun, false)
+  for seed in 0..60 { progress.record(:strays(3, seed), begun, true) }
+  progress.restore(:night(12), edit restored)
+  expect restored.lying(:dot) == eastward(0, 0)
+  expect progress.heaps.size == 51
+}
