@@ -36,6 +36,13 @@ pub fn Progress.record(edit self, level: Level, heap: Heap, is_solved: Bool) {
   claim @has_finished(level) == (is_solved or old @has_finished(level))
   claim every id in @finished { id == level.id() or old @finished.has(id) }
 
+  // A start on another level is never lost while that level is unfinished.
+  claim every saved in old @heaps {
+    if saved.level != level.id() and saved.piglets.size > 0 and not old @finished.has(saved.level) {
+      @heaps.has(saved)
+    }
+  }
+
   // This heap replaces the level's last one, and only the oldest of the others is ever dropped.
   spec others = old @heaps.filter(saved => saved.level != level.id())
   claim @heaps.last() == SavedHeap { level: level.id(), piglets: saved_piglets(heap) }
