@@ -6,8 +6,8 @@ import ./level { Level, Night, last_night }
 import ./piglet { Piglet }
 import ./pose { Pose }
 
-// Strays are endless, so only the heaps that were most recently touched are kept.
-const heaps_kept = 50
+// Strays are endless, so of the heaps that are older than this many, only the half-done are kept.
+const recent_heaps = 50
 
 data SavedPiglet { name: Text, q: i32, r: i32, facing: Direction, is_curled: Bool, is_rolled: Bool }
 SavedPiglet is Json
@@ -43,16 +43,24 @@ pub fn Progress.record(edit self, level: Level, heap: Heap, is_solved: Bool) {
     }
   }
 
-  // This heap replaces the level's last one, and only the oldest of the others is ever dropped.
+  // This heap replaces the level's last one, no other is changed, and the recent ones all stay.
   spec others = old @heaps.filter(saved => saved.level != level.id())
   claim @heaps.last() == SavedHeap { level: level.id(), piglets: saved_piglets(heap) }
-  claim @heaps[..@heaps.size - 1] == if others.size < heaps_kept { others } else { others[1..] }
+  claim every saved in @heaps[..@heaps.size - 1] { others.has(saved) }
+  claim every at, saved in others {
+    if others.size - at < recent_heaps { @heaps.has(saved) }
+  }
 
   id = level.id()
   if is_solved and not @finished.has(id) { @finished.push(id) }
   @heaps.retain(saved => saved.level != id)
+  older = max(@heaps.size + 1 - recent_heaps, 0)
+  @heaps = @heaps[..older].filter(saved => @is_half_done(saved)) + @heaps[older..]
   @heaps.push(SavedHeap { level: id, piglets: saved_piglets(heap) })
-  if @heaps.size > heaps_kept { _ = @heaps.remove(0) }
+}
+
+fn Progress.is_half_done(self, saved: SavedHeap) -> Bool {
+  not saved.piglets.is_empty() and not @finished.has(saved.level)
 }
 
 // Those that are lying come first, so that they get their cells back ahead of any clamberers.
