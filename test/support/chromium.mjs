@@ -35,6 +35,7 @@ function connect(chromium) {
 }
 
 // `check` is given `visit(address)`, and `run(f, ...args)`, which calls `f` inside the page.
+// `workDone()` gives the milliseconds that the page has spent on a processor.
 export async function withPage(check) {
   const server = createServer(serveFile).listen(0, "127.0.0.1").unref()
   await once(server, "listening")
@@ -70,7 +71,13 @@ export async function withPage(check) {
       })
     }
 
-    await check({ visit, run })
+    async function workDone() {
+      const { metrics } = await send("Performance.getMetrics", {}, sessionId)
+      return 1000 * metrics.find(({ name }) => name === "ThreadTime").value
+    }
+
+    await send("Performance.enable", {}, sessionId)
+    await check({ visit, run, workDone })
   } finally {
     chromium.kill()
     await stopped
