@@ -40,6 +40,9 @@ fn Options.at_best(self, bond: Bond) -> read Bed {
 type Search { beds: List<Bed>, needs: List<List<Need>>, dead_ends: List<Int> }
 
 fn propose(wishes: [Wish], heap: Heap) -> Heap? {
+  // With nobody to build on, a search can freeze the page.
+  proved require any piglet: Piglet { heap.lying(piglet) is not none }
+
   (litter, poses) = (heap.litter(), poses_within(heap.pen))
   var search = Search {
     beds: poses.map(pose => Bed(pose, heap.pen)),
