@@ -12,6 +12,7 @@ pub fn finish(puzzle: Puzzle, heap: Heap) -> Heap? {
   proved require heap.has_pen_and_litter_of(puzzle.answer)
   claim if result is some(plan) { puzzle.is_solved_by(plan) and plan.keeps(heap) }
 
+  if heap.litter().all(piglet => heap.lying(piglet) is none) { return puzzle.answer }
   plan = try propose(puzzle.wishes, heap)
   if not puzzle.is_solved_by(plan) or not plan.keeps(heap) { panic("the solver's heap is wrong") }
   plan
