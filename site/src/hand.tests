@@ -45,6 +45,23 @@ test "tracing three cells lays the chosen piglet along them, and tracing two doe
   expect drawn(tab, "truffle") == "lying at -50px 87px, -120°, curled"
 }
 
+test "a quick trace lays the piglet from tail to snout, though it skips the middle cell" {
+  tab = open_tab("/")
+  point_at(tab, 50.0, 87.0)
+  tab.pointer_down()
+  drop_at(tab, -150.0, 87.0)
+  expect drawn(tab, "truffle") == "lying at -50px 87px, 180°"
+}
+
+test "a trace that's taken back to its first cell does nothing" {
+  tab = open_tab("/")
+  point_at(tab, 50.0, 87.0)
+  tab.pointer_down()
+  point_at(tab, -50.0, 87.0)
+  drop_at(tab, 50.0, 87.0)
+  expect drawn(tab, "truffle") == "outside"
+}
+
 test "a drag that's interrupted changes nothing" {
   tab = open_tab("/")
   tab.finger_down(css(".stage"), 32.0, 203.0)
