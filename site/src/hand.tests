@@ -1,5 +1,7 @@
-import test_tabs { css, open_tab }
+import test_tabs { css, open_tab, wait }
 import ./player { drag, drawn, drop_at, point_at }
+import ./rules/generate
+import ./rules/level { Level }
 
 with test_tabs
 
@@ -60,6 +62,32 @@ test "a trace that's taken back to its first cell does nothing" {
   point_at(tab, -50.0, 87.0)
   drop_at(tab, 50.0, 87.0)
   expect drawn(tab, "truffle") == "outside"
+}
+
+test "every flick does what its footprint shows, and one along three cells is a trace" {
+  set_time_limit(120s)
+  tab = open_tab("/")
+  pen = generate.generate(Level.night(1).recipe()).answer.pen
+  for first in pen {
+    for last in pen.filter(cell => cell != first) {
+      point_at(tab, center(first).x, center(first).y)
+      tab.pointer_down()
+      point_at(tab, center(last).x, center(last).y)
+      has_footprint = tab.count(css(".footprint")) == 1
+      drop_at(tab, center(last).x, center(last).y)
+      expect tab.count(css(".actor.lying")) == Int(has_footprint)
+      for way, degrees in [0, 60, 120, 180, -120, -60] {
+        if pen.has(first.step(way)) and first.step(way).step(way) == last {
+          expect drawn(tab, "truffle").ends_with(", {degrees}°")
+        }
+      }
+
+      if has_footprint {
+        tab.press("i")
+        wait(1s)
+      }
+    }
+  }
 }
 
 test "a drag that's interrupted changes nothing" {
