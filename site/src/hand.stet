@@ -12,8 +12,9 @@ import ./scene/geometry { Point, cell_at, center }
 const tap_reach = 14.0
 const drop_reach = 85.0
 
-// Both gestures are about the selected piglet. `grip` leads from its waist to the pointer.
-type Gesture = carry(held: Pose, grip: Point) | trace(trail: List<Cell>)
+// Each gesture is about the selected piglet. `grip` leads from its waist to the pointer. A tap
+// becomes a trace once it's dragged off its cell.
+type Gesture = carry(held: Pose, grip: Point) | tap(Cell) | trace(trail: List<Cell>)
 data Press { pointer: Int, gesture: Gesture, start: Point, point: Point, is_drag: Bool = false }
 
 var press: Press? = none
@@ -69,18 +70,26 @@ pub fn press_piglet(pointer: Int, point: Point, piglet: Piglet) {
 
 pub fn press_straw(pointer: Int, point: Point) {
   if is_busy_with_another(pointer) or not game.heap.pen.has(cell_at(point)) { return }
-  @press = Press { pointer, gesture: :trace([cell_at(point)]), start: point, point }
+  @press = Press { pointer, gesture: :tap(cell_at(point)), start: point, point }
 }
 
 fn is_busy_with_another(pointer: Int) -> Bool { @press is some(press) and press.pointer != pointer }
 
 pub fn move_to(pointer: Int, point: Point) {
   if edit @press is some(press) and press.pointer == pointer {
-    press.point = point
     if point.distance_to(press.start) > tap_reach { press.is_drag = true }
-    if edit press.gesture is :trace(trail) and game.heap.pen.has(cell_at(point)) {
-      placing.extend_trail(edit trail, cell_at(point))
+    if press.gesture is :tap(cell) and press.is_drag and cell_at(point) != cell {
+      press.gesture = :trace([cell])
     }
+
+    // A quick finger can cross several cells between two events.
+    if edit press.gesture is :trace(trail) {
+      for cell in geometry.cells_along(press.point, point) {
+        if game.heap.pen.has(cell) { placing.extend_trail(edit trail, cell) }
+      }
+    }
+
+    press.point = point
   }
 }
 
@@ -91,8 +100,7 @@ pub fn release(pointer: Int) {
   @press = none
   match ended.gesture {
     :carry(_, _) => if ended.is_drag { game.make(:carry(destination)) }
-    :trace([cell]) if cell == cell_at(ended.point) =>
-      game.make(:put(placing.nestled(@heap, game.selected, cell)))
+    :tap(cell) => game.make(:put(placing.nestled(@heap, game.selected, cell)))
     :trace(_) => if destination is not none { game.make(:put(destination)) }
   }
 }

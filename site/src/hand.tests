@@ -33,6 +33,14 @@ test "tapping a piglet chooses it without moving it, and tapping the straw sends
   expect drawn(tab, "otis") == "lying at -50px 87px, 0°"
 }
 
+test "a tap that slips, but stays on its cell, is still a tap" {
+  tab = open_tab("/")
+  point_at(tab, 30.0, 87.0)
+  tab.pointer_down()
+  drop_at(tab, 70.0, 87.0)
+  expect drawn(tab, "truffle") == "lying at -50px 87px, 0°"
+}
+
 test "tracing three cells lays the chosen piglet along them, and tracing two does nothing" {
   tab = open_tab("/")
   point_at(tab, 50.0, 87.0)

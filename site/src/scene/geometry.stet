@@ -33,6 +33,12 @@ pub fn cell_at(point: Point) -> Cell {
   (guess.neighbors() + [guess]).min_by(cell => center(cell).distance_to(point)) else guess
 }
 
+// The cells under a straight line, at short steps along it, so each may come several times.
+pub fn cells_along(from: Point, to: Point) -> List<Cell> {
+  steps = (5.0 * from.distance_to(to) / cell_width).ceil().to_int_clamped(1, 1000)
+  List.filled_by(steps, step => cell_at(from + (to - from) * (F64(step + 1) / F64(steps))))
+}
+
 fn nearest_whole(number: F64) -> i32 { i32.wrap(number.round().to_int_clamped()) }
 
 pub fn midpoint(edge: Edge) -> Point { (center(edge.cell) + center(edge.beyond())) / 2.0 }
