@@ -118,6 +118,16 @@ test "a second finger doesn't disturb the first one's drag" {
   expect drawn(tab, "otis") == "lying at -50px 87px, 0°" and drawn(tab, "truffle") == "outside"
 }
 
+test "a touch that the browser calls off, such as a palm's, doesn't end another's drag" {
+  tab = open_tab("/")
+  player.pick_up(tab, "otis")
+  point_at(tab, 0.0, 0.0)
+  tab.finger_down(css(".stage"), -132.0, 203.0)
+  tab.cancel_touch()
+  drop_at(tab, -50.0, 87.0)
+  expect drawn(tab, "otis") == "lying at -50px 87px, 0°"
+}
+
 test "a clambering piglet lies down when the one under it is picked up" {
   tab = open_tab("/")
   drag(tab, "otis", -50.0, 87.0)
