@@ -128,6 +128,28 @@ test "a touch that the browser calls off, such as a palm's, doesn't end another'
   expect drawn(tab, "otis") == "lying at -50px 87px, 0°"
 }
 
+test "wherever a stray touch starts, and however it ends, a drag or a trace goes on" {
+  set_time_limit(120s)
+  tab = open_tab("/")
+  on_truffle = (-132.0, 203.0)
+  on_otis = (32.0, 203.0)
+  on_straw = (-150.0, 87.0)
+  (start, end) = each((on_truffle, -50.0), (on_straw, 50.0))
+  point_at(tab, start.0, start.1)
+  tab.pointer_down()
+  point_at(tab, -50.0, 87.0)
+  for (x, y) in [on_otis, on_straw] {
+    for is_canceled in [false, true] {
+      tab.finger_down(css(".stage"), x, y)
+      tab.finger_move(css(".stage"), -50.0, -87.0)
+      if is_canceled { tab.cancel_touch() } else { tab.finger_up() }
+    }
+  }
+
+  drop_at(tab, end, 87.0)
+  expect drawn(tab, "truffle") == "lying at -50px 87px, 0°" and drawn(tab, "otis") == "outside"
+}
+
 test "a clambering piglet lies down when the one under it is picked up" {
   tab = open_tab("/")
   drag(tab, "otis", -50.0, 87.0)
