@@ -107,6 +107,10 @@ pub fn release(pointer: Int) {
 
 pub fn cancel() { @press = none }
 
+pub fn lose(pointer: Int) {
+  if not is_busy_with_another(pointer) { cancel() }
+}
+
 pub fn choose(piglet: Piglet) {
   cancel()
   game.select(piglet)

@@ -43,7 +43,7 @@ pub view Stage() {
     on.pointerdown={begin(event)}
     on.pointermove={hand.move_to(event.id, point_of(event))}
     on.pointerup={hand.release(event.id)}
-    on.pointercancel={hand.cancel()}
+    on.pointercancel={hand.lose(event.id)}
   >
     <Pen cells={game.puzzle.answer.pen}/>
     for piglet in @back_to_front {
