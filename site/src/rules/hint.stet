@@ -1,6 +1,6 @@
 // Mum's help. She moves one piglet at a time toward a correct heap that she has in mind, and looks
 // for one that keeps what the player has already done.
-import ./heap { Heap }
+import ./heap { Heap, Spot }
 import ./piglet { Piglet }
 import ./pose { Pose }
 import ./puzzle { Puzzle }
@@ -26,6 +26,13 @@ pub fn hint(puzzle: Puzzle, heap: Heap, last_plan: Heap) -> Hint? {
       and heap.lying(given.moved) != pose
   }
 
+  // Mum gives away no more than that. Anyone else stays put, or is sent out for being in its way.
+  claim if result is some(given) and given.heap.lying(given.moved) is some(target) {
+    every other: Piglet {
+      other == given.moved or given.heap.spot(other).pose() == clear_of(target, heap.spot(other))
+    }
+  }
+
   // If the solver can finish the player's start, nobody who's lying down is disturbed.
   claim if result is some(given) and solve.finish(puzzle, heap) is not none {
     given.heap.keeps(heap)
@@ -44,6 +51,10 @@ pub fn hint(puzzle: Puzzle, heap: Heap, last_plan: Heap) -> Hint? {
   Hint { moved, heap: tuck_in(heap, moved, target), plan }
 }
 
+spec fn clear_of(target: Pose, spot: Spot) -> Pose? {
+  if spot.pose() is some(pose) and not pose.overlaps(target) { pose } else { none }
+}
+
 // Whoever is in the way is sent out of the pen.
 fn tuck_in(heap: Heap, moved: Piglet, target: Pose) -> Heap {
   proved require target.is_within(heap.pen)
@@ -54,6 +65,10 @@ fn tuck_in(heap: Heap, moved: Piglet, target: Pose) -> Heap {
     }
   }
 
+  claim every other: Piglet {
+    other == moved or result.spot(other).pose() == clear_of(target, heap.spot(other))
+  }
+
   var after = heap
   for piglet, spot in heap.spots {
     invariant after.has_pen_and_litter_of(heap)
@@ -61,7 +76,7 @@ fn tuck_in(heap: Heap, moved: Piglet, target: Pose) -> Heap {
       if _rest.has(other) {
         after.spot(other).pose() == heap.spot(other).pose()
       } else {
-        not (after.spot(other).pose() is some(pose) and pose.overlaps(target))
+        after.spot(other).pose() == clear_of(target, heap.spot(other))
       }
     }
 

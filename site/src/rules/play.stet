@@ -9,6 +9,7 @@ import ./piglet { Piglet }
 import ./pose { Pose }
 import ./progress { Progress }
 import ./puzzle { Puzzle }
+import ./solve
 
 // The first two move the selected piglet. One that's carried leaves the heap on its way, so a
 // clambering piglet may take its place meanwhile.
@@ -58,6 +59,22 @@ pub fn Play.select(edit self, piglet: Piglet) {
 
 // Every move comes through here, as one step that can be undone.
 pub fn Play.make(edit self, move: Move) {
+  // The piglet ends up where the player put it, and nobody else is moved or made to get up.
+  claim if move is :put(target) | :carry(target) {
+    @heap.spot(old @selected).pose() == target and every other: Piglet {
+      if other != old @selected {
+        @heap.spot(other).pose() == old @heap.spot(other).pose()
+          and (old @heap.lying(other) is none or @heap.lying(other) is not none)
+      }
+    }
+  }
+
+  // The hint is for the heap in play, so what's claimed of hints is what the player gets.
+  claim if move is :hint {
+    (@heap == old @heap) == @puzzle.is_solved_by(old @heap)
+      and (solve.finish(@puzzle, old @heap) is none or @heap.keeps(old @heap))
+  }
+
   before = copy @heap
   match move {
     :put(target) => @heap.put(@selected, target)
@@ -79,7 +96,7 @@ fn Play.take_hint(edit self) {
   @last_hint = given
 }
 
-// The piglet that a hint moved, until the heap changes again.
+// The piglet that the last hint moved, whenever the heap is as that hint left it.
 pub fn Play.tucked_in(self) -> Piglet? {
   if @last_hint is some(given) and given.heap == @heap { given.moved } else { none }
 }
