@@ -113,11 +113,11 @@ fn draw_wishes(edit rng: Rng, answer: Heap, recipe: Recipe) -> List<Wish> {
 }
 
 fn true_wants(answer: Heap, owner: Piglet, recipe: Recipe) -> List<Want> {
-  mine = answer.lying(owner) else return []
+  mine = answer.lying(owner) else panic("the answer isn't full")
   var wants = List<Want>()
   if recipe.has_warmth { wants.push(:warmth(answer.warmth(mine))) }
   for other in answer.litter().filter(other => other != owner) {
-    theirs = answer.lying(other) else continue
+    theirs = answer.lying(other) else panic("the answer isn't full")
     for bond in recipe.bonds {
       // A snout is only worth mentioning if it's close by.
       is_dull = bond == :no_snout and not mine.touches(theirs)

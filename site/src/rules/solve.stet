@@ -55,7 +55,8 @@ fn propose(wishes: [Wish], heap: Heap) -> Heap? {
   var start = List<Options>()
   for piglet in litter {
     own = heap.lying(piglet)
-    start.push(try search.options(every_bed.filter(at => own is none or own == poses[at])))
+    open = every_bed.filter(at => own is none or own == poses[at])
+    start.push(search.options(open) else panic("a piglet has no pose in its own pen"))
   }
 
   found = try search.run(start)
@@ -100,11 +101,12 @@ fn Search.run(edit self, take start: List<Options>) -> List<Options>? {
   var litter = start
   while @narrow(edit litter) {
     piglet = @fussiest(litter) else return litter
-    guess = try @guess(litter, piglet)
+    guess = @guess(litter, piglet)
     var trial = litter
-    trial[piglet] = try @options(guess)
+    trial[piglet] = @options(guess) else panic("a guess has no bed")
     if @run(trial) is some(found) { return found }
-    litter[piglet] = try @options(litter[piglet].open.filter(at => not guess.has(at)))
+    rest = litter[piglet].open.filter(at => not guess.has(at))
+    litter[piglet] = @options(rest) else panic("a guess took every bed")
   }
 
   none
@@ -120,11 +122,12 @@ fn Search.fussiest(self, litter: [Options]) -> Int? {
 }
 
 // The beds on the snuggest cells that are open to the piglet, or one of them if it has its cells.
-fn Search.guess(self, litter: [Options], piglet: Int) -> List<u16>? {
+fn Search.guess(self, litter: [Options], piglet: Int) -> List<u16> {
   var free: Cells = 0
   for options in litter { free |= options.maybe.body & ~options.surely.body }
   own = litter[piglet]
-  snuggest = try own.open.min_by(at => (@beds[at].around & free).count_ones())
+  snuggest =
+    own.open.min_by(at => (@beds[at].around & free).count_ones()) else panic("no bed is open")
   if own.has_its_cells() { return [snuggest] }
   own.open.filter(at => @beds[at].body == @beds[snuggest].body)
 }
