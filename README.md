@@ -11,6 +11,12 @@ There are twelve nights that teach the game, a daily heap, and endless litters o
 
 It's written in Stet, whose pages are experimental. It has only been tried in Chromium.
 
+## Open questions for the owner
+
+1. **Should Hint keep more of a heap that has two mistakes?** Mum only tries leaving out one piglet. If that's not enough, she steers toward an answer of her own, so on night 12 she may take seven hints where two would do, and move piglets that were fine. Each hint can be undone. Trying pairs too would take up to 28 more searches.
+2. **May Hint ever hold up the page?** Its search has no limit, so that it keeps every start that can be finished. With eight strays, about one random start in 30,000 takes over a second, and the worst that's known takes 5 s. A limit would have Mum move a few good starts. A worker would keep the page alive, but Hint would need a way to show that it's thinking.
+3. **Should a window that's smaller than a phone's screen work?** The page fits 320 × 568 and 568 × 320. At 320 × 256, which is a desktop zoomed to 400%, the pen and most buttons are hidden. That would need a layout that scrolls.
+
 ## How to play
 
 Drag a piglet into the pen, and use the buttons to turn it, curl it or roll it over. Or choose a piglet, and trace three empty cells from its tail to its snout. The cards tick off each wish. **Hint** has Mum move one piglet toward a correct heap, and send out whoever is in its way. If your start can be finished, she disturbs nobody who's lying down. Everything can be done by keys too, which **How to play** lists.
@@ -31,6 +37,8 @@ The brief left these open:
 - A wish about another piglet waits until both are lying down. A cold back waits until everyone is, unless the fence already leaves it too few edges.
 - Snowflakes go on a cold back's bare edges. If it has none, the piglet has to curl, and they go on all four.
 - A move squeals if it breaks a wish that wasn't broken before, and otherwise grunts. Undo and Redo make no noise of their own.
+- Tabs that have the same level open show the same heap. A move in one clears the others' Undo and Redo.
+- The 50 latest heaps are saved, and so is any older start on a level that has never been finished.
 - Any heap that grants every wish wins. Most puzzles have many.
 
 ## The rules, and how they're kept
@@ -45,9 +53,9 @@ These are proved, in site/src/rules. A proof says nothing about a call that pani
 - The complaints are exactly the wishes that are broken now. Nobody complains about something that the remaining piglets could mend by lying down.
 - A wish is felt at just the edges that it's about, as snug, chafed, hot or cold. Every complaint is felt at some edge, unless it's about a missed friend or pillow. Drawing the marks and the daydreams is only tested.
 - The puzzle in play is the level's own, the heap in play has its pen and litter, and the selected piglet is in that litter. That holds after every move, hint, reload and change of level. For Undo and Redo, it rests on a check that's listed below.
-- There's a hint unless the heap is solved, and it lays a piglet somewhere new, in its place in a correct heap. If the solver finds a way to finish your start, nobody who's lying down is disturbed. That it finds one whenever there is one is only tested.
+- There's a hint unless the heap is solved, and it lays a piglet somewhere new, in its place in a correct heap. Anyone else stays put, or is sent out for being in its way. If the solver finds a way to finish your start, nobody who's lying down is disturbed. That it finds one whenever there is one is only tested.
 - Saving marks a level finished exactly when its heap is solved or it was finished before. It marks no other level, and forgets none. That two levels never share a name is only tested.
-- Saving a heap drops no other level's, apart from the oldest once there are more than 50.
+- Saving a heap changes no other level's. It drops none of the 50 latest, and no start on an unfinished level.
 
 These are checked on every call. If one failed, the page would report an error and not use the bad value.
 
@@ -60,9 +68,9 @@ These are only tested:
 - The generator, the solver, Undo and Redo always pass those checks.
 - The solver misses no way to finish. It's compared with trying every pose for up to four piglets, and given parts of known answers for up to eight.
 - Hints alone reach a correct heap, from random muddles.
-- Hint is quick. Its search has no limit: on litters of six to eight it usually takes under 50 ms, and the hardest of 18,000 random starts took 0.7 s.
+- Hint answers within 8 s of processor time from three hard starts. It usually takes under 50 ms, but has no limit (question 2).
 - Drops, taps, traces, keys, Undo and Redo do what they should, and an interrupted drag changes nothing.
-- Heaps come back after a reload, just as they were left.
+- Heaps come back after a reload, just as they were left, and one tab doesn't wipe out another's moves.
 - An address leads to the puzzle that it always has. That's pinned for every night, 70 litters of strays and 34 days. No two of 400 days in a row have the same heap.
 - The pen, the piglets, their marks, the cards, the complaints and the tally show what the rules say, and fit a phone.
 - A cross piglet wriggles toward its sore edge, a content one lies still, and a correct heap breathes and gives off snores.
