@@ -86,3 +86,10 @@ test "asking for strays again brings another litter" {
 
   expect litters.size == 3
 }
+
+test "adding a fragment to the address keeps Undo" {
+  tab = open_tab("/?heap=night-7")
+  tab.click("Put in")
+  tab.visit("/?heap=night-7#x")
+  expect tab.is_enabled("Undo")
+}
