@@ -1,4 +1,4 @@
-import test_tabs { css, open_blank_tab, open_tab }
+import test_tabs { BrowserTab, css, open_blank_tab, open_tab }
 import ./player { drawn, finish_first_night }
 
 with test_tabs
@@ -92,4 +92,22 @@ test "adding a fragment to the address keeps Undo" {
   tab.click("Put in")
   tab.visit("/?heap=night-7#x")
   expect tab.is_enabled("Undo")
+}
+
+// All that's on the screen, after the line that has the address.
+fn shown(tab: BrowserTab) -> Text { tab.screen().lines()[1..].join("\n") }
+
+test "no way of adding, changing or removing a fragment changes anything on the page" {
+  tab = open_tab(each("/", "/?heap=strays-3-1"))
+  for key in ["i", "n", "i", "ctrl+z"] { tab.press(key) }
+  (address, before) = (tab.address(), shown(tab))
+  for fragment in ["x", "heap=night-2", ""] {
+    tab.visit("{address}#{fragment}")
+    expect shown(tab) == before
+  }
+
+  for is_back in [true, true, true, false] {
+    if is_back { tab.back() } else { tab.forward() }
+    expect shown(tab) == before
+  }
 }
