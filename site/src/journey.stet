@@ -8,7 +8,7 @@ import ./rules/generate { LitterSize }
 import ./rules/level { Level, Night }
 
 task follow_address {
-  restart on router.url
+  restart on router.query("heap")
 
   id = router.query("heap")
   if Level.from_id(id else "") is some(named) {
