@@ -2,7 +2,17 @@ import json
 import ./pose { poses_at }
 
 // The numbers pick a piglet, or a pose with its waist in the pen, as every gesture's has.
-type Step = select(u8) | put(u8) | carry(u8) | take_out | all_out | hint | undo | redo | open(Bool)
+type Step =
+  | select(u8)
+  | put(u8)
+  | carry(u8)
+  | take_out
+  | all_out
+  | hint
+  | undo
+  | redo
+  | open(Bool)
+  | move_in_another_tab(u8)
 
 fn pose_number(heap: Heap, number: u8) -> Pose {
   poses = heap.pen.flat_map(poses_at)
@@ -13,6 +23,7 @@ test "undo, redo and reopening a level bring back the very heaps that were left"
   set_time_limit(120s)
   var progress = Progress(), play = Play(:night(5), progress)
   var past = List<Heap>(), future = List<Heap>(), left = Map<Text, Heap>()
+  var nudged: Piglet? = none
   for step in steps {
     before = copy play.heap
     match step {
@@ -38,10 +49,29 @@ test "undo, redo and reopening a level bring back the very heaps that were left"
         expect play.heap == (left.get(play.level.id()) else play.puzzle.answer.emptied())
         past.clear()
         future.clear()
+        nudged = none
+      }
+      :move_in_another_tab(number) => {
+        var other = Play(play.level, progress)
+        other.make(:put(pose_number(before, number)))
+        other.save_in(edit progress)
+        play.catch_up(progress)
+        expect play.heap == other.heap
+        if play.heap != before {
+          past.clear()
+          future.clear()
+        }
       }
     }
 
-    if step is not (:undo | :redo | :open(_)) and play.heap != before {
+    // Mum is mentioned just when the latest change was hers.
+    if play.heap != before {
+      nudged = if step is :hint { play.selected } else { none }
+    }
+
+    expect play.tucked_in() == nudged
+
+    if step is not (:undo | :redo | :open(_) | :move_in_another_tab(_)) and play.heap != before {
       past.push(before)
       future.clear()
     }
