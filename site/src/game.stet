@@ -14,7 +14,7 @@ pub live puzzle = @play.puzzle
 pub live litter = @puzzle.answer.litter()
 pub live heap = @play.heap
 pub live selected = @play.selected
-pub live tucked_in = @play.tucked_in()
+pub live tucked_in = @play.tucked_in
 pub live can_undo = @play.history.can_undo()
 pub live can_redo = @play.history.can_redo()
 

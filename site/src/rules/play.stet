@@ -3,7 +3,7 @@
 import extra/undo
 import ./generate { generate }
 import ./heap { Heap }
-import ./hint { Hint }
+import ./hint
 import ./level { Level }
 import ./piglet { Piglet }
 import ./pose { Pose }
@@ -21,14 +21,16 @@ pub type Play {
   pub readonly heap: Heap,
   pub readonly selected: Piglet,
   pub readonly history: undo.History<Heap> = undo.History<Heap>.new(),
-  last_hint: Hint? = none,
+  // The piglet that Mum moved, if hers was the latest change to the heap.
+  pub readonly tucked_in: Piglet? = none,
+  plan: Heap,
 }
   // The puzzle is the level's, the heap is the puzzle's, and the selected piglet is in the litter.
   claim identical(@puzzle, generate(@level.recipe()))
   claim @heap.has_pen_and_litter_of(@puzzle.answer)
   claim @heap.spots.has(@selected)
   // Mum never has another puzzle's plan in mind.
-  claim if @last_hint is some(given) { @puzzle.is_solved_by(given.plan) }
+  claim @puzzle.is_solved_by(@plan)
 
 // Takes a level up where it was left.
 pub fn Play.new(level: Level, progress: Progress) -> Play {
@@ -37,7 +39,7 @@ pub fn Play.new(level: Level, progress: Progress) -> Play {
   puzzle = generate(level.recipe())
   var heap = puzzle.answer.emptied()
   progress.restore(level, edit heap)
-  Play { level, puzzle, selected: heap.litter()[0], heap }
+  Play { level, plan: puzzle.answer, puzzle, selected: heap.litter()[0], heap }
 }
 
 // Takes on the heap that another tab has saved, so that no move or Undo here can wipe it out.
@@ -48,6 +50,7 @@ pub fn Play.catch_up(edit self, progress: Progress) {
   if saved != @heap {
     @heap = saved
     @history.clear()
+    @tucked_in = none
   }
 }
 
@@ -86,19 +89,17 @@ pub fn Play.make(edit self, move: Move) {
     :hint => @take_hint()
   }
 
-  if @heap != before { @history.record(before) }
+  if @heap != before {
+    @history.record(before)
+    @tucked_in = if move is :hint { @selected } else { none }
+  }
 }
 
 fn Play.take_hint(edit self) {
-  given = hint.hint(@puzzle, @heap, @last_hint?.plan else @puzzle.answer) else return
+  given = hint.hint(@puzzle, @heap, @plan) else return
   @heap = given.heap
   @selected = given.moved
-  @last_hint = given
-}
-
-// The piglet that the last hint moved, whenever the heap is as that hint left it.
-pub fn Play.tucked_in(self) -> Piglet? {
-  if @last_hint is some(given) and given.heap == @heap { given.moved } else { none }
+  @plan = given.plan
 }
 
 // No claim can see the heaps inside a History, so these two check the one that comes out. Each
@@ -106,12 +107,14 @@ pub fn Play.tucked_in(self) -> Piglet? {
 pub fn Play.undo(edit self) -> Bool {
   has_moved = @history.undo(edit @heap)
   if not @heap.has_pen_and_litter_of(@puzzle.answer) { panic("Undo found another puzzle's heap") }
+  if has_moved { @tucked_in = none }
   has_moved
 }
 
 pub fn Play.redo(edit self) -> Bool {
   has_moved = @history.redo(edit @heap)
   if not @heap.has_pen_and_litter_of(@puzzle.answer) { panic("Redo found another puzzle's heap") }
+  if has_moved { @tucked_in = none }
   has_moved
 }
 

@@ -69,7 +69,7 @@ test "undo, redo and reopening a level bring back the very heaps that were left"
       nudged = if step is :hint { play.selected } else { none }
     }
 
-    expect play.tucked_in() == nudged
+    expect play.tucked_in == nudged
 
     if step is not (:undo | :redo | :open(_) | :move_in_another_tab(_)) and play.heap != before {
       past.push(before)
