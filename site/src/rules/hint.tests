@@ -1,5 +1,6 @@
 import random
 import ./generate { LitterSize, Recipe }
+import ./hex { Cell, Direction }
 import ./level { Level }
 import ./pose { poses_within }
 import ./samples { eastward, empty_pen }
@@ -57,4 +58,44 @@ test "a start on the tenth night that takes a long search is kept" {
   given = hint(puzzle, heap, puzzle.answer) else panic("no hint")
   expect given.heap.lying(:otis) == otis and given.plan.lying(:otis) == otis
   expect puzzle.is_solved_by(given.plan)
+}
+
+fn straight(q: i32, r: i32, facing: Direction) -> Pose { Pose { waist: Cell { q, r }, facing } }
+
+// Takes hints until the heap is solved. Gives their number, and everyone who stirred on the way.
+fn mend(level: Level, start: [(Piglet, Pose)]) -> (Int, List<Piglet>) {
+  puzzle = generate.generate(level.recipe())
+  var heap = puzzle.answer.emptied(), plan = puzzle.answer, steps = List<Heap>()
+  for (piglet, pose) in start { heap.put(piglet, pose) }
+  while hint(puzzle, steps.last() else heap, plan) is some(given) {
+    steps.push(given.heap)
+    plan = given.plan
+  }
+
+  (steps.size, Piglet.all.filter(it => steps.any(step => step.spot(it) != heap.spot(it))))
+}
+
+test "two mistakes on the twelfth night take two hints, and nobody else stirs" {
+  start: List<(Piglet, Pose)> = [
+    (:biscuit, straight(0, 1, 4).roll()),
+    (:mabel, straight(3, -1, 1).curl()),
+    (:pip, straight(-1, 1, 1).curl()),
+    (:otis, straight(1, 1, 1)),
+    (:clover, straight(2, -2, 3)),
+    (:dot, straight(-2, 0, 5)),
+    (:fig, straight(0, -1, 0).curl()),
+    (:truffle, straight(-1, -2, 0).curl()),
+  ]
+  expect mend(:night(12), start) == (2, [:clover, :dot])
+}
+
+test "four mistakes on the eighth night take four hints, and Truffle never stirs" {
+  start: List<(Piglet, Pose)> = [
+    (:dot, straight(0, -1, 1).roll()),
+    (:pip, straight(2, -1, 1).curl()),
+    (:truffle, straight(1, 1, 4).curl().roll()),
+    (:biscuit, straight(-2, 1, 4).roll()),
+    (:mabel, straight(-1, 1, 4).curl()),
+  ]
+  expect mend(:night(8), start) == (4, [:biscuit, :dot, :pip, :mabel])
 }
