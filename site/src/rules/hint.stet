@@ -38,6 +38,14 @@ pub fn hint(puzzle: Puzzle, heap: Heap, last_plan: Heap) -> Hint? {
     given.heap.keeps(heap)
   }
 
+  // No correct heap leaves more piglets as they lie than her plan does, unless the solver misses
+  // it.
+  claim if result is some(given) {
+    every other: Heap {
+      kept(other, heap) <= kept(given.plan, heap) or is_ruled_out(puzzle, other)
+    }
+  }
+
   if puzzle.is_solved_by(heap) { return none }
   plan = choose_plan(puzzle, heap, last_plan)
   latecomers = heap.litter().filter(piglet => heap.lying(piglet) is none)
@@ -49,6 +57,20 @@ pub fn hint(puzzle: Puzzle, heap: Heap, last_plan: Heap) -> Hint? {
   prove heap.spots.has(moved)
   target = try plan.lying(moved)
   Hint { moved, heap: tuck_in(heap, moved, target), plan }
+}
+
+// How many of the heap's lying piglets lie just the same in the plan.
+fn kept(plan: Heap, heap: Heap) -> Int {
+  Piglet.all.count(piglet => heap.lying(piglet) is some(pose) and plan.lying(piglet) == pose)
+}
+
+// The solver says that some part of this heap can't be finished.
+spec fn is_ruled_out(puzzle: Puzzle, heap: Heap) -> Bool {
+  any part: Heap {
+    heap.keeps(part)
+      and part.has_pen_and_litter_of(puzzle.answer)
+      and solve.finish(puzzle, part) is none
+  }
 }
 
 spec fn clear_of(target: Pose, spot: Spot) -> Pose? {

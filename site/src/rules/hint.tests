@@ -99,3 +99,47 @@ test "four mistakes on the eighth night take four hints, and Truffle never stirs
   ]
   expect mend(:night(8), start) == (4, [:biscuit, :dot, :pip, :mabel])
 }
+
+type SmallLitter = Int where 3 <= it <= 4
+
+fn is_moved(piglet: Piglet, start: Heap, later: Heap) -> Bool {
+  start.lying(piglet) is some(was) and later.lying(piglet) is some(now) and was != now
+}
+
+// Tries every pose, for a correct heap that builds on `built` and moves under `limit` of `start`.
+fn can_move_fewer(puzzle: Puzzle, start: Heap, limit: Int, built: Heap, poses: [Pose]) -> Bool {
+  if Piglet.all.count(piglet => is_moved(piglet, start, built)) >= limit { return false }
+  if not puzzle.broken_wishes(built).is_empty() { return false }
+  piglet = built.litter().first_where(it => built.lying(it) is none) else return true
+  var next = copy built
+  for pose in poses.filter(pose => built.has_room(piglet, pose)) {
+    next.put(piglet, pose)
+    if can_move_fewer(puzzle, start, limit, next, poses) { return true }
+  }
+
+  false
+}
+
+// Most piglets lie down, but some clamber, and some stay in the yard.
+fn muddle(puzzle: Puzzle, seed: Int) -> Heap {
+  var rng = random.new(seed), heap = puzzle.answer.emptied()
+  for piglet in heap.litter() {
+    is_careless = rng.below(6) == 0
+    poses = poses_within(heap.pen).filter(pose => is_careless or heap.has_room(piglet, pose))
+    heap.put(piglet, rng.choice(poses))
+  }
+
+  heap
+}
+
+test "at each hint, no correct heap moves fewer than Mum's" (seed: Int, piglets: SmallLitter) {
+  set_time_limit(120s)
+  puzzle = generate.generate(Recipe { seed, piglets, spare_cells: 2, wishes_each: 2 })
+  var heap = muddle(puzzle, seed), plan = puzzle.answer
+  while hint(puzzle, heap, plan) is some(given) {
+    moves = Piglet.all.count(piglet => is_moved(piglet, heap, given.plan))
+    expect not can_move_fewer(puzzle, heap, moves, heap.emptied(), poses_within(heap.pen))
+    heap = given.heap
+    plan = given.plan
+  }
+}
