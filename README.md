@@ -13,13 +13,12 @@ It's written in Stet, whose pages are experimental. It has only been tried in Ch
 
 ## Open questions for the owner
 
-1. **Should Hint keep more of a heap that has two mistakes?** Mum only tries leaving out one piglet. If that's not enough, she steers toward an answer of her own, so on night 12 she may take seven hints where two would do, and move piglets that were fine. Each hint can be undone. Trying pairs too would take up to 28 more searches.
 2. **May Hint ever hold up the page?** Its search has no limit, so that it keeps every start that can be finished. With eight strays, about one random start in 30,000 takes over a second, and the worst that's known takes 5 s. A limit would have Mum move a few good starts. A worker would keep the page alive, but Hint would need a way to show that it's thinking.
 3. **Should a window that's smaller than a phone's screen work?** The page fits 320 × 568 and 568 × 320. At 320 × 256, which is a desktop zoomed to 400%, the pen and most buttons are hidden. That would need a layout that scrolls.
 
 ## How to play
 
-Drag a piglet into the pen, and use the buttons to turn it, curl it or roll it over. Or choose a piglet, and trace three empty cells from its tail to its snout. The cards tick off each wish. **Hint** has Mum move one piglet toward a correct heap, and send out whoever is in its way. If your start can be finished, she disturbs nobody who's lying down. Everything can be done by keys too, which **How to play** lists.
+Drag a piglet into the pen, and use the buttons to turn it, curl it or roll it over. Or choose a piglet, and trace three empty cells from its tail to its snout. The cards tick off each wish. **Hint** has Mum move one piglet toward a correct heap, and send out whoever is in its way. She picks a heap that leaves as many of the lying piglets just as they lie as any could. Everything can be done by keys too, which **How to play** lists.
 
 | A card says | It means | If it's broken, you see |
 |-|-|-|
@@ -54,6 +53,8 @@ These are proved, in site/src/rules. A proof says nothing about a call that pani
 - A wish is felt at just the edges that it's about, as snug, chafed, hot or cold. Every complaint is felt at some edge, unless it's about a missed friend or pillow. Drawing the marks and the daydreams is only tested.
 - The puzzle in play is the level's own, the heap in play has its pen and litter, and the selected piglet is in that litter. That holds after every move, hint, reload and change of level. For Undo and Redo, it rests on a check that's listed below.
 - There's a hint unless the heap is solved, and it lays a piglet somewhere new, in its place in a correct heap. Anyone else stays put, or is sent out for being in its way. If the solver finds a way to finish your start, nobody who's lying down is disturbed. That it finds one whenever there is one is only tested.
+- No correct heap leaves more of your lying piglets as they lie than the one that Mum steers toward, so long as the solver misses nothing.
+- Each hint in a row leaves more piglets in their places than the one before, so hints alone reach a correct heap.
 - Saving marks a level finished exactly when its heap is solved or it was finished before. It marks no other level, and forgets none. That two levels never share a name is only tested.
 - Saving a heap changes no other level's. It drops none of the 50 latest, and no start on an unfinished level.
 
@@ -67,7 +68,7 @@ These are only tested:
 
 - The generator, the solver, Undo and Redo always pass those checks.
 - The solver misses no way to finish. It's compared with trying every pose for up to four piglets, and given parts of known answers for up to eight.
-- Hints alone reach a correct heap, from random muddles.
+- Mum's heap moves as few piglets as trying every pose would, for three or four piglets. A muddle takes at most one hint for each piglet.
 - Hint answers within 8 s of processor time from three hard starts. It usually takes under 50 ms, but has no limit (question 2).
 - Drops, taps, traces, keys, Undo and Redo do what they should, and an interrupted drag changes nothing.
 - Heaps come back after a reload, just as they were left, and one tab doesn't wipe out another's moves.

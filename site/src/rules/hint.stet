@@ -1,5 +1,5 @@
 // Mum's help. She moves one piglet at a time toward a correct heap that she has in mind, and looks
-// for one that keeps what the player has already done.
+// for one that keeps as much as any can of what the player has already done.
 import ./heap { Heap, Spot }
 import ./piglet { Piglet }
 import ./pose { Pose }
@@ -46,6 +46,9 @@ pub fn hint(puzzle: Puzzle, heap: Heap, last_plan: Heap) -> Hint? {
     }
   }
 
+  // Each hint leaves more piglets in place than the last, so hints alone reach a correct heap.
+  claim if result is some(given) { kept(given.plan, given.heap) > kept(last_plan, heap) }
+
   if puzzle.is_solved_by(heap) { return none }
   plan = choose_plan(puzzle, heap, last_plan)
   latecomers = heap.litter().filter(piglet => heap.lying(piglet) is none)
@@ -56,12 +59,18 @@ pub fn hint(puzzle: Puzzle, heap: Heap, last_plan: Heap) -> Hint? {
   moved = try (misplaced(heap, plan) + latecomers).first()
   prove heap.spots.has(moved)
   target = try plan.lying(moved)
-  Hint { moved, heap: tuck_in(heap, moved, target), plan }
+  after = tuck_in(heap, moved, target)
+  proof one_more_is_kept(moved, plan, heap, after, Piglet.all)
+  Hint { moved, heap: after, plan }
 }
 
 // How many of the heap's lying piglets lie just the same in the plan.
-fn kept(plan: Heap, heap: Heap) -> Int {
-  Piglet.all.count(piglet => heap.lying(piglet) is some(pose) and plan.lying(piglet) == pose)
+fn kept(plan: Heap, heap: Heap, among: [Piglet] = Piglet.all) -> Int {
+  among.count(piglet => is_kept(piglet, plan, heap))
+}
+
+fn is_kept(piglet: Piglet, plan: Heap, heap: Heap) -> Bool {
+  heap.lying(piglet) is some(pose) and plan.lying(piglet) == pose
 }
 
 // The solver says that some part of this heap can't be finished.
@@ -116,28 +125,74 @@ fn tuck_in(heap: Heap, moved: Piglet, target: Pose) -> Heap {
   after
 }
 
+// She tries for the most piglets first, since the more of them stay, the shorter the search is.
+// The last plan wins a tie.
 fn choose_plan(puzzle: Puzzle, heap: Heap, last_plan: Heap) -> Heap {
   proved require heap.has_pen_and_litter_of(puzzle.answer) and puzzle.is_solved_by(last_plan)
-  claim puzzle.is_solved_by(result)
+  claim puzzle.is_solved_by(result) and kept(result, heap) >= kept(last_plan, heap)
   claim if solve.finish(puzzle, heap) is not none { result.keeps(heap) }
+  claim every other: Heap {
+    kept(other, heap) <= kept(result, heap) or is_ruled_out(puzzle, other)
+  }
 
-  if misplaced(heap, last_plan).is_empty() { return last_plan }
+  if last_plan.keeps(heap) { return last_plan }
   if solve.finish(puzzle, heap) is some(plan) { return plan }
-  for piglet in heap.litter().filter(piglet => heap.lying(piglet) is not none) {
-    if solve.finish(puzzle, without(heap, piglet)) is some(plan) { return plan }
+  var wanted = kept(heap, heap) - 1
+  while wanted > kept(last_plan, heap) {
+    invariant every other: Heap { kept(other, heap) <= wanted or is_ruled_out(puzzle, other) }
+
+    if keep_some(puzzle, heap, heap.emptied(), wanted, Piglet.all) is some(plan) { return plan }
+    wanted -= 1
   }
 
   last_plan
 }
 
-// Just the piglets that are lying down, apart from one.
-fn without(heap: Heap, absent: Piglet) -> Heap {
-  var rest = heap.emptied()
-  for piglet in heap.litter() {
-    if piglet != absent { rest.put(piglet, heap.lying(piglet)) }
+// Looks for a correct heap that keeps `part` of this one, and `wanted` of the `candidates` as well.
+fn keep_some(puzzle: Puzzle, heap: Heap, part: Heap, wanted: Int, candidates: [Piglet]) -> Heap? {
+  proved require heap.has_pen_and_litter_of(puzzle.answer)
+  proved require part.has_pen_and_litter_of(puzzle.answer) and is_part_of(part, heap)
+  claim if result is some(plan) {
+    puzzle.is_solved_by(plan) and plan.keeps(part) and kept(plan, heap, among: candidates) >= wanted
   }
 
-  rest
+  claim if result is none {
+    every other: Heap {
+      if other.keeps(part) and kept(other, heap, among: candidates) >= wanted {
+        is_ruled_out(puzzle, other)
+      }
+    }
+  }
+
+  if wanted <= 0 { return solve.finish(puzzle, part) }
+  piglet = try candidates.first()
+  if heap.lying(piglet) is not none {
+    larger = with_piglet(part, heap, piglet)
+    if keep_some(puzzle, heap, larger, wanted - 1, candidates[1..]) is some(plan) { return plan }
+  }
+
+  keep_some(puzzle, heap, part, wanted, candidates[1..])
+}
+
+// Each piglet either lies as it does in the heap, or is outside.
+spec fn is_part_of(part: Heap, heap: Heap) -> Bool {
+  every piglet: Piglet {
+    part.spot(piglet) == :outside
+      or (part.lying(piglet) is some(pose) and heap.lying(piglet) == pose)
+  }
+}
+
+fn with_piglet(part: Heap, heap: Heap, added: Piglet) -> Heap {
+  proved require part.has_pen_and_litter_of(heap) and is_part_of(part, heap)
+  proved require heap.lying(added) is not none
+  claim result.has_pen_and_litter_of(heap) and is_part_of(result, heap)
+  claim every piglet: Piglet {
+    result.lying(piglet) == (if piglet == added { heap.lying(piglet) } else { part.lying(piglet) })
+  }
+
+  var larger = part
+  larger.put(added, heap.lying(added))
+  larger
 }
 
 fn misplaced(heap: Heap, plan: Heap) -> List<Piglet> {
@@ -159,4 +214,15 @@ proof fn a_full_heap_is_its_own_plan(puzzle: Puzzle, heap: Heap, plan: Heap) {
   prove every wish in puzzle.wishes { wish.verdict(heap) == :granted } by {
     if wish.verdict(heap) == :broken { no_latecomer_mends_a_broken_wish(wish, heap, plan) }
   }
+}
+
+proof fn one_more_is_kept(moved: Piglet, plan: Heap, before: Heap, after: Heap, among: [Piglet]) {
+  require every piglet: Piglet {
+    if is_kept(piglet, plan, before) { is_kept(piglet, plan, after) }
+  }
+
+  require is_kept(moved, plan, after) and not is_kept(moved, plan, before)
+  claim kept(plan, after, among) >= kept(plan, before, among) + Int(among.has(moved))
+
+  if not among.is_empty() { one_more_is_kept(moved, plan, before, after, among[1..]) }
 }

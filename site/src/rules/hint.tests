@@ -39,7 +39,7 @@ test "from any muddle, hints alone reach a correct heap" (seed: Int, piglets: Li
   puzzle = generate.generate(Recipe { seed, piglets, spare_cells: 2, wishes_each: 3 })
   var rng = random.new(seed), heap = puzzle.answer.emptied(), plan = puzzle.answer
   for piglet in heap.litter() { heap.put(piglet, rng.choice(poses_within(heap.pen))) }
-  for _ in 0..2 * piglets {
+  for _ in 0..piglets {
     given = hint(puzzle, heap, plan) else break
     expect puzzle.is_solved_by(given.plan)
     expect given.heap.lying(given.moved) == given.plan.lying(given.moved)

@@ -13,6 +13,9 @@ pub fn finish(puzzle: Puzzle, heap: Heap) -> Heap? {
   claim if result is some(plan) { puzzle.is_solved_by(plan) and plan.keeps(heap) }
 
   if heap.litter().all(piglet => heap.lying(piglet) is none) { return puzzle.answer }
+
+  // No latecomer mends a broken wish, and this is far quicker than setting up a search.
+  if not puzzle.broken_wishes(heap).is_empty() { return none }
   plan = try propose(puzzle.wishes, heap)
   if not puzzle.is_solved_by(plan) or not plan.keeps(heap) { panic("the solver's heap is wrong") }
   plan
