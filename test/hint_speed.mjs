@@ -2,7 +2,7 @@
 // Hint's search has no limit, so this times it on the built site, on the largest litters.
 import assert from "node:assert/strict"
 import { withPage } from "./support/chromium.mjs"
-import { click, saveHeap } from "./support/player.mjs"
+import { click, saveHeap, waitForMessage } from "./support/player.mjs"
 
 // The slowest takes about a second. This is processor time, so waiting for other tests is left out.
 const limit = 8_000
@@ -22,8 +22,8 @@ await withPage(async ({ visit, run, workDone }) => {
     assert.equal(await run(() => document.querySelectorAll(".actor.lying").length), 1)
     const began = await workDone()
     await run(click, "Hint")
-    const taken = Math.round(await workDone() - began)
-    assert.match(await run(() => document.querySelector(".message").textContent), /^Mum nudges/)
+    await run(waitForMessage, "Mum nudges")
+    const taken = (await workDone()).inAll - began.inAll
     console.log(`${level}: ${taken} ms`)
     assert.ok(taken < limit)
   }

@@ -35,7 +35,8 @@ function connect(chromium) {
 }
 
 // `check` is given `visit(address)`, and `run(f, ...args)`, which calls `f` inside the page.
-// `workDone()` gives the milliseconds that the page has spent on a processor.
+// `workDone()` gives the milliseconds that have been spent on a processor: `inAll`, workers included,
+// and `byScripts` that hold up the page.
 export async function withPage(check) {
   const server = createServer(serveFile).listen(0, "127.0.0.1").unref()
   await once(server, "listening")
@@ -73,10 +74,11 @@ export async function withPage(check) {
 
     async function workDone() {
       const { metrics } = await send("Performance.getMetrics", {}, sessionId)
-      return 1000 * metrics.find(({ name }) => name === "ThreadTime").value
+      const time = wanted => Math.round(1000 * metrics.find(({ name }) => name === wanted).value)
+      return { inAll: time("ProcessTime"), byScripts: time("ScriptDuration") }
     }
 
-    await send("Performance.enable", {}, sessionId)
+    await send("Performance.enable", { timeDomain: "threadTicks" }, sessionId)
     await check({ visit, run, workDone })
   } finally {
     chromium.kill()

@@ -10,3 +10,9 @@ export async function click(...labels) {
 export function saveHeap(level, piglets) {
   localStorage.piglets = JSON.stringify({ finished: [], heaps: [{ level, piglets }] })
 }
+
+export async function waitForMessage(start) {
+  while (!document.querySelector(".message").textContent.startsWith(start)) {
+    await new Promise(resolve => setTimeout(resolve, 10))
+  }
+}
