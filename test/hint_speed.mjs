@@ -7,6 +7,9 @@ import { click, saveHeap, waitForMessage } from "./support/player.mjs"
 // The slowest takes about a second. This is processor time, so waiting for other tests is left out.
 const limit = 8_000
 
+// However long she takes, this is all that she may hold up the page for. It needs about 30 ms.
+const pageLimit = 250
+
 // These took the longest, of many thousands of random starts.
 const starts = {
   "night-12": { name: "truffle", q: 2, r: -2, facing: 1, is_curled: true, is_rolled: false },
@@ -23,8 +26,9 @@ await withPage(async ({ visit, run, workDone }) => {
     const began = await workDone()
     await run(click, "Hint")
     await run(waitForMessage, "Mum nudges")
-    const taken = (await workDone()).inAll - began.inAll
-    console.log(`${level}: ${taken} ms`)
-    assert.ok(taken < limit)
+    const ended = await workDone()
+    const taken = ended.inAll - began.inAll, heldUp = ended.byScripts - began.byScripts
+    console.log(`${level}: ${taken} ms, and held up the page for ${heldUp} ms`)
+    assert.ok(taken < limit && heldUp < pageLimit)
   }
 })
