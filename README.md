@@ -13,7 +13,6 @@ It's written in Stet, whose pages are experimental. It has only been tried in Ch
 
 ## Open questions for the owner
 
-2. **May Hint ever hold up the page?** Its search has no limit, so that it keeps every start that can be finished. With eight strays, about one random start in 30,000 takes over a second, and the worst that's known takes 5 s. A limit would have Mum move a few good starts. A worker would keep the page alive, but Hint would need a way to show that it's thinking.
 3. **Should a window that's smaller than a phone's screen work?** The page fits 320 × 568 and 568 × 320. At 320 × 256, which is a desktop zoomed to 400%, the pen and most buttons are hidden. That would need a layout that scrolls.
 
 ## How to play
@@ -36,6 +35,10 @@ The brief left these open:
 - A wish about another piglet waits until both are lying down. A cold back waits until everyone is, unless the fence already leaves it too few edges.
 - Snowflakes go on a cold back's bare edges. If it has none, the piglet has to curl, and they go on all four.
 - A move squeals if it breaks a wish that wasn't broken before, and otherwise grunts. Undo and Redo make no noise of their own.
+- Mum searches in the background, with no limit, and after a quarter of a second the page says that she's thinking. Hint does nothing meanwhile. Any change of the heap or the level drops that hint, and so does a drag or a trace.
+- A hint chooses the piglet that it moves, unless you've chosen one since you asked. It waits while a pointer is down on a piglet or the straw, since that may become a drag.
+- In a browser that has no workers, the hint still comes, but the page waits for it.
+- "Mum nudges…" goes for good at the next change of the heap.
 - Tabs that have the same level open show the same heap. A move in one clears the others' Undo and Redo.
 - The 50 latest heaps are saved, and so is any older start on a level that has never been finished.
 - Any heap that grants every wish wins. Most puzzles have many.
@@ -55,6 +58,7 @@ These are proved, in site/src/rules. A proof says nothing about a call that pani
 - There's a hint unless the heap is solved, and it lays a piglet somewhere new, in its place in a correct heap. Anyone else stays put, or is sent out for being in its way. If the solver finds a way to finish your start, nobody who's lying down is disturbed. That it finds one whenever there is one is only tested.
 - No correct heap leaves more of your lying piglets as they lie than the one that Mum steers toward, so long as the solver misses nothing.
 - Each hint in a row leaves more piglets in their places than the one before, so hints alone reach a correct heap.
+- A hint lands only while it's awaited, and only on the heap that it was worked out for. Mum is never left thinking about a heap that has changed.
 - Saving marks a level finished exactly when its heap is solved or it was finished before. It marks no other level, and forgets none. That two levels never share a name is only tested.
 - Saving a heap changes no other level's. It drops none of the 50 latest, and no start on an unfinished level.
 
@@ -69,7 +73,8 @@ These are only tested:
 - The generator, the solver, Undo and Redo always pass those checks.
 - The solver misses no way to finish. It's compared with trying every pose for up to four piglets, and given parts of known answers for up to eight.
 - Mum's heap moves as few piglets as trying every pose would, for three or four piglets. A muddle takes at most one hint for each piglet.
-- Hint answers within 8 s of processor time from three hard starts. It usually takes under 50 ms, but has no limit (question 2).
+- Hint answers within 8 s of processor time from three hard starts. The page stays alive meanwhile, and the hint comes even without a worker.
+- A drag, a trace, a change of level or another tab's move drops a hint, and choosing a card doesn't.
 - Drops, taps, traces, keys, Undo and Redo do what they should, and an interrupted drag changes nothing.
 - Heaps come back after a reload, just as they were left, and one tab doesn't wipe out another's moves.
 - An address leads to the puzzle that it always has. That's pinned for every night, 70 litters of strays and 34 days. No two of 400 days in a row have the same heap.

@@ -7,7 +7,7 @@ import { click, saveHeap, waitForMessage } from "./support/player.mjs"
 // The slowest takes about a second. This is processor time, so waiting for other tests is left out.
 const limit = 8_000
 
-// However long she takes, this is all that she may hold up the page for. It needs about 30 ms.
+// However long she takes, this is all that she may hold up the page for. It needs about 10 ms.
 const pageLimit = 250
 
 // These took the longest, of many thousands of random starts.

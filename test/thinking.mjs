@@ -9,16 +9,49 @@ const level = "strays-8-500577"
 const fig = { name: "fig", q: -2, r: 0, facing: 2, is_curled: false, is_rolled: false }
 
 const textOf = selector => document.querySelector(selector).textContent
+const savedHeaps = () => JSON.parse(localStorage.piglets).heaps
+
+const waysToLackWorkers = [
+  () => { delete window.Worker },
+  () => { window.Worker = class { constructor() { throw new DOMException("", "SecurityError") } } },
+  () => {
+    window.Worker = class extends Worker {
+      constructor(...args) {
+        super(...args).terminate()
+        setTimeout(() => this.dispatchEvent(new Event("error")))
+      }
+    }
+  },
+]
 
 await withPage(async ({ visit, run }) => {
   await visit("/?heap=night-1")
   await run(saveHeap, level, [fig])
   await visit(`/?heap=${level}`)
+
+  // The page answers meanwhile, and three presses bring one hint.
   await run(click, "Hint", "Hint", "Hint", "Pip")
   assert.equal(await run(textOf, ".cards [aria-pressed=true]"), "Pip")
   assert.doesNotMatch(await run(textOf, ".message"), /^Mum nudges/)
   await run(waitForMessage, "Mum is thinking…")
   await run(waitForMessage, "Mum nudges Fig into a good spot.")
   await run(click, "Undo")
-  assert.deepEqual(await run(() => JSON.parse(localStorage.piglets).heaps), [{ level, piglets: [fig] }])
+  assert.deepEqual(await run(savedHeaps), [{ level, piglets: [fig] }])
+
+  // Her message goes with a move, or with a change of level.
+  for (const buttons of [["Take out", "Undo"], ["Nights", "1Two’s company2 piglets"]]) {
+    await run(click, "Fig", "Hint")
+    await run(waitForMessage, "Mum is thinking…")
+    await run(click, ...buttons)
+    assert.doesNotMatch(await run(textOf, ".message"), /^Mum/)
+    assert.deepEqual(await run(savedHeaps), [{ level, piglets: [fig] }])
+  }
+
+  for (const lackWorkers of waysToLackWorkers) {
+    await run(saveHeap, "night-5", [])
+    await visit("/?heap=night-5")
+    await run(lackWorkers)
+    await run(click, "Otis", "Put in", "Hint")
+    await run(waitForMessage, "Mum nudges Otis into a good spot.")
+  }
 })

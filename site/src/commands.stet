@@ -32,6 +32,8 @@ pub fn is_available(command: Command) -> Bool {
 }
 
 pub fn run(command: Command) {
+  if command == :hint and game.question is not none { return }
+
   // A piglet can be reshaped in the air, but anything else puts it back first.
   if command is not (:turn_left | :turn_right | :curl | :roll) { hand.cancel() }
   match command {
@@ -43,7 +45,7 @@ pub fn run(command: Command) {
     :undo => game.undo_move()
     :redo => game.redo_move()
     :start_over => game.make(:all_out)
-    :hint => game.make(:hint)
+    :hint => game.ask_for_hint()
     :next_piglet => select_next()
     :slide(arrow) => slide(arrow)
     :let_go => {}

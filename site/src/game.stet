@@ -5,6 +5,7 @@ import ./rules/level { Level }
 import ./rules/piglet { Piglet }
 import ./rules/play { Move, Play }
 import ./rules/progress { Progress }
+import ./rules/question { Answer }
 import ./sound
 
 var play = Play(:night(1), Progress())
@@ -15,6 +16,7 @@ pub live litter = @puzzle.answer.litter()
 pub live heap = @play.heap
 pub live selected = @play.selected
 pub live tucked_in = @play.tucked_in
+pub live question = @play.question
 pub live can_undo = @play.history.can_undo()
 pub live can_redo = @play.history.can_redo()
 
@@ -30,6 +32,25 @@ pub fn select(piglet: Piglet) { @play.select(piglet) }
 pub fn make(move: Move) {
   before = copy @heap
   @play.make(move)
+  respond_to_change(before)
+}
+
+pub fn ask_for_hint() {
+  sound.get_ready()
+  @play.ask_for_hint()
+}
+
+pub fn drop_hint() { @play.drop_hint() }
+
+pub fn take_hint(answer: Answer) {
+  // News of another tab's move may still be on its way.
+  @saved.read_again()
+  before = copy @heap
+  @play.take_hint(answer)
+  respond_to_change(before)
+}
+
+fn respond_to_change(before: Heap) {
   if @heap == before { return }
   sound.respond(if has_new_complaint(before) { :squeal } else { :grunt })
   save()

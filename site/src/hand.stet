@@ -19,6 +19,8 @@ data Press { pointer: Int, gesture: Gesture, start: Point, point: Point, is_drag
 
 var press: Press? = none
 
+pub live is_pressing = @press is not none
+
 // The pose of the piglet that's in the air, and where its waist is.
 pub live carried: (Pose, Point)? = match @press {
   some(Press { gesture: :carry(held, grip), point, is_drag: true, .. }) => (held, point - grip)
@@ -91,6 +93,8 @@ pub fn move_to(pointer: Int, point: Point) {
 
     press.point = point
   }
+
+  if @press?.is_drag == true and game.question is not none { game.drop_hint() }
 }
 
 pub fn release(pointer: Int) {

@@ -13,6 +13,11 @@ pub fn toggle() {
   respond(:grunt)
 }
 
+// Call this for a click or a key whose noise will come later.
+pub fn get_ready() {
+  if @is_on { Speaker.switch_on() }
+}
+
 // Makes a noise in answer to something that the player has just done.
 pub fn respond(noise: Noise) {
   if not @is_on { return }

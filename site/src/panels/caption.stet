@@ -3,6 +3,7 @@ import ../game
 import ../hand
 import ../journey
 import ../moods
+import ../mum
 import ../rules/level
 import ./words
 
@@ -27,6 +28,8 @@ pub view Caption() {
         <button class="primary" on.click={journey.go_on()}>
           if journey.next_night is none { "Another litter" } else { "Next night" }
         </button>
+      } else if mum.is_taking_a_while {
+        "Mum is thinking…"
       } else if game.tucked_in is some(piglet) {
         "Mum nudges {piglet.label} into a good spot."
       } else if @clamberer is some(piglet) {

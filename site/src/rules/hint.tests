@@ -108,11 +108,13 @@ fn is_moved(piglet: Piglet, start: Heap, later: Heap) -> Bool {
 
 // Tries every pose, for a correct heap that builds on `built` and moves under `limit` of `start`.
 fn can_move_fewer(puzzle: Puzzle, start: Heap, limit: Int, built: Heap, poses: [Pose]) -> Bool {
-  if Piglet.all.count(piglet => is_moved(piglet, start, built)) >= limit { return false }
-  if not puzzle.broken_wishes(built).is_empty() { return false }
+  moves = Piglet.all.count(piglet => is_moved(piglet, start, built))
+  if moves >= limit or not puzzle.broken_wishes(built).is_empty() { return false }
   piglet = built.litter().first_where(it => built.lying(it) is none) else return true
   var next = copy built
-  for pose in poses.filter(pose => built.has_room(piglet, pose)) {
+  for pose in poses {
+    if moves + 1 == limit and start.lying(piglet) is some(was) and pose != was { continue }
+    if not built.has_room(piglet, pose) { continue }
     next.put(piglet, pose)
     if can_move_fewer(puzzle, start, limit, next, poses) { return true }
   }

@@ -3,17 +3,17 @@
 import extra/undo
 import ./generate { generate }
 import ./heap { Heap }
-import ./hint
 import ./level { Level }
 import ./piglet { Piglet }
 import ./pose { Pose }
 import ./progress { Progress }
 import ./puzzle { Puzzle }
+import ./question { Answer, Question }
 import ./solve
 
 // The first two move the selected piglet. One that's carried leaves the heap on its way, so a
 // clambering piglet may take its place meanwhile.
-pub type Move = put(Pose?) | carry(Pose?) | all_out | hint
+pub type Move = put(Pose?) | carry(Pose?) | all_out
 
 pub type Play {
   pub readonly level: Level,
@@ -23,6 +23,9 @@ pub type Play {
   pub readonly history: undo.History<Heap> = undo.History<Heap>.new(),
   // The piglet that Mum moved, if hers was the latest change to the heap.
   pub readonly tucked_in: Piglet? = none,
+  // The hint that the player is waiting for, and whether they've chosen a piglet since they asked.
+  pub readonly question: Question? = none,
+  has_chosen: Bool = false,
   plan: Heap,
 }
   // The puzzle is the level's, the heap is the puzzle's, and the selected piglet is in the litter.
@@ -31,6 +34,10 @@ pub type Play {
   claim @heap.spots.has(@selected)
   // Mum never has another puzzle's plan in mind.
   claim @puzzle.is_solved_by(@plan)
+  // She only ever thinks about the heap in play, so whatever changes it has to drop the question.
+  claim if @question is some(asked) {
+    identical(asked.puzzle, @puzzle) and asked.heap == @heap and identical(asked.plan, @plan)
+  }
 
 // Takes a level up where it was left.
 pub fn Play.new(level: Level, progress: Progress) -> Play {
@@ -51,6 +58,7 @@ pub fn Play.catch_up(edit self, progress: Progress) {
     @heap = saved
     @history.clear()
     @tucked_in = none
+    @question = none
   }
 }
 
@@ -58,9 +66,10 @@ pub fn Play.select(edit self, piglet: Piglet) {
   require @heap.spots.has(piglet)
 
   @selected = piglet
+  @has_chosen = true
 }
 
-// Every move comes through here, as one step that can be undone.
+// Each of the player's moves comes through here, as one step that can be undone.
 pub fn Play.make(edit self, move: Move) {
   // The piglet ends up where the player put it, and nobody else is moved or made to get up.
   claim if move is :put(target) | :carry(target) {
@@ -72,12 +81,6 @@ pub fn Play.make(edit self, move: Move) {
     }
   }
 
-  // The hint is for the heap in play, so what's claimed of hints is what the player gets.
-  claim if move is :hint {
-    (@heap == old @heap) == @puzzle.is_solved_by(old @heap)
-      and (solve.finish(@puzzle, old @heap) is none or @heap.keeps(old @heap))
-  }
-
   before = copy @heap
   match move {
     :put(target) => @heap.put(@selected, target)
@@ -86,20 +89,62 @@ pub fn Play.make(edit self, move: Move) {
       @heap.put(@selected, target)
     }
     :all_out => @heap = @heap.emptied()
-    :hint => @take_hint()
   }
 
   if @heap != before {
     @history.record(before)
-    @tucked_in = if move is :hint { @selected } else { none }
+    @tucked_in = none
+    @question = none
   }
 }
 
-fn Play.take_hint(edit self) {
-  given = hint.hint(@puzzle, @heap, @plan) else return
+pub fn Play.ask_for_hint(edit self) {
+  claim @question is not none and identical(@heap, old @heap)
+  claim if old @question is not none { identical(self, old self) }
+
+  if @question is not none { return }
+  @question = Question(@puzzle, @heap, @plan)
+  @has_chosen = false
+}
+
+pub fn Play.drop_hint(edit self) { @question = none }
+
+// A hint is one step that can be undone.
+pub fn Play.take_hint(edit self, answer: Answer) {
+  spec asked = answer.question
+  spec is_awaited = old @question == asked
+
+  // A hint lands only while it's awaited, and only on the heap that it was worked out for.
+  claim if not is_awaited { identical(self, old self) }
+  claim @heap == old @heap or old @heap == asked.heap
+
+  // What's claimed of hints is what the player gets.
+  claim if is_awaited and answer.given is some(given) {
+    identical(@heap, given.heap) and identical(@plan, given.plan)
+  }
+
+  claim if is_awaited {
+    (@heap == old @heap) == asked.puzzle.is_solved_by(asked.heap)
+  }
+
+  claim if is_awaited and solve.finish(asked.puzzle, asked.heap) is not none {
+    @heap.keeps(old @heap)
+  }
+
+  if @question != answer.question { return }
+  prove every piglet: Piglet { asked.heap.spots.get(piglet) == @heap.spots.get(piglet) }
+  prove asked.heap.has_pen_and_litter_of(@heap)
+  prove asked.puzzle.answer.has_pen_and_litter_of(@puzzle.answer)
+  @question = none
+  given = answer.given else return
+  prove given.heap.spots.get(given.moved) != @heap.spots.get(given.moved)
+  prove given.heap != @heap
+  prove if given.heap.keeps(asked.heap) { given.heap.keeps(@heap) }
+  @history.record(@heap)
   @heap = given.heap
-  @selected = given.moved
   @plan = given.plan
+  @tucked_in = given.moved
+  if not @has_chosen { @selected = given.moved }
 }
 
 // No claim can see the heaps inside a History, so these two check the one that comes out. Each
@@ -107,14 +152,22 @@ fn Play.take_hint(edit self) {
 pub fn Play.undo(edit self) -> Bool {
   has_moved = @history.undo(edit @heap)
   if not @heap.has_pen_and_litter_of(@puzzle.answer) { panic("Undo found another puzzle's heap") }
-  if has_moved { @tucked_in = none }
+  if has_moved {
+    @tucked_in = none
+    @question = none
+  }
+
   has_moved
 }
 
 pub fn Play.redo(edit self) -> Bool {
   has_moved = @history.redo(edit @heap)
   if not @heap.has_pen_and_litter_of(@puzzle.answer) { panic("Redo found another puzzle's heap") }
-  if has_moved { @tucked_in = none }
+  if has_moved {
+    @tucked_in = none
+    @question = none
+  }
+
   has_moved
 }
 

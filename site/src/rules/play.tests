@@ -9,6 +9,8 @@ type Step =
   | take_out
   | all_out
   | hint
+  | ask
+  | answer_late(u8)
   | undo
   | redo
   | open(Bool)
@@ -23,7 +25,7 @@ test "undo, redo and reopening a level bring back the very heaps that were left"
   set_time_limit(120s)
   var progress = Progress(), play = Play(:night(5), progress)
   var past = List<Heap>(), future = List<Heap>(), left = Map<Text, Heap>()
-  var nudged: Piglet? = none
+  var nudged: Piglet? = none, answers = List<Answer>(), is_waiting = false
   for step in steps {
     before = copy play.heap
     match step {
@@ -32,7 +34,21 @@ test "undo, redo and reopening a level bring back the very heaps that were left"
       :carry(number) => play.make(:carry(pose_number(before, number)))
       :take_out => play.make(:put(none))
       :all_out => play.make(:all_out)
-      :hint => play.make(:hint)
+      :hint | :ask => {
+        play.ask_for_hint()
+        answer = play.question?.answer() else panic("nothing was asked")
+        answers.push(answer)
+        is_waiting = step is :ask
+        if step is :hint { play.take_hint(answer) }
+      }
+      :answer_late(number) => if not answers.is_empty() {
+        answer = answers[Int(number) % answers.size]
+        is_wanted =
+          is_waiting and (answer.question.heap, answer.question.plan) == (before, play.plan)
+        play.take_hint(answer)
+        expect play.heap == (if is_wanted { answer.given?.heap else before } else { before })
+        if is_wanted { is_waiting = false }
+      }
       :undo => {
         expect play.undo() == not past.is_empty()
         if not past.is_empty() { future.push(before) }
@@ -50,6 +66,7 @@ test "undo, redo and reopening a level bring back the very heaps that were left"
         past.clear()
         future.clear()
         nudged = none
+        is_waiting = false
       }
       :move_in_another_tab(number) => {
         var other = Play(play.level, progress)
@@ -64,12 +81,13 @@ test "undo, redo and reopening a level bring back the very heaps that were left"
       }
     }
 
-    // Mum is mentioned just when the latest change was hers.
+    // Mum is mentioned just when the latest change was hers, and any change ends her thinking.
     if play.heap != before {
-      nudged = if step is :hint { play.selected } else { none }
+      nudged = if step is :hint | :answer_late(_) { answers.last()?.given?.moved } else { none }
+      is_waiting = false
     }
 
-    expect play.tucked_in == nudged
+    expect play.tucked_in == nudged and (play.question is not none) == is_waiting
 
     if step is not (:undo | :redo | :open(_) | :move_in_another_tab(_)) and play.heap != before {
       past.push(before)

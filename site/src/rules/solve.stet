@@ -47,7 +47,9 @@ fn propose(wishes: [Wish], heap: Heap) -> Heap? {
   // With nobody to build on, a search can freeze the page.
   proved require any piglet: Piglet { heap.lying(piglet) is not none }
 
-  (litter, poses) = (heap.litter(), poses_within(heap.pen))
+  litter = heap.litter()
+  bare_straw = heap.pen.filter(cell => not heap.is_covered(cell))
+  poses = poses_within(bare_straw) + litter.filter_map(piglet => heap.lying(piglet))
   var search = Search {
     beds: poses.map(pose => Bed(pose, heap.pen)),
     needs: needs_of(litter, wishes),
