@@ -1,0 +1,43 @@
+// The largest litter in small windows. test/windows.mjs tries many more sizes.
+import test_tabs { BrowserTab, css, open_tab }
+import ./player { drawn, drop_at, point_at }
+
+with test_tabs
+
+fn shows_whole(tab: BrowserTab, target: Str, width: Int, height: Int) -> Bool {
+  box = tab.bounding_box(target)
+  box.x >= 0.0
+    and box.y >= 0.0
+    and box.x + box.width <= F64(width)
+    and box.y + box.height <= F64(height)
+}
+
+// Turns the wheel until the target is in the middle of the window, or the page has ended.
+fn scroll_to(tab: BrowserTab, target: Str, height: Int) {
+  box = tab.bounding_box(target)
+  tab.scroll_by(css(".barn"), 0.0, box.y + (box.height - F64(height)) / 2.0)
+}
+
+test "a tiny window scrolls down to the pen, the buttons and the cards, and a trace is true" {
+  (width, height) = each((320, 256), (427, 240))
+  tab = open_tab("/?heap=night-12")
+  tab.resize(width, height)
+  expect not tab.overflows_horizontally(css("html, header, main, .toolbar, .cards"))
+  for target in [
+    "Nights", "Left", "Hint", css("#card-biscuit"), css("#card-truffle"), css(".stage"),
+  ] {
+    scroll_to(tab, target, height)
+    expect shows_whole(tab, target, width, height)
+  }
+
+  point_at(tab, -100.0, 0.0)
+  tab.pointer_down()
+  point_at(tab, 0.0, 0.0)
+  drop_at(tab, 50.0, 87.0)
+  expect drawn(tab, "biscuit") == "lying at 0px 0px, 60°, curled"
+
+  // The page mustn't run off to a card while the player is busy in the pen.
+  tab.click(css("#piglet-truffle .name"))
+  expect tab.texts(css(".cards [aria-pressed=true]")) == ["Truffle"]
+  expect shows_whole(tab, css(".stage"), width, height)
+}
