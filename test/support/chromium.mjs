@@ -34,9 +34,9 @@ function connect(chromium) {
   })
 }
 
-// `check` is given `visit(address)`, and `run(f, ...args)`, which calls `f` inside the page.
-// `workDone()` gives the milliseconds that have been spent on a processor: `inAll`, workers included,
-// and `byScripts` that hold up the page.
+// `check` is given `visit(address)`, `resize(width, height, hasTouch)`, and `run(f, ...args)`, which
+// calls `f` inside the page. `workDone()` gives the milliseconds that have been spent on a
+// processor: `inAll`, workers included, and `byScripts` that hold up the page.
 export async function withPage(check) {
   const server = createServer(serveFile).listen(0, "127.0.0.1").unref()
   await once(server, "listening")
@@ -72,6 +72,15 @@ export async function withPage(check) {
       })
     }
 
+    async function resize(width, height, hasTouch) {
+      const screen = { width, height, deviceScaleFactor: 1, mobile: hasTouch }
+      await send("Emulation.setDeviceMetricsOverride", screen, sessionId)
+      await send("Emulation.setTouchEmulationEnabled", { enabled: hasTouch }, sessionId)
+      await run(async () => {
+        for (let frame = 0; frame < 2; frame++) await new Promise(requestAnimationFrame)
+      })
+    }
+
     async function workDone() {
       const { metrics } = await send("Performance.getMetrics", {}, sessionId)
       const time = wanted => Math.round(1000 * metrics.find(({ name }) => name === wanted).value)
@@ -79,7 +88,7 @@ export async function withPage(check) {
     }
 
     await send("Performance.enable", { timeDomain: "threadTicks" }, sessionId)
-    await check({ visit, run, workDone })
+    await check({ visit, run, resize, workDone })
   } finally {
     chromium.kill()
     await stopped

@@ -1,0 +1,85 @@
+#!/usr/bin/env node
+// Page tests can't measure a line of text, so this checks the built site in windows of many sizes.
+import assert from "node:assert/strict"
+import { withPage } from "./support/chromium.mjs"
+import { click } from "./support/player.mjs"
+
+// These are on both sides of each size at which the layout changes.
+const sizes = [
+  [320, 240], [320, 256], [427, 240], [567, 319], [1280, 240], [320, 519], [567, 519],
+  [320, 520], [320, 568], [375, 620], [567, 520], [601, 700], [701, 900],
+  [568, 320], [667, 375], [844, 390], [568, 501], [701, 501], [901, 501], [1001, 501], [1100, 501], [1280, 800],
+]
+
+// Lists what's wrong with the open dialog, or else with the page.
+function faults() {
+  for (const animation of document.getAnimations()) animation.cancel()
+  const root = document.querySelector("dialog") ?? document.documentElement, found = []
+  const all = selector => [...root.querySelectorAll(selector)].filter(it => it.checkVisibility())
+  const label = node => node.getAttribute?.("class") ?? node.textContent
+  const common = (a, b) => ({
+    left: Math.max(a.left, b.left), right: Math.min(a.right, b.right),
+    top: Math.max(a.top, b.top), bottom: Math.min(a.bottom, b.bottom),
+  })
+
+  // A line's box is a little taller than its letters.
+  const isSizable = box => box.right - box.left > 1 && box.bottom - box.top > 3
+  const list = root.querySelector(".cards")
+  const unclipped = (node, box) => list?.contains(node) ? common(box, list.getBoundingClientRect()) : box
+
+  for (const box of [root, ...all("header, .toolbar, .cards, .tool, .choice")]) {
+    if (box.scrollWidth > box.clientWidth) found.push(`${box.className || box.tagName} is too narrow`)
+  }
+
+  if (all(".message").some(it => it.scrollHeight > it.clientHeight)) found.push("the message spills over")
+
+  const pieces = all(".bedding").map(pen => [pen, pen.getBoundingClientRect()])
+  const texts = document.createTreeWalker(root, NodeFilter.SHOW_TEXT), range = new Range()
+  for (let text; text = texts.nextNode();) {
+    if (!text.parentElement.checkVisibility() || text.parentElement.closest(".sr-only, .hushed")) continue
+    range.selectNode(text)
+    for (const line of range.getClientRects()) pieces.push([text, unclipped(text, line)])
+  }
+  pieces.forEach(([one, box], i) => {
+    for (const [other, otherBox] of pieces.slice(i + 1)) {
+      const belongs = one === other || (one.tagName && other.parentElement.closest(".stage"))
+      if (!belongs && isSizable(common(box, otherBox))) found.push(`${label(other)} is over ${label(one)}`)
+    }
+  })
+
+  const screen = { left: 0, top: 0, right: innerWidth, bottom: innerHeight }
+  for (const element of all("button, summary, dd, .stage:not(.hushed), .bedding, .wish-card")) {
+    element.scrollIntoView({ block: "center" })
+    const box = element.getBoundingClientRect(), shown = common(unclipped(element, box), screen)
+    const isCut = Object.keys(shown).some(side => Math.abs(shown[side] - box[side]) > 1)
+    if (isCut || box.height < 16) found.push(`${label(element)} can't be seen whole`)
+  }
+
+  const isPhoneOrMore = Math.min(innerWidth, innerHeight) >= 320 && Math.max(innerWidth, innerHeight) >= 568
+  if (isPhoneOrMore && document.documentElement.scrollHeight > innerHeight) found.push("the page scrolls")
+  return found
+}
+
+await withPage(async ({ visit, run, resize }) => {
+  const found = []
+  async function tryEverySize(what) {
+    for (const [width, height] of sizes) {
+      for (const hasTouch of [false, true]) {
+        await resize(width, height, hasTouch)
+        const where = `${what} at ${width} x ${height}${hasTouch ? " with touch" : ""}`
+        found.push(...(await run(faults)).map(fault => `${where}: ${fault}`))
+      }
+    }
+  }
+
+  await visit("/?heap=night-12")
+  await tryEverySize("an empty pen")
+  await run(click, ...Array(8).fill("Hint"))
+  await tryEverySize("a sleeping heap")
+  await run(click, "Nights")
+  await tryEverySize("Nights")
+  await run(click, "Close", "How to play")
+  await run(() => { document.querySelector("details").open = true })
+  await tryEverySize("How to play")
+  assert.equal(found.length, 0, found.join("\n"))
+})
