@@ -11,10 +11,6 @@ There are twelve nights that teach the game, a daily heap, and endless litters o
 
 It's written in Stet, whose pages are experimental. It has only been tried in Chromium.
 
-## Open questions for the owner
-
-3. **Should a window that's smaller than a phone's screen work?** The page fits 320 × 568 and 568 × 320. At 320 × 256, which is a desktop zoomed to 400%, the pen and most buttons are hidden. That would need a layout that scrolls.
-
 ## How to play
 
 Drag a piglet into the pen, and use the buttons to turn it, curl it or roll it over. Or choose a piglet, and trace three empty cells from its tail to its snout. The cards tick off each wish. **Hint** has Mum move one piglet toward a correct heap, and send out whoever is in its way. She picks a heap that leaves as many of the lying piglets just as they lie as any could. Everything can be done by keys too, which **How to play** lists.
@@ -41,6 +37,7 @@ The brief left these open:
 - "Mum nudges…" goes for good at the next change of the heap.
 - Tabs that have the same level open show the same heap. A move in one clears the others' Undo and Redo.
 - The 50 latest heaps are saved, and so is any older start on a level that has never been finished.
+- A window that's under 320 px high, or under both 568 wide and 520 high, scrolls down. There, choosing a piglet doesn't bring its card into view, since that would scroll the pen away.
 - Any heap that grants every wish wins. Most puzzles have many.
 
 ## The rules, and how they're kept
@@ -78,7 +75,8 @@ These are only tested:
 - Drops, taps, traces, keys, Undo and Redo do what they should, and an interrupted drag changes nothing.
 - Heaps come back after a reload, just as they were left, and one tab doesn't wipe out another's moves.
 - An address leads to the puzzle that it always has. That's pinned for every night, 70 litters of strays and 34 days. No two of 400 days in a row have the same heap.
-- The pen, the piglets, their marks, the cards, the complaints and the tally show what the rules say, and fit a phone.
+- The pen, the piglets, their marks, the cards, the complaints and the tally show what the rules say.
+- In 22 sizes of window, from 320 × 240 up, no words overlap, nothing scrolls sideways, and the whole pen, each button and each card can be seen.
 - A cross piglet wriggles toward its sore edge, a content one lies still, and a correct heap breathes and gives off snores.
 - Each noise is played when it should be, and none is started while the sound is off.
 

@@ -13,14 +13,21 @@ main {
 .scene { position: relative; flex: 1; min-height: 0; }
 aside { display: flex; flex-direction: column; justify-content: center; min-height: 0; }
 
+@media (max-width: 900px), (max-height: 500px) {
+  main { gap: 0.25rem; padding: 0 0.25rem 0.25rem; }
+  .play { gap: 0; }
+}
+
 /* On a tall screen the cards scroll below the pen, which stays in view. */
-@media (orientation: portrait) {
+@media (orientation: portrait), (width < 568px), (height < 320px) {
   main { flex-direction: column; gap: 0.15rem; padding: 0; }
   .play { max-width: none; padding: 0 0.4rem; gap: 0.25rem; }
   aside { height: 34dvh; }
 }
 
-@media (orientation: landscape) and (max-height: 500px) {
-  main { gap: 0.25rem; padding: 0 0.25rem 0.25rem; }
-  .play { gap: 0; }
+/* A window that's smaller than a phone's scrolls down, as cards.css and cards.stet also know. The
+   scene fits in it, with room at its sides for a finger to scroll by. */
+@media (height < 320px), (width < 568px) and (height < 520px) {
+  .barn, aside { height: auto; }
+  .scene { flex: none; height: min(100dvh - 0.5rem, 90vw); margin-inline: 1rem; }
 }

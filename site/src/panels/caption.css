@@ -1,4 +1,4 @@
-.caption { position: relative; z-index: 1; text-align: center; }
+.caption { position: relative; z-index: 1; text-align: center; container-type: inline-size; }
 p, h2 { margin: 0; }
 
 .tally { color: #e6b964; font-size: 0.72rem; letter-spacing: 0.09em; text-transform: uppercase; }
@@ -10,7 +10,7 @@ h2 { color: #fff3dc; font: 700 2rem/1.2 var(--font-heading); }
   align-items: center;
   justify-content: center;
   gap: 1em;
-  height: 2.8em;
+  height: max(2.8em, var(--control-height));
   color: #e3cfb8;
   font-size: 1rem;
   line-height: 1.25;
@@ -21,10 +21,15 @@ h2 { color: #fff3dc; font: 700 2rem/1.2 var(--font-heading); }
 .complaint { padding: 0.3em 0.9em; border-radius: 1em; background: #fffaee; color: #3d2a22; }
 b { color: var(--kerchief); }
 
-@media (max-width: 600px), (max-height: 500px) {
+@media (max-width: 600px), (max-height: 500px), (orientation: landscape) and (max-width: 900px) {
   .tally { font-size: 0.62rem; }
   h2 { font-size: 1.3rem; }
   .message { font-size: 0.85rem; }
+}
+
+/* The longest advice takes three lines here. */
+@container (width < 22rem) {
+  .message { height: 3.8em; font-size: 0.75rem; }
 }
 
 @media (max-height: 500px) {

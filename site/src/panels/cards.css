@@ -57,14 +57,18 @@ small { color: inherit; font-size: inherit; white-space: nowrap; }
 .broken { color: #a51f1a; }
 
 /* A large litter gets two columns, where there's room. */
-@media (orientation: landscape) and (min-width: 1100px) {
+@media (orientation: landscape) and (min-width: 1100px) and (min-height: 320px) {
   .cards:has(> :nth-child(6)) { grid-template-columns: 1fr 1fr; width: 29rem; }
   .cards:has(> :nth-child(6)) .wish-card { align-items: center; }
   .cards:has(> :nth-child(6)) :global(.portrait) { grid-row: 1; width: 2.6rem; height: 2.6rem; }
   .cards:has(> :nth-child(6)) ul { grid-column: span 2; align-self: start; }
 }
 
-@media (orientation: portrait) {
+@media (max-width: 900px), (max-height: 500px) {
+  .cards { width: clamp(15rem, 33vw, 17.5rem); }
+}
+
+@media (orientation: portrait), (width < 568px), (height < 320px) {
   .cards { grid-template-columns: repeat(auto-fit, minmax(min(15rem, 45%), 1fr)); width: auto; }
 
   /* The fade shows that there are more cards below. */
@@ -75,7 +79,7 @@ small { color: inherit; font-size: inherit; white-space: nowrap; }
   }
 }
 
-@media (max-width: 600px), (max-height: 500px) {
+@media (max-width: 600px), (max-height: 500px), (orientation: landscape) and (max-width: 900px) {
   .wish-card { align-items: center; gap: 0 0.3rem; padding: 0.25rem 0.45rem 0.4rem; }
   .wish-card :global(.portrait) { grid-row: 1; width: 1.7rem; height: 1.7rem; }
   .wish-card ul { grid-column: span 2; align-self: start; }
@@ -83,6 +87,7 @@ small { color: inherit; font-size: inherit; white-space: nowrap; }
   .wish, .easygoing { font-size: 0.75rem; }
 }
 
-@media (orientation: landscape) and (max-height: 500px) {
-  .cards { width: 15rem; }
+/* Here the page scrolls, and the list doesn't. */
+@media (height < 320px), (width < 568px) and (height < 520px) {
+  .cards:has(> :nth-child(5)) { padding-bottom: 0.5rem; mask-image: none; }
 }

@@ -8,10 +8,14 @@ import ../rules/wish { Wish }
 import ../scene/figure { Portrait }
 import ./words
 
+const page_scrolls = "(height < 320px), (width < 568px) and (height < 520px)"
+
 pub view Cards() {
   task show_selected {
     restart on game.selected
 
+    // Scrolling the page would take the pen out from under the pointer.
+    if Window.matches_media(page_scrolls) { return }
     Window.scroll_into_view("card-{game.selected.name}")
   }
 

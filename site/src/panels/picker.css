@@ -1,6 +1,6 @@
 .picker { width: min(46rem, 100vw - 1.5rem); max-width: none; }
 
-.choices { display: grid; grid-template-columns: repeat(auto-fill, minmax(min(13rem, 45%), 1fr)); gap: 0.5rem; }
+.choices { display: grid; grid-template-columns: repeat(auto-fill, minmax(clamp(9rem, 45%, 13rem), 1fr)); gap: 0.5rem; }
 
 .choice {
   display: flex;

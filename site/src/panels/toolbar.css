@@ -26,9 +26,14 @@ strong { width: 5rem; color: white; text-align: center; }
 .tool:hover:enabled { background: #ffffff26; }
 .tool :global(svg) { width: 1.3rem; height: 1.3rem; }
 
-@media (max-width: 700px), (max-height: 500px) {
+@media (max-width: 700px), (max-height: 500px), (orientation: landscape) and (max-width: 900px) {
   .toolbar { flex-wrap: nowrap; gap: 0.25rem; }
   .tools, .tool { flex: auto; }
   .tool { width: auto; font-size: 0.62rem; }
   strong { display: none; }
+}
+
+/* A page that scrolls has the height for a second row. */
+@media (width < 400px) and (height < 520px) {
+  .toolbar { flex-direction: column; }
 }

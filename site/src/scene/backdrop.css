@@ -35,6 +35,6 @@ div { position: fixed; inset: 0; transition: opacity 2.5s; }
 
 @keyframes flicker { to { transform: scale(0.9, 1.1) skewX(4deg); } }
 
-@media (max-width: 1000px) {
+@media (max-width: 1000px), (height < 320px) {
   .lantern { display: none; }
 }
