@@ -41,3 +41,18 @@ test "a tiny window scrolls down to the pen, the buttons and the cards, and a tr
   expect tab.texts(css(".cards [aria-pressed=true]")) == ["Truffle"]
   expect shows_whole(tab, css(".stage"), width, height)
 }
+
+// The pen used to be 210 px wide on the first, and 222 px on the second.
+test "a phone shows a large pen, the buttons and the chosen card together" {
+  (width, height) = each((375, 620), (844, 390))
+  tab = open_tab("/?heap=night-12")
+  for _ in 0..6 { tab.click("Hint") }
+  tab.resize(width, height)
+  expect tab.bounding_box(css(".bedding")).width >= 290.0
+  for selector in ["header", ".stage", ".toolbar", "#card-dot"] {
+    expect shows_whole(tab, css(selector), width, height)
+  }
+
+  (card, list) = (tab.bounding_box(css("#card-dot")), tab.bounding_box(css(".cards")))
+  expect list.y <= card.y and card.y + card.height <= list.y + list.height
+}
