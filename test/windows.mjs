@@ -60,6 +60,12 @@ function faults() {
   return found
 }
 
+// The size in pixels at which the smallest name is drawn.
+function smallestName() {
+  const sizeOf = name => parseFloat(getComputedStyle(name).fontSize) * name.getScreenCTM().d
+  return Math.min(...[...document.querySelectorAll(".name")].map(sizeOf))
+}
+
 await withPage(async ({ visit, run, resize }) => {
   const found = []
   async function tryEverySize(what) {
@@ -81,5 +87,17 @@ await withPage(async ({ visit, run, resize }) => {
   await run(click, "Close", "How to play")
   await run(() => { document.querySelector("details").open = true })
   await tryEverySize("How to play")
+
+  for (let night = 1; night <= 12; night++) {
+    await run(() => localStorage.clear())
+    await visit(`/?heap=night-${night}`)
+    await run(click, ...Array(Math.ceil(night / 2)).fill("Hint"))
+    for (const phone of [[375, 620, false], [375, 620, true], [844, 390, false], [844, 390, true]]) {
+      await resize(...phone)
+      const size = await run(smallestName)
+      if (!(size >= 10 && size < 20)) found.push(`night ${night} at ${phone}: a name is ${size} px`)
+    }
+  }
+
   assert.equal(found.length, 0, found.join("\n"))
 })
