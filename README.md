@@ -37,6 +37,7 @@ The brief left these open:
 - "Mum nudges…" goes for good at the next change of the heap.
 - Tabs that have the same level open show the same heap. A move in one clears the others' Undo and Redo.
 - The 50 latest heaps are saved, and so is any older start on a level that has never been finished.
+- Names grow as the pen shrinks, to stay at 10 px, until two side by side would no longer fit. In a low, wide window the yard is beside the pen.
 - A window that's under 320 px high, or under both 568 wide and 520 high, scrolls down. There, choosing a piglet doesn't bring its card into view, since that would scroll the pen away.
 - Any heap that grants every wish wins. Most puzzles have many.
 
@@ -76,7 +77,8 @@ These are only tested:
 - Heaps come back after a reload, just as they were left, and one tab doesn't wipe out another's moves.
 - An address leads to the puzzle that it always has. That's pinned for every night, 70 litters of strays and 34 days. No two of 400 days in a row have the same heap.
 - The pen, the piglets, their marks, the cards, the complaints and the tally show what the rules say.
-- In 22 sizes of window, from 320 × 240 up, no words overlap, nothing scrolls sideways, and the whole pen, each button and each card can be seen.
+- In 25 sizes of window, from 320 × 240 up, no words overlap, nothing scrolls sideways, and the whole pen, each button and each card can be seen.
+- Every night's names are 10 px or more on phones of 375 × 620 and 844 × 390.
 - A cross piglet wriggles toward its sore edge, a content one lies still, and a correct heap breathes and gives off snores.
 - Each noise is played when it should be, and none is started while the sound is off.
 

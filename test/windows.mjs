@@ -7,8 +7,9 @@ import { click } from "./support/player.mjs"
 // These are on both sides of each size at which the layout changes.
 const sizes = [
   [320, 240], [320, 256], [427, 240], [567, 319], [1280, 240], [320, 519], [567, 519],
-  [320, 520], [320, 568], [375, 620], [567, 520], [601, 700], [701, 900],
-  [568, 320], [667, 375], [844, 390], [568, 501], [701, 501], [901, 501], [1001, 501], [1100, 501], [1280, 800],
+  [320, 520], [320, 568], [375, 620], [567, 520], [320, 760], [567, 760], [601, 700], [701, 900],
+  [568, 320], [667, 375], [844, 390], [840, 500],
+  [568, 501], [701, 501], [901, 501], [1001, 501], [1100, 501], [1280, 800],
 ]
 
 // Lists what's wrong with the open dialog, or else with the page.

@@ -10,7 +10,7 @@ main {
 }
 
 .play { display: flex; flex: 1; flex-direction: column; gap: 0.5rem; min-width: 0; max-width: max(105dvh, 44rem); }
-.scene { position: relative; flex: 1; min-height: 0; }
+.scene { position: relative; flex: 1; min-height: 0; container-type: size; }
 aside { display: flex; flex-direction: column; justify-content: center; min-height: 0; }
 
 @media (max-width: 900px), (max-height: 500px) {
@@ -23,6 +23,15 @@ aside { display: flex; flex-direction: column; justify-content: center; min-heig
   main { flex-direction: column; gap: 0.15rem; padding: 0; }
   .play { max-width: none; padding: 0 0.4rem; gap: 0.25rem; }
   aside { height: 34dvh; }
+}
+
+/* On a phone they get what a scene as wide as the screen leaves, and at least enough for one card. */
+@media (width < 568px) {
+  aside { height: clamp(var(--one-card, 11rem), 100dvh - 12rem - 88vw, 34dvh); }
+}
+
+@media (height < 760px) {
+  aside { --one-card: 7.75rem; }
 }
 
 /* A window that's smaller than a phone's scrolls down, as cards.css and cards.stet also know. The

@@ -87,6 +87,13 @@ small { color: inherit; font-size: inherit; white-space: nowrap; }
   .wish, .easygoing { font-size: 0.75rem; }
 }
 
+/* Where the pen leaves little height, a card is a low strip, with its wishes beside its name. */
+@media (width < 568px) and (520px <= height < 760px) {
+  .cards { grid-template-columns: 1fr; }
+  .wish-card { grid-template: auto / auto 4.5rem 1fr; padding-block: 0.15rem 0.3rem; }
+  .wish-card ul { grid-column: auto; align-self: center; }
+}
+
 /* Here the page scrolls, and the list doesn't. */
 @media (height < 320px), (width < 568px) and (height < 520px) {
   .cards:has(> :nth-child(5)) { padding-bottom: 0.5rem; mask-image: none; }

@@ -6,13 +6,14 @@ import ../moods
 import ../rules/piglet { Piglet }
 import ../rules/wish { Wish }
 import ../scene/figure { Portrait }
+import ../viewport
 import ./words
 
 const page_scrolls = "(height < 320px), (width < 568px) and (height < 520px)"
 
 pub view Cards() {
   task show_selected {
-    restart on game.selected
+    restart on game.selected, viewport.size
 
     // Scrolling the page would take the pen out from under the pointer.
     if Window.matches_media(page_scrolls) { return }

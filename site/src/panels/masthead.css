@@ -4,3 +4,7 @@ header :global(.portrait) { flex: none; width: 2.2rem; height: 2.2rem; }
 h1 { flex: 1; margin: 0 0.3rem; color: #fff3dc; font-size: min(1.35rem, 4.4vw); white-space: nowrap; }
 button { color: #fff3dc; }
 button:not(:hover) { border-color: transparent; background: none; box-shadow: none; }
+
+@media (max-width: 600px) and (height < 760px), (max-height: 500px) {
+  header { min-height: 2.75rem; padding-block: 0; }
+}

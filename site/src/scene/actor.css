@@ -13,7 +13,7 @@
 .selected .stall { fill: #ffffff14; }
 
 .name {
-  font: 700 17px var(--font-sans);
+  font: 700 max(17px, var(--readable)) var(--font-sans);
   text-anchor: middle;
   dominant-baseline: central;
   fill: white;
@@ -23,7 +23,7 @@
   paint-order: stroke;
 }
 
-.outside .name { translate: 0 41px; scale: 0.85; }
+.outside .name { translate: 0 41px; font-size: max(14.5px, var(--readable)); stroke-width: 6; }
 
 /* A cross piglet shoves toward the edge that bothers it. */
 .fidget.cross { animation: shove 1.3s ease-in-out infinite; }

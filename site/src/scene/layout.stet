@@ -1,4 +1,4 @@
-// Frames the scene: the pen, and below it the yard where piglets wait.
+// Frames the scene: the pen, and below or beside it the yard where piglets wait.
 import ../rules/hex { Cell }
 import ./geometry { Point, center }
 
@@ -9,6 +9,7 @@ const margin = 90.0
 const stall_width = 165.0
 const stall_height = 88.0
 const stalls_per_row = 5
+const stalls_per_column = 4
 
 pub data Layout { corner: Point, size: Point, stalls: List<Point> }
 
@@ -22,6 +23,24 @@ pub fn Layout.new(pen: [Cell], piglets: Int) -> Layout {
   Layout {
     corner: Point { x: yard.x - width / 2.0, y: top - margin },
     size: Point { x: width, y: bottom - top + 2.0 * margin + F64(rows) * stall_height },
+    stalls: List.filled_by(piglets, i => yard + stall_offset(i, columns, piglets)),
+  }
+}
+
+pub fn Layout.with_yard_beside(pen: [Cell], piglets: Int) -> Layout {
+  (left, right) = span(pen.map(cell => center(cell).x))
+  (top, bottom) = span(pen.map(cell => center(cell).y))
+  columns = piglets.ceil_div(stalls_per_column)
+  yard_size = Point {
+    x: F64(columns) * stall_width,
+    y: F64(piglets.ceil_div(columns)) * stall_height,
+  }
+
+  yard = Point { x: right + margin + yard_size.x / 2.0, y: (top + bottom - yard_size.y) / 2.0 }
+  height = max(bottom - top + 2.0 * margin, yard_size.y + 20.0)
+  Layout {
+    corner: Point { x: left - margin, y: (top + bottom - height) / 2.0 },
+    size: Point { x: right - left + 2.0 * margin + yard_size.x, y: height },
     stalls: List.filled_by(piglets, i => yard + stall_offset(i, columns, piglets)),
   }
 }

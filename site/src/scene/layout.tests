@@ -17,3 +17,9 @@ test "seven piglets wait in a row of four and a row of three" {
   expect Layout([Cell {}], 7).stalls.map(stall => stall.x)
     == [-247.5, -82.5, 82.5, 247.5, -165.0, 0.0, 165.0]
 }
+
+test "beside the pen, five piglets wait in two columns, clear of the fence" {
+  layout = Layout.with_yard_beside([Cell {}], 5)
+  expect layout.stalls.map(stall => stall.x) == [172.5, 337.5, 172.5, 337.5, 255.0]
+  expect layout.view_box() == "-90.0 -142.0 510.0 284.0"
+}

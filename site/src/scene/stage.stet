@@ -4,13 +4,18 @@ import ../hand
 import ../moods
 import ../rules/piglet { Piglet }
 import ../rules/pose { Pose }
+import ../viewport
 import ./actor { Actor }
 import ./geometry { Point, cells_path }
 import ./layout { Layout }
 import ./marks { Marks, Snores }
 import ./pen { Pen }
 
-live frame = Layout(game.puzzle.answer.pen, game.litter.size)
+live frame = if viewport.is_low_and_wide {
+  Layout.with_yard_beside(game.puzzle.answer.pen, game.litter.size)
+} else {
+  Layout(game.puzzle.answer.pen, game.litter.size)
+}
 
 // Later piglets are drawn over earlier ones.
 live back_to_front =
@@ -37,6 +42,9 @@ pub view Stage() {
   <svg
     class="stage"
     class.hushed={moods.is_asleep}
+    class.yard-beside={viewport.is_low_and_wide}
+    style.--units-wide={@frame.size.x}
+    style.--units-high={@frame.size.y}
     viewBox={@frame.view_box()}
     role="img"
     aria-label="The pen"
