@@ -74,3 +74,12 @@ pub fn lay(tab: BrowserTab, name: Str, trail: [(F64, F64)]) {
   point_at(tab, trail[1].0, trail[1].1)
   drop_at(tab, trail[2].0, trail[2].1)
 }
+
+// On the twelfth night, this leaves just Truffle in the yard.
+pub fn put_in_seven(tab: BrowserTab) {
+  for _ in 0..7 {
+    for key in ["i", "n"] { tab.press(key) }
+  }
+
+  wait(glide)
+}

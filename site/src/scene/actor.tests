@@ -1,0 +1,24 @@
+import test_tabs { BrowserTab, css, open_tab, wait }
+import ../player { drag, drawn, put_in_seven }
+
+with test_tabs
+
+// Hovering fails if something else is drawn over the target.
+fn expect_readable(tab: BrowserTab, names: [Str]) {
+  boxes = names.map(name => tab.bounding_box(css(".name", text: name)))
+  for i, name in names {
+    tab.hover(css(".name", text: name))
+    expect not boxes[..i].any(box => box.overlaps(boxes[i]))
+  }
+}
+
+test "a piglet that's dropped right on another leaves both faces and names in view" {
+  tab = open_tab("/?heap=night-12")
+  tab.resize(1280, 800)
+  put_in_seven(tab)
+  drag(tab, "truffle", -200.0, 0.0)
+  expect drawn(tab, "clover") == "lying at -200px 0px, 0°"
+  expect drawn(tab, "truffle") == "clambering at -200px 0px, 0°"
+  expect_readable(tab, ["Clover", "Truffle"])
+  for name in ["clover", "truffle"] { tab.hover(css("#piglet-{name} .head")) }
+}
