@@ -32,7 +32,7 @@ test "every move can be undone and redone, even sending everyone out" {
 test "a hint moves one piglet, says so, and can be undone" {
   tab = open_tab("/")
   tab.click("Hint")
-  expect tab.texts(css(".actor.lying")) == ["Truffle"]
+  expect tab.texts(css(".tag.lying")) == ["Truffle"]
   expect tab.is_visible("Mum nudges Truffle into a good spot.")
   tab.click("Undo")
   expect tab.count(css(".actor.lying")) == 0

@@ -9,7 +9,7 @@ test "a reload keeps the heap, including what was undone" {
   finish_first_night(tab)
   tab.click("Undo")
   tab.reload()
-  expect tab.texts(css(".actor.lying")) == ["Truffle"]
+  expect tab.texts(css(".tag.lying")) == ["Truffle"]
 }
 
 test "a finished night is ticked off, and the next visit starts after it" {
@@ -29,7 +29,7 @@ test "two tabs keep each other's progress" {
   other.click("Put in")
   one.reload()
   other.reload()
-  expect one.count(css(".snore")) == 2 and other.texts(css(".actor.lying")) == ["Biscuit"]
+  expect one.count(css(".snore")) == 2 and other.texts(css(".tag.lying")) == ["Biscuit"]
 }
 
 test "a move in a tab that was left open keeps what another tab did to that heap" {
@@ -39,7 +39,7 @@ test "a move in a tab that was left open keeps what another tab did to that heap
   forgotten.click(css("#card-otis button"))
   forgotten.click("Put in")
   other.reload()
-  expect other.texts(css(".actor.lying")) == ["Fig", "Otis", "Biscuit"]
+  expect other.texts(css(".tag.lying")) == ["Fig", "Otis", "Biscuit"]
 }
 
 type Step = move | undo | redo | reload | change_night
@@ -47,7 +47,7 @@ type Step = move | undo | redo | reload | change_night
 // Moves and undos come up more often, so that there's a history to lose.
 const steps: List<Step> = [:move, :move, :move, :undo, :undo, :redo, :redo, :reload, :change_night]
 
-fn in_the_yard(tab: BrowserTab) -> List<Text> { tab.texts(css(".actor.outside")).sorted() }
+fn in_the_yard(tab: BrowserTab) -> List<Text> { tab.texts(css(".tag.outside")).sorted() }
 
 test "every tab shows its night's latest heap, and can undo only its own moves" {
   set_time_limit(120s)
@@ -95,7 +95,7 @@ test "a heap stays in play if it's dropped from the save" {
   tab = open_tab("/")
   tab.click("Put in")
   tab.store(:local, "piglets", `{"finished":[],"heaps":[]}`)
-  expect tab.texts(css(".actor.lying")) == ["Truffle"] and tab.is_enabled("Undo")
+  expect tab.texts(css(".tag.lying")) == ["Truffle"] and tab.is_enabled("Undo")
 }
 
 test "a move that couldn't be saved isn't taken back when another tab saves" {
@@ -120,7 +120,7 @@ test "a reload keeps what was redone" {
   tab = open_tab("/")
   for button in ["Put in", "Undo", "Redo"] { tab.click(button) }
   tab.reload()
-  expect tab.texts(css(".actor.lying")) == ["Truffle"]
+  expect tab.texts(css(".tag.lying")) == ["Truffle"]
 }
 
 test "a save that the first version wrote still means the same" {

@@ -25,7 +25,7 @@ test "a piglet that doesn't fit clambers until it's curled" {
 
 test "tapping a piglet chooses it without moving it, and tapping the straw sends it there" {
   tab = open_tab("/")
-  tab.click(css("#piglet-otis .name"))
+  tab.click(css("#tag-otis .name"))
   expect drawn(tab, "otis") == "outside" and tab.is_disabled("Undo")
   point_at(tab, 50.0, 87.0)
   tab.pointer_down()

@@ -13,7 +13,7 @@ const glide = 300ms
 pub fn point_at(tab: BrowserTab, x: F64, y: F64) { tab.point_at(css(".stage"), x, y) }
 
 pub fn pick_up(tab: BrowserTab, name: Str) {
-  tab.hover(css("#piglet-{name} .name"))
+  tab.hover(css("#tag-{name} .name"))
   tab.pointer_down()
 }
 

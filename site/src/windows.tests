@@ -37,7 +37,7 @@ test "a tiny window scrolls down to the pen, the buttons and the cards, and a tr
   expect drawn(tab, "biscuit") == "lying at 0px 0px, 60°, curled"
 
   // The page mustn't run off to a card while the player is busy in the pen.
-  tab.click(css("#piglet-truffle .name"))
+  tab.click(css("#tag-truffle .name"))
   expect tab.texts(css(".cards [aria-pressed=true]")) == ["Truffle"]
   expect shows_whole(tab, css(".stage"), width, height)
 }

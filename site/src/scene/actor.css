@@ -1,10 +1,11 @@
-.actor { cursor: grab; transition: translate 0.2s ease-out, scale 0.2s; }
+.actor, .tag { cursor: grab; transition: translate 0.2s ease-out, scale 0.2s; }
+.perching { transition: translate 0.2s ease-out; }
 .turning { transition: transform 0.22s ease-out; }
 .rolling { transition: scale 0.22s ease-in-out; }
 .rolled { scale: 1 -1; }
 
-.clambering, .carried { scale: 1.04; filter: drop-shadow(0 14px 7px #1a0f0a99); }
-.clambering { opacity: 0.85; }
+.actor:is(.clambering, .carried) { scale: 1.04; filter: drop-shadow(0 14px 7px #1a0f0a99); }
+.actor.clambering { opacity: 0.92; }
 .carried { cursor: grabbing; transition: scale 0.2s; }
 
 /* A stall makes a small piglet in the yard easy to pick up. */
@@ -25,11 +26,16 @@
 
 .outside .name { translate: 0 41px; font-size: max(14.5px, var(--readable)); stroke-width: 6; }
 
+/* A name that has grown is set tighter, to leave the marks beside it in view. */
+@container (width < 600px) or (height < 420px) {
+  .tag:not(.outside) .name { font-stretch: condensed; letter-spacing: min(0px, (17px - var(--readable)) / 6); }
+}
+
 /* A cross piglet shoves toward the edge that bothers it. */
 .fidget.cross { animation: shove 1.3s ease-in-out infinite; }
 .fidget.asleep { animation: breathe 3.6s ease-in-out infinite; }
 .actor:nth-child(odd) .asleep { animation-delay: 1.8s; }
-.asleep + .name { opacity: 0; transition: opacity 1.5s; }
+.faded { opacity: 0; transition: opacity 1.5s; }
 
 @keyframes shove {
   0%, 20%, 40%, 60% { translate: 0 0; rotate: 0deg; }

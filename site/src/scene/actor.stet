@@ -7,18 +7,48 @@ import ../rules/pose { Pose }
 import ./figure { Figure }
 import ./geometry { Point, angle, center, unit_at }
 import ./layout { yard_scale }
+import ./perch
+
+// A piglet is drawn smaller while it's on top of another, so that both can be seen.
+const on_top_scale = 0.62
+
+live perches = perch.perches(hand.heap)
+
+fn in_the_air(piglet: Piglet) -> (Pose, Point)? {
+  if piglet == game.selected { hand.carried } else { none }
+}
 
 pub view Actor(piglet: Piglet, stall: Point, ...g) {
+  live pose = in_the_air(piglet).map(it => it.0) else (hand.heap.spot(piglet).pose() else Pose {})
+
+  <Placed id="piglet-{piglet.name}" class="actor" piglet={piglet} stall={stall} ...>
+    <rect class="stall" x="-80" y="-31" width="160" height="86" rx="18"/>
+    <Body piglet={piglet} pose={@pose} scale={scale_of(piglet)}/>
+  </Placed>
+}
+
+// A name goes wherever its piglet does, but is drawn apart from it, so that nothing covers it.
+pub view NameTag(piglet: Piglet, stall: Point, ...g) {
+  <Placed id="tag-{piglet.name}" class="tag" piglet={piglet} stall={stall} ...>
+    <text class="name" class.faded={moods.is_asleep}>{piglet.label}</text>
+  </Placed>
+}
+
+fn scale_of(piglet: Piglet) -> F64 {
+  if in_the_air(piglet) is not none { return 1.0 }
+  if hand.heap.spot(piglet) is :outside { return yard_scale }
+  if perch.is_on_another(hand.heap, piglet) { on_top_scale } else { 1.0 }
+}
+
+view Placed(piglet: Piglet, stall: Point, children: view(), ...g) {
   live spot = hand.heap.spot(piglet)
-  live carried = if piglet == game.selected { hand.carried } else { none }
-  live pose = @carried.map(it => it.0) else (@spot.pose() else Pose {})
-  live is_outside = @spot is :outside and @carried is none
-  live place = @carried.map(it => it.1) else (if @is_outside { stall } else { center(@pose.waist) })
+  live carried = in_the_air(piglet)
+  live place = @carried.map(it => it.1) else (@spot.pose().map(it => center(it.waist)) else stall)
+  live shift = @perches.get(piglet).map(it => it.y - @place.y) else 0.0
 
   <g
-    id="piglet-{piglet.name}"
-    class="actor coat-{piglet.name}"
-    class.outside={@is_outside}
+    class="coat-{piglet.name}"
+    class.outside={@spot is :outside and @carried is none}
     class.clambering={@spot is :clambering(_)}
     class.lying={@spot is :lying(_)}
     class.carried={@carried is not none}
@@ -26,9 +56,7 @@ pub view Actor(piglet: Piglet, stall: Point, ...g) {
     style.translate="{@place.x.round()}px {@place.y.round()}px"
     ...
   >
-    <rect class="stall" x="-80" y="-31" width="160" height="86" rx="18"/>
-    <Body piglet={piglet} pose={@pose} scale={if @is_outside { yard_scale } else { 1.0 }}/>
-    <text class="name">{piglet.label}</text>
+    <g class="perching" style.translate="0px {@shift.round()}px">children()</g>
   </g>
 }
 

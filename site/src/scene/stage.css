@@ -22,4 +22,4 @@
 .hushed.yard-beside { transform: translateX(12%) scale(1.08); }
 
 .footprint { fill: #fffbe699; stroke: #fffbe6; stroke-width: 3; pointer-events: none; }
-.footprint.blocked { fill: #e0403a66; stroke: #ff7a6b; stroke-dasharray: 7 7; }
+.footprint.blocked { fill: #e0403a44; stroke: #ff7a6b; stroke-dasharray: 7 7; }

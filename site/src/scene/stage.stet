@@ -5,7 +5,7 @@ import ../moods
 import ../rules/piglet { Piglet }
 import ../rules/pose { Pose }
 import ../viewport
-import ./actor { Actor }
+import ./actor { Actor, NameTag }
 import ./geometry { Point, cells_path }
 import ./layout { Layout }
 import ./marks { Marks, Snores }
@@ -60,6 +60,10 @@ pub view Stage() {
       <Actor piglet={piglet} stall={@frame.stalls[stall]} on.pointerdown={@pressed = piglet}/>
     }
     if moods.is_asleep { <Snores/> } else { <Marks/> }
+    for piglet in @back_to_front {
+      stall = game.litter.find(piglet) else continue
+      <NameTag piglet={piglet} stall={@frame.stalls[stall]} on.pointerdown={@pressed = piglet}/>
+    }
   </svg>
 }
 
