@@ -3,7 +3,7 @@ import ./generate { LitterSize, Recipe }
 import ./hex { Cell, Direction }
 import ./level { Level }
 import ./pose { poses_within }
-import ./samples { eastward, empty_pen }
+import ./samples { eastward, empty_pen, muddle }
 import ./wish { Wish }
 
 // In the answer, Clover lies along the top, Pip in the middle and Dot along the bottom.
@@ -120,18 +120,6 @@ fn can_move_fewer(puzzle: Puzzle, start: Heap, limit: Int, built: Heap, poses: [
   }
 
   false
-}
-
-// Most piglets lie down, but some clamber, and some stay in the yard.
-fn muddle(puzzle: Puzzle, seed: Int) -> Heap {
-  var rng = random.new(seed), heap = puzzle.answer.emptied()
-  for piglet in heap.litter() {
-    is_careless = rng.below(6) == 0
-    poses = poses_within(heap.pen).filter(pose => is_careless or heap.has_room(piglet, pose))
-    heap.put(piglet, rng.choice(poses))
-  }
-
-  heap
 }
 
 test "at each hint, no correct heap moves fewer than Mum's" (seed: Int, piglets: SmallLitter) {

@@ -1,7 +1,9 @@
-// Small pens and poses that the tests of the rules share.
+// Pens, poses and heaps that the tests share.
+import random
 import ./heap { Heap }
 import ./hex { Cell }
-import ./pose { Pose }
+import ./pose { Pose, poses_within }
+import ./puzzle { Puzzle }
 
 // Three rows of five cells, round the origin, for Clover, Pip and Dot.
 pub fn empty_pen() -> Heap {
@@ -15,3 +17,15 @@ pub fn empty_pen() -> Heap {
 
 // Straight, with the snout to the east and the belly to the south.
 pub fn eastward(q: i32, r: i32) -> Pose { Pose { waist: Cell { q, r } } }
+
+// Most piglets lie down, but some clamber, and some stay in the yard.
+pub fn muddle(puzzle: Puzzle, seed: Int) -> Heap {
+  var rng = random.new(seed), heap = puzzle.answer.emptied()
+  for piglet in heap.litter() {
+    is_careless = rng.below(6) == 0
+    poses = poses_within(heap.pen).filter(pose => is_careless or heap.has_room(piglet, pose))
+    heap.put(piglet, rng.choice(poses))
+  }
+
+  heap
+}

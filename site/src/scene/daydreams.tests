@@ -1,5 +1,10 @@
-import test_tabs { BrowserTab, css, open_tab }
+import json
+import test_tabs { BrowserTab, css, open_tab, wait }
 import ../player { put_in_seven }
+import ../rules/generate { generate }
+import ../rules/level { Level }
+import ../rules/progress { Progress }
+import ../rules/samples { muddle }
 
 fn expect_clear(tab: BrowserTab) {
   (dreams, others) =
@@ -15,4 +20,21 @@ test "no zigzag or heart crosses Fig's daydreams on the twelfth night" with test
   put_in_seven(tab)
   expect tab.count(css(".felt-by-fig .daydream")) == 2
   expect_clear(tab)
+}
+
+test "in any muddle, each longing has a daydream that's clear of the rest" with test_tabs {
+  set_time_limit(120s)
+  level = Level.night(each(8, 12))
+  (tab, puzzle) = (open_tab("/?heap={level.id()}"), generate(level.recipe()))
+  tab.resize(320, 568)  // Names are at their largest here.
+  for seed in 0..15 {
+    heap = muddle(puzzle, seed)
+    var progress = Progress()
+    progress.record(level, heap, false)
+    tab.store(:local, "piglets", json.encode(progress))
+    wait(1s)
+    longings = puzzle.broken_wishes(heap).count(it => it.want is :about(:friend | :pillow, _))
+    expect tab.count(css(".daydream")) == longings
+    expect_clear(tab)
+  }
 }
