@@ -29,6 +29,7 @@ The brief left these open:
 - Only piglets are warm. The fence covers nothing.
 - A piglet that's put where it doesn't fit *clambers* there, touching nobody, and lies down when there's room. On top of another, it's drawn smaller, and a little higher or lower if their names would meet. Names are drawn over everything else.
 - A wish about another piglet waits until both are lying down. A cold back waits until everyone is, unless the fence already leaves it too few edges.
+- A daydream takes the nearest place to its piglet's head that's clear of marks, names, faces and other daydreams. It has a rim in that piglet's color, and a trail of bubbles leads back to it.
 - Snowflakes go on a cold back's bare edges. If it has none, the piglet has to curl, and they go on all four.
 - A move squeals if it breaks a wish that wasn't broken before, and otherwise grunts. Undo and Redo make no noise of their own.
 - Mum searches in the background, with no limit, and after a quarter of a second the page says that she's thinking. Hint does nothing meanwhile. Any change of the heap or the level drops that hint, and so does a drag or a trace.
@@ -77,7 +78,7 @@ These are only tested:
 - Heaps come back after a reload, just as they were left, and one tab doesn't wipe out another's moves.
 - An address leads to the puzzle that it always has. That's pinned for every night, 70 litters of strays and 34 days. No two of 400 days in a row have the same heap.
 - The pen, the piglets, their marks, the cards, the complaints and the tally show what the rules say.
-- Every name can be read in a pile of piglets.
+- Every name can be read in a pile of piglets, and daydreams find room clear of the marks, the names and each other.
 - In 25 sizes of window, from 320 × 240 up, no words overlap, nothing scrolls sideways, and the whole pen, each button and each card can be seen.
 - Every night's names are 10 px or more on phones of 375 × 620 and 844 × 390.
 - A cross piglet wriggles toward its sore edge, a content one lies still, and a correct heap breathes and gives off snores.

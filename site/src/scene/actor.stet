@@ -9,9 +9,6 @@ import ./geometry { Point, angle, center, unit_at }
 import ./layout { yard_scale }
 import ./perch
 
-// A piglet is drawn smaller while it's on top of another, so that both can be seen.
-const on_top_scale = 0.62
-
 live perches = perch.perches(hand.heap)
 
 fn in_the_air(piglet: Piglet) -> (Pose, Point)? {
@@ -36,8 +33,7 @@ pub view NameTag(piglet: Piglet, stall: Point, ...g) {
 
 fn scale_of(piglet: Piglet) -> F64 {
   if in_the_air(piglet) is not none { return 1.0 }
-  if hand.heap.spot(piglet) is :outside { return yard_scale }
-  if perch.is_on_another(hand.heap, piglet) { on_top_scale } else { 1.0 }
+  if hand.heap.spot(piglet) is :outside { yard_scale } else { perch.scale_of(hand.heap, piglet) }
 }
 
 view Placed(piglet: Piglet, stall: Point, children: view(), ...g) {

@@ -1,7 +1,7 @@
 import json
 import test_tabs { BrowserTab, css, open_tab, wait }
 import ../player { put_in_seven }
-import ../rules/generate { generate }
+import ../rules/generate { LitterSize, Recipe, generate }
 import ../rules/level { Level }
 import ../rules/progress { Progress }
 import ../rules/samples { muddle }
@@ -36,5 +36,20 @@ test "in any muddle, each longing has a daydream that's clear of the rest" with 
     longings = puzzle.broken_wishes(heap).count(it => it.want is :about(:friend | :pillow, _))
     expect tab.count(css(".daydream")) == longings
     expect_clear(tab)
+  }
+}
+
+test "there's room for every daydream within three cells of its piglet" (
+  seed: Int,
+  piglets: LitterSize,
+) {
+  set_time_limit(120s)
+  puzzle = generate(Recipe { seed, piglets, spare_cells: 2, wishes_each: 3 })
+  for mix in 0..5 {
+    heap = muddle(puzzle, mix)
+    for dream in daydreams(puzzle, heap) {
+      pose = heap.lying(dream.wish.owner) else panic("it isn't lying down")
+      expect 50.0 <= dream.place.distance_to(center(pose.head())) <= 300.0
+    }
   }
 }

@@ -1,5 +1,6 @@
 // Where the grid's cells and edges are in the drawing.
 import ../rules/hex { Cell, Direction, Edge }
+import ../rules/wish { Want }
 
 // Neighboring cells' centers are this far apart.
 pub const cell_width = 100.0
@@ -42,6 +43,12 @@ pub fn cells_along(from: Point, to: Point) -> List<Cell> {
 fn nearest_whole(number: F64) -> i32 { i32.wrap(number.round().to_int_clamped()) }
 
 pub fn midpoint(edge: Edge) -> Point { (center(edge.cell) + center(edge.beyond())) / 2.0 }
+
+// Warmth is marked just inside its edge, which shows whose back it's on.
+pub fn mark_place(want: Want, edge: Edge) -> Point {
+  inset = if want is :warmth(_) { 0.2 } else { 0.0 }
+  midpoint(edge) * (1.0 - inset) + center(edge.cell) * inset
+}
 
 // An edge's two ends, in clockwise order.
 pub fn ends(edge: Edge) -> (Point, Point) {

@@ -14,35 +14,37 @@ const stalls_per_column = 4
 pub data Layout { corner: Point, size: Point, stalls: List<Point> }
 
 pub fn Layout.new(pen: [Cell], piglets: Int) -> Layout {
-  (left, right) = span(pen.map(cell => center(cell).x))
-  (top, bottom) = span(pen.map(cell => center(cell).y))
+  (low, high) = corners_round(pen)
   rows = piglets.ceil_div(stalls_per_row)
   columns = piglets.ceil_div(rows)
-  yard = Point { x: (left + right) / 2.0, y: bottom + margin }
-  width = max(right - left + 2.0 * margin, F64(columns) * stall_width + 20.0)
+  yard = Point { x: (low.x + high.x) / 2.0, y: high.y }
+  width = max(high.x - low.x, F64(columns) * stall_width + 20.0)
   Layout {
-    corner: Point { x: yard.x - width / 2.0, y: top - margin },
-    size: Point { x: width, y: bottom - top + 2.0 * margin + F64(rows) * stall_height },
+    corner: Point { x: yard.x - width / 2.0, y: low.y },
+    size: Point { x: width, y: high.y - low.y + F64(rows) * stall_height },
     stalls: List.filled_by(piglets, i => yard + stall_offset(i, columns, piglets)),
   }
 }
 
 pub fn Layout.with_yard_beside(pen: [Cell], piglets: Int) -> Layout {
-  (left, right) = span(pen.map(cell => center(cell).x))
-  (top, bottom) = span(pen.map(cell => center(cell).y))
+  (low, high) = corners_round(pen)
   columns = piglets.ceil_div(stalls_per_column)
-  yard_size = Point {
-    x: F64(columns) * stall_width,
-    y: F64(piglets.ceil_div(columns)) * stall_height,
-  }
-
-  yard = Point { x: right + margin + yard_size.x / 2.0, y: (top + bottom - yard_size.y) / 2.0 }
-  height = max(bottom - top + 2.0 * margin, yard_size.y + 20.0)
+  yard_width = F64(columns) * stall_width
+  yard_height = F64(piglets.ceil_div(columns)) * stall_height
+  yard = Point { x: high.x + yard_width / 2.0, y: (low.y + high.y - yard_height) / 2.0 }
+  height = max(high.y - low.y, yard_height + 20.0)
   Layout {
-    corner: Point { x: left - margin, y: (top + bottom - height) / 2.0 },
-    size: Point { x: right - left + 2.0 * margin + yard_size.x, y: height },
+    corner: Point { x: low.x, y: (low.y + high.y - height) / 2.0 },
+    size: Point { x: high.x - low.x + yard_width, y: height },
     stalls: List.filled_by(piglets, i => yard + stall_offset(i, columns, piglets)),
   }
+}
+
+// The top left and bottom right of the pen's part of the scene.
+pub fn corners_round(pen: [Cell]) -> (Point, Point) {
+  (left, right) = span(pen.map(cell => center(cell).x))
+  (top, bottom) = span(pen.map(cell => center(cell).y))
+  (Point { x: left - margin, y: top - margin }, Point { x: right + margin, y: bottom + margin })
 }
 
 fn span(numbers: [F64]) -> (F64, F64) { (numbers.min() else 0.0, numbers.max() else 0.0) }

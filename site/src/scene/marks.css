@@ -13,7 +13,7 @@ path { fill: none; stroke-linecap: round; stroke-linejoin: round; }
 .flame, .casing, .core { animation: throb 0.35s ease-in-out infinite alternate; }
 
 .daydream { animation: bob 1.2s ease-in-out infinite alternate; }
-.daydream circle { fill: white; stroke: #c22f28; stroke-width: 2; }
+.bubble, .wisp { fill: white; stroke: var(--kerchief); stroke-width: 2.5; }
 
 .snore text {
   font: italic 700 40px var(--font-heading);
@@ -31,7 +31,7 @@ path { fill: none; stroke-linecap: round; stroke-linejoin: round; }
 
 @keyframes pop { from { scale: 0; } 70% { scale: 1.5; } }
 @keyframes throb { from { scale: 0.9; } to { scale: 1.08; } }
-@keyframes bob { to { translate: 0 -5px; } }
+@keyframes bob { from { translate: 0 1.5px; } to { translate: 0 -1.5px; } }
 
 @keyframes drift {
   from { translate: 10px -20px; scale: 0.4; opacity: 0; }

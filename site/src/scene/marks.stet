@@ -1,13 +1,13 @@
 // What's drawn over the heap, to show how it feels.
 import ../game
 import ../hand
-import ../moods
 import ../rules/feeling { Feeling, feelings }
 import ../rules/piglet { Piglet }
 import ../rules/pose { Part, Pose }
 import ../rules/wish { Wish }
+import ./daydreams { daydreams }
 import ./figure { Face }
-import ./geometry { angle, center, edges_path, midpoint }
+import ./geometry { Point, angle, center, edges_path, mark_place, midpoint }
 
 const heart = "M0 8 C-16 -3 -6 -13 0 -5 C6 -13 16 -3 0 8Z"
 const zigzag = "M0 -22 L6 -15 L-6 -5 L6 5 L-6 15 L0 22"
@@ -17,9 +17,16 @@ const flame =
 
 const snowflake = "M0 -10 V10 M-8.7 -5 L8.7 5 M-8.7 5 L8.7 -5"
 
+live dreams = daydreams(game.puzzle, hand.heap)
+
 pub view Marks() {
   <g class="marks">
     if hand.heap.lying(game.selected) is some(pose) { <Anatomy pose={pose}/> }
+    for i, dream in @dreams key i {
+      for j, wisp in dream.wisps key j {
+        <circle class="wisp coat-{dream.wish.owner.name}" cx={wisp.x} cy={wisp.y} r="4"/>
+      }
+    }
     for i, wish in game.puzzle.wishes key i { <WishMarks wish={wish}/> }
   </g>
 }
@@ -41,27 +48,21 @@ view WishMarks(wish: Wish) {
       if @felt.get(@felt.size / 2) is some(feeling) {
         <g transform="translate({midpoint(feeling.edge).svg()})"><path class="heart" d={heart}/></g>
       }
-      if wish.verdict(hand.heap) == :broken and hand.heap.lying(wish.owner) is some(pose) {
-        <Daydream pose={pose} about={other} place={longings_of(wish.owner).find(wish) else 0}/>
+      if @dreams.first_where(it => it.wish == wish) is some(dream) {
+        <g transform="translate({dream.place.svg()})">
+          <Daydream dreamer={wish.owner} about={other}/>
+        </g>
       }
     } else {
-      for i, feeling in @felt key i { <Mark feeling={feeling}/> }
+      for i, feeling in @felt key i {
+        <Mark feeling={feeling} place={mark_place(wish.want, feeling.edge)}/>
+      }
     }
   </g>
 }
 
-fn longings_of(piglet: Piglet) -> List<Wish> {
-  moods.complaints.filter(
-    wish => wish.owner == piglet and wish.want is :about(bond, _) and bond.is_fond
-  )
-}
-
-view Mark(feeling: Feeling) {
-  // Warmth is marked just inside its edge, which shows whose back it's on.
-  live inset = if feeling.sensation == :chafed { 0.0 } else { 0.2 }
-  live place = midpoint(feeling.edge) * (1.0 - @inset) + center(feeling.edge.cell) * @inset
-
-  <g class="mark {feeling.sensation.name}" transform="translate({@place.svg()})">
+view Mark(feeling: Feeling, place: Point) {
+  <g class="mark {feeling.sensation.name}" transform="translate({place.svg()})">
     match feeling.sensation {
       :chafed => <g transform="rotate({angle(feeling.edge.direction)})"><Cased path={zigzag}/></g>
       :cold => <Cased path={snowflake}/>
@@ -77,14 +78,11 @@ view Cased(path: Str) {
   <path class="core" d={path}/>
 }
 
-// A thought bubble that has the face of whoever is missed. A piglet may have several in a row.
-view Daydream(pose: Pose, about: Piglet, place: Int) {
-  <g transform="translate({center(pose.head()).svg()}) translate({34 - 46 * place} -52)">
-    <g class="daydream">
-      <circle cx={if place == 0 { -14 } else { 8 }} cy="27" r="5"/>
-      <circle r="22"/>
-      <g transform="scale(0.35) translate(-97 3)"><Face piglet={about} mood={:awake}/></g>
-    </g>
+// A thought bubble that has the face of whoever is missed, and a rim in the dreamer's color.
+view Daydream(dreamer: Piglet, about: Piglet) {
+  <g class="daydream coat-{dreamer.name}">
+    <circle class="bubble" r="22"/>
+    <g transform="scale(0.35) translate(-97 3)"><Face piglet={about} mood={:awake}/></g>
   </g>
 }
 

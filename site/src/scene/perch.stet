@@ -39,8 +39,9 @@ fn lines_near(cell: Cell) -> List<Point> {
   (nearest + List.filled_by(10, i => inward * (i + 3))).map(lines => center(cell) + Point { y: line_height * F64(lines) })
 }
 
-// Whether the piglet is clambering over another, and not just over the fence.
-pub fn is_on_another(heap: Heap, piglet: Piglet) -> Bool {
-  :clambering(pose) = heap.spot(piglet) else return false
-  heap.spots.any((other, spot) => other != piglet and spot.pose() is some(it) and it.overlaps(pose))
+// A piglet is drawn smaller while it's on top of another, so that both can be seen.
+pub fn scale_of(heap: Heap, piglet: Piglet) -> F64 {
+  :clambering(pose) = heap.spot(piglet) else return 1.0
+  is_on_another = heap.spots.any((other, spot) => other != piglet and spot.pose() is some(it) and it.overlaps(pose))
+  if is_on_another { 0.62 } else { 1.0 }
 }
