@@ -88,3 +88,10 @@ test "nobody complains about a piglet that's in the air" {
   tab.press("escape")
   expect tab.texts(css(".complaint")) == ["Otis: “Get your wet snout off me, Fig!”"]
 }
+
+test "Fig's daydreams of a pillow and of a friend have different shapes" {
+  tab = open_tab("/?heap=night-12")
+  player.put_in_seven(tab)
+  expect tab.count(css(".felt-by-fig .daydream:has(circle.bubble) .coat-mabel.awake")) == 1
+  expect tab.count(css(".felt-by-fig .daydream:has(path.bubble) .coat-clover.content")) == 1
+}
