@@ -1,4 +1,5 @@
 import test_tabs { css, open_tab }
+import ./rules/wish { Bond }
 
 with test_tabs
 
@@ -13,6 +14,18 @@ test "the help explains each kind of wish" {
   expect tab.count(css(".meanings dt")) == 5 and tab.is_visible("Head on Pip’s belly")
   tab.click("Close")
   expect not tab.is_visible("Head on Pip’s belly")
+}
+
+test "the help shows a daydream for each kind of longing, and no two have the same outline" {
+  tab = open_tab("/")
+  tab.click("How to play")
+  kinds = Bond.all.filter(bond => bond.is_fond)
+  expect tab.count(css("dialog .daydream")) == kinds.size
+  outlines = kinds.map(bond => tab.attribute(css("dialog .daydream.{bond.name} .bubble"), "d"))
+  expect Set.of(outlines).size == kinds.size
+  for bond in kinds {
+    expect tab.has_text(css(".dream:has(.{bond.name})"), bond.name)
+  }
 }
 
 test "on a phone, the largest litter's controls fit, and the chosen card comes into view" {
