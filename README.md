@@ -17,9 +17,9 @@ Drag a piglet into the pen, and use the buttons to turn it, curl it or roll it o
 
 | A card says | It means | If it's broken, you see |
 |-|-|-|
-| Touch Pip | Share a cell edge with Pip | a daydream of Pip |
+| Touch Pip | Share a cell edge with Pip | a daydream of Pip in a round bubble |
 | Don't touch Pip | Share none | a zigzag on each shared edge |
-| Head on Pip's belly | Have the head's cell against one of Pip's belly edges | a daydream of Pip |
+| Head on Pip's belly | Have the head's cell against one of Pip's belly edges | a daydream of Pip asleep on a striped cushion |
 | Avoid Pip's snout | Be against none of the three edges at the front of Pip's head | a zigzag where it pokes |
 | Exactly 3 back edges warm | Have piglets against just three edges of the back | flames or snowflakes |
 

@@ -7,3 +7,6 @@ text { fill: #f1e2c6; font-size: 22px; text-anchor: middle; }
 .meanings { display: grid; grid-template-columns: 2fr 3fr; gap: 0.4rem 1rem; }
 dt { color: #e6b964; font-weight: 700; }
 dd { margin: 0; }
+
+.dream { display: flex; align-items: center; gap: 0.75rem; }
+.dream svg { flex: none; width: 3.25rem; margin: 0; }

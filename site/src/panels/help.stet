@@ -4,10 +4,10 @@ import widgets/shortcuts
 import ../keys
 import ../rules/hex { Cell }
 import ../rules/pose { Pose }
-import ../rules/wish { Want }
+import ../rules/wish { Bond, Want }
 import ../scene/figure { Figure }
 import ../scene/geometry { center }
-import ../scene/marks { Anatomy }
+import ../scene/marks { Anatomy, Daydream }
 import ./legend { Legend }
 import ./words
 
@@ -30,6 +30,9 @@ pub view Help(on.close) {
         "Have piglets against three edges of the back, no more and no fewer. The fence doesn’t count."
       </Meaning>
     </dl>
+    <h3>"Daydreams"</h3>
+    <Dream bond={:friend}>"A round bubble is a missed friend. This piglet wants to touch Pip."</Dream>
+    <Dream bond={:pillow}>"A striped cushion is a missed pillow. This piglet wants its head on Pip’s belly."</Dream>
     <h3>"Moving piglets"</h3>
     <p>
       "Drag a piglet, and use the buttons to turn it, curl it or roll it over. "
@@ -72,4 +75,13 @@ view Diagram() {
 view Meaning(want: Want, children: view()) {
   <dt>{words.request(want)}</dt>
   <dd>children()</dd>
+}
+
+view Dream(bond: Bond, children: view()) {
+  <p class="dream">
+    <svg viewBox="-26 -26 52 52" aria-hidden="true">
+      <Daydream dreamer={:dot} bond={bond} about={:pip}/>
+    </svg>
+    children()
+  </p>
 }

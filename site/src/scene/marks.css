@@ -14,6 +14,7 @@ path { fill: none; stroke-linecap: round; stroke-linejoin: round; }
 
 .daydream { animation: bob 1.2s ease-in-out infinite alternate; }
 .bubble, .wisp { fill: white; stroke: var(--kerchief); stroke-width: 2.5; }
+.ticking { stroke: #8fd0f0; stroke-width: 3; }
 
 .snore text {
   font: italic 700 40px var(--font-heading);

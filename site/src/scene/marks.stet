@@ -4,7 +4,7 @@ import ../hand
 import ../rules/feeling { Feeling, feelings }
 import ../rules/piglet { Piglet }
 import ../rules/pose { Part, Pose }
-import ../rules/wish { Wish }
+import ../rules/wish { Bond, Wish }
 import ./daydreams { daydreams }
 import ./figure { Face }
 import ./geometry { Point, angle, center, edges_path, mark_place, midpoint }
@@ -16,6 +16,7 @@ const flame =
   "M1 -15 C3 -6 11 -3 10 4 A10 9 0 0 1 -10 4 C-10 -1 -7 -4 -5 -7 L-3 -3 C-1 -6 -3 -10 1 -15Z"
 
 const snowflake = "M0 -10 V10 M-8.7 -5 L8.7 5 M-8.7 5 L8.7 -5"
+const pillow = "M-23 -22 Q0 -13 23 -22 Q16 0 23 22 Q0 13 -23 22 Q-16 0 -23 -22Z"
 
 live dreams = daydreams(game.puzzle, hand.heap)
 
@@ -50,7 +51,7 @@ view WishMarks(wish: Wish) {
       }
       if @dreams.first_where(it => it.wish == wish) is some(dream) {
         <g transform="translate({dream.place.svg()})">
-          <Daydream dreamer={wish.owner} about={other}/>
+          <Daydream dreamer={wish.owner} bond={bond} about={other}/>
         </g>
       }
     } else {
@@ -79,10 +80,16 @@ view Cased(path: Str) {
 }
 
 // A thought bubble that has the face of whoever is missed, and a rim in the dreamer's color.
-view Daydream(dreamer: Piglet, about: Piglet) {
-  <g class="daydream coat-{dreamer.name}">
-    <circle class="bubble" r="22"/>
-    <g transform="scale(0.35) translate(-97 3)"><Face piglet={about} mood={:awake}/></g>
+pub view Daydream(dreamer: Piglet, bond: Bond, about: Piglet) {
+  <g class="daydream {bond.name} coat-{dreamer.name}">
+    if bond == :pillow {
+      <path class="bubble" d={pillow}/>
+      <path class="ticking" d="M-14 -17 V17 M-5 -15 V15 M5 -15 V15 M14 -17 V17"/>
+      <g transform="scale(0.3) translate(-97 5)"><Face piglet={about} mood={:content}/></g>
+    } else {
+      <circle class="bubble" r="22"/>
+      <g transform="scale(0.35) translate(-97 3)"><Face piglet={about} mood={:awake}/></g>
+    }
   </g>
 }
 
