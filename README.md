@@ -22,6 +22,7 @@ Drag a piglet into the pen, and use the buttons to turn it, curl it or roll it o
 | Head on Pip's belly | Have the head's cell against one of Pip's belly edges | a daydream of Pip asleep on a striped cushion |
 | Avoid Pip's snout | Be against none of the three edges at the front of Pip's head | a zigzag where it pokes |
 | Exactly 3 back edges warm | Have piglets against just three edges of the back | flames or snowflakes |
+| Nobody on my back | Have no piglet against any edge of the back | flames |
 
 The brief left these open:
 
@@ -90,14 +91,15 @@ No test judges whether the animations look good, or how the noises sound.
 
 | In site/src | |
 |-|-|
-| rules/ | The grid, poses, heaps and wishes, the generator, the solver, the level in play and what's saved. It has no vars or views. |
+| rules/ | The grid, poses, heaps and wishes, the generator, the solver, hints, the level in play and what's saved. It has no vars or views. |
 | game, hand, journey, moods | The state: the heap, the gesture in progress, the level's address, and who's cross |
+| mum, viewport | Working out a hint in the background, and following the window's size |
 | commands, keys | What the buttons and keys do |
 | sound, speaker | When there's a noise, and the port that makes it |
 | scene/ | The SVG drawing |
 | panels/ | The cards, the buttons and the dialogs |
 
-The scripts in test/ open the built site in Chromium, for what page tests can't see: animations, Web Audio and real time.
+The scripts in test/ open the built site in Chromium, for what page tests can't see: animations, Web Audio, workers, lines of text and real time.
 
 A level is only a seed, so a change to rules/generate.stet changes every puzzle, including those that people have saved or shared. The fingerprints in rules/level.tests fail if that happens. The solver takes pens of up to 32 cells, and the largest level has 28.
 
