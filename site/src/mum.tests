@@ -107,3 +107,11 @@ test "a move in another tab's level doesn't drop the hint" {
   wait(20ms)
   expect word_from_mum(tab) == "Mum nudges Otis into a good spot."
 }
+
+test "a hint builds on moves that couldn't be saved" {
+  tab = open_tab("/?heap=night-7")
+  tab.click("Hint")
+  tab.set_storage_full(true)
+  for _ in 0..3 { tab.click("Hint") }
+  expect tab.count(css(".actor.lying")) == 4
+}
