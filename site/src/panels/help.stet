@@ -31,8 +31,12 @@ pub view Help(on.close) {
       </Meaning>
     </dl>
     <h3>"Daydreams"</h3>
-    <Dream bond={:friend}>"A round bubble is a missed friend. This piglet wants to touch Pip."</Dream>
-    <Dream bond={:pillow}>"A striped cushion is a missed pillow. This piglet wants its head on Pip’s belly."</Dream>
+    <Dream bond={:friend}>
+      "A round bubble is a missed friend. This piglet wants to touch Pip."
+    </Dream>
+    <Dream bond={:pillow}>
+      "A striped cushion is a missed pillow. This piglet wants its head on Pip’s belly."
+    </Dream>
     <h3>"Moving piglets"</h3>
     <p>
       "Drag a piglet, and use the buttons to turn it, curl it or roll it over. "

@@ -29,19 +29,24 @@ pub fn perches(heap: Heap) -> Map<Piglet, Point> {
 }
 
 fn collide(one: Point, other: Point) -> Bool {
-  (one.x - other.x).abs() < 0.75 * geometry.cell_width and (one.y - other.y).abs() < line_height / 2.0
+  (one.x - other.x).abs() < 0.75 * geometry.cell_width
+    and (one.y - other.y).abs() < line_height / 2.0
 }
 
 // The nearest come first, and the rest lead toward the middle of the pen.
 fn lines_near(cell: Cell) -> List<Point> {
   inward = if cell.r > 0 { -1 } else { 1 }
   nearest: List<Int> = [0, -1, 1, -2, 2]
-  (nearest + List.filled_by(10, i => inward * (i + 3))).map(lines => center(cell) + Point { y: line_height * F64(lines) })
+  (nearest + List.filled_by(10, i => inward * (i + 3))).map(
+    lines => center(cell) + Point { y: line_height * F64(lines) }
+  )
 }
 
 // A piglet is drawn smaller while it's on top of another, so that both can be seen.
 pub fn scale_of(heap: Heap, piglet: Piglet) -> F64 {
   :clambering(pose) = heap.spot(piglet) else return 1.0
-  is_on_another = heap.spots.any((other, spot) => other != piglet and spot.pose() is some(it) and it.overlaps(pose))
+  is_on_another = heap.spots.any(
+    (other, spot) => other != piglet and spot.pose() is some(it) and it.overlaps(pose)
+  )
   if is_on_another { 0.62 } else { 1.0 }
 }
