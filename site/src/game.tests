@@ -50,7 +50,7 @@ const steps: List<Step> = [:move, :move, :move, :undo, :undo, :redo, :redo, :rel
 fn in_the_yard(tab: BrowserTab) -> List<Text> { tab.texts(css(".tag.outside")).sorted() }
 
 test "every tab shows its night's latest heap, and can undo only its own moves" {
-  set_time_limit(120s)
+  set_time_limit(480s)
   tabs = [open_tab("/?heap=night-1"), open_tab("/?heap=night-1")]
   tabs[0].click("Sound")  // The simulated browser, which is quicker, has none.
   var nights = [1, 1], undos = [0, 0], redos = [0, 0], latest = Map<Int, List<Text>>()

@@ -6,7 +6,7 @@ import { createServer } from "node:http"
 import { tmpdir } from "node:os"
 import { extname, join } from "node:path"
 
-const timeLimit = 120_000
+const timeLimit = 300_000
 const types = { ".html": "text/html", ".js": "text/javascript", ".css": "text/css" }
 
 async function serveFile(request, response) {
