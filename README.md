@@ -56,9 +56,9 @@ These are proved, in site/src/rules. A proof says nothing about a call that pani
 - A wish is felt at just the edges that it's about, as snug, chafed, hot or cold. Every complaint is felt at some edge, unless it's about a missed friend or pillow. Drawing the marks and the daydreams is only tested.
 - The puzzle in play is the level's own, the heap in play has its pen and litter, and the selected piglet is in that litter. That holds after every move, hint, reload and change of level. For Undo and Redo, it rests on a check that's listed below.
 - There's a hint unless the heap is solved, and it lays a piglet somewhere new, in its place in a correct heap. Anyone else stays put, or is sent out for being in its way. If the solver finds a way to finish your start, nobody who's lying down is disturbed. That it finds one whenever there is one is only tested.
-- No correct heap leaves more of your lying piglets as they lie than the one that Mum steers toward, so long as the solver misses nothing.
+- No correct heap leaves more of your lying piglets as they lie than the one that Mum steers toward, so long as the solver misses nothing. The claim counts them with the code's own function, which is only tested.
 - Each hint in a row leaves more piglets in their places than the one before, so hints alone reach a correct heap.
-- A hint lands only while it's awaited, and only on the heap that it was worked out for. Mum is never left thinking about a heap that has changed.
+- A hint lands only while it's awaited, and only on the heap that it was worked out for. Mum is never left thinking about a heap that has changed. Noticing a drag, or another tab's move, is only tested.
 - Saving marks a level finished exactly when its heap is solved or it was finished before. It marks no other level, and forgets none. That two levels never share a name is only tested.
 - Saving a heap changes no other level's. It drops none of the 50 latest, and no start on an unfinished level.
 
