@@ -13,7 +13,19 @@ It's written in Stet, whose pages are experimental. It has only been tried in Ch
 
 ## How to play
 
-Drag a piglet into the pen, and use the buttons to turn it, curl it or roll it over. Or choose a piglet, and trace three empty cells from its tail to its snout. The cards tick off each wish. **Hint** has Mum move one piglet toward a correct heap, and send out whoever is in its way. She picks a heap that leaves as many of the lying piglets just as they lie as any could. Everything can be done by keys too, which **How to play** lists.
+Drag a piglet into the pen, and use the buttons to turn it, curl it or roll it over. Or choose a piglet, and trace three empty cells from its tail to its snout. The cards tick off each wish. **Hint** has Mum move one piglet toward a correct heap, and send out whoever is in its way. She picks a heap that keeps every pinned piglet, and leaves as many of the other lying ones just as they lie as any such heap could. If there's none, she moves nobody, and says whom to unpin. Everything can be done by keys too, which **How to play** lists.
+
+**Check** asks Mum about the piglets that are lying down, and moves nobody. She gives the first of these answers that applies. Those she names, in card order, get a star in the pen and on their cards. The answer and its stars go for good at the next change of the heap or the level, and aren't saved.
+
+| Mum says | It means |
+|-|-|
+| So far, so good. | Some correct heap keeps them all as they lie |
+| Try moving Dot and Pip. | Some correct heap keeps every pinned piglet, and these are the fewest others that have to move. A Hint now steers toward a heap that moves just them |
+| Try unpinning Dot. | These are the fewest pins that have to come out for a correct heap to keep the rest |
+
+**Pin** holds the chosen piglet where it's lying, until it's unpinned. Nothing moves it meanwhile, not even Hint or All out, and if you try, the page says "Dot is pinned." until the next choice, question or change of the heap. Pinning or unpinning is a change of the heap like any other, but makes no noise.
+
+Choosing a piglet outlines each belly and snout that its wishes name, on whoever of those is lying down, until the heap snores. It also marks each line that names it on the other cards.
 
 | A card says | It means | If it's broken, you see |
 |-|-|-|
@@ -24,7 +36,7 @@ Drag a piglet into the pen, and use the buttons to turn it, curl it or roll it o
 | Exactly 3 back edges warm | Have piglets against just three edges of the back | flames or snowflakes |
 | Nobody on my back | Have no piglet against any edge of the back | flames |
 
-The brief left these open:
+The brief and the tickets left these open:
 
 - A piglet covers three cells, and curls toward its belly. Its back has four edges when it's straight, and five when it's curled.
 - Only piglets are warm. The fence covers nothing.
@@ -33,10 +45,13 @@ The brief left these open:
 - A daydream takes the nearest place to its piglet's head that's clear of marks, names, faces and other daydreams. It has a rim in that piglet's color, and a trail of bubbles leads back to it.
 - Snowflakes go on a cold back's bare edges. If it has none, the piglet has to curl, and they go on all four.
 - A move squeals if it breaks a wish that wasn't broken before, and otherwise grunts. Undo and Redo make no noise of their own.
-- Mum searches in the background, with no limit, and after a quarter of a second the page says that she's thinking. Hint does nothing meanwhile. Any change of the heap or the level drops that hint, and so does a drag or a trace.
-- A hint chooses the piglet that it moves, unless you've chosen one since you asked. It waits while a pointer is down on a piglet or the straw, since that may become a drag.
-- In a browser that has no workers, the hint still comes, but the page waits for it.
+- Mum searches in the background, with no limit, and after a quarter of a second the page says that she's thinking. Check and Hint do nothing meanwhile. Any change of the heap or the level drops the question, and so does a drag or a trace, even one that a pin stops.
+- A hint chooses the piglet that it moves, unless you've chosen one since you asked. A hint or an answer waits while a pointer is down on a piglet or the straw, since that may become a drag.
+- In a browser that has no workers, the hint or the answer still comes, but the page waits for it.
 - "Mum nudges…" goes for good at the next change of the heap.
+- While a piglet is lifted out of the heap, it can't be pinned, and Mum's answer is hidden, since it may not be true of the rest. It's back if the drag changes nothing.
+- "Dot is pinned." takes the place of any other message, but leaves Mum's stars, and the button for the next night. If she was thinking, her answer replaces it when it comes.
+- With a pinned piglet chosen, any drag or trace gets "Dot is pinned." as it begins, and so does an arrow key that points at the fence.
 - Tabs that have the same level open show the same heap. A move in one clears the others' Undo and Redo.
 - The 50 latest heaps are saved, and so is any older start on a level that has never been finished.
 - Names grow as the pen shrinks, to stay at 10 px, until two side by side would no longer fit. In a low, wide window the yard is beside the pen.
