@@ -6,7 +6,7 @@ import { click, saveHeap, waitForMessage } from "./support/player.mjs"
 
 // This is the hardest start that's known, and takes her several seconds.
 const level = "strays-8-500577"
-const fig = { name: "fig", q: -2, r: 0, facing: 2, is_curled: false, is_rolled: false }
+const fig = { name: "fig", q: -2, r: 0, facing: 2, is_curled: false, is_rolled: false, is_pinned: false }
 
 const textOf = selector => document.querySelector(selector).textContent
 const savedHeaps = () => JSON.parse(localStorage.piglets).heaps

@@ -1,4 +1,4 @@
-// Where each piglet of a litter is, and how they're moved.
+// Where each piglet of a litter is, which are pinned there, and how the rest are moved.
 import ./hex { Cell, Edge }
 import ./piglet { Piglet }
 import ./pose { Pose }
@@ -21,11 +21,19 @@ fn fits(pen: [Cell], spots: Map<Piglet, Spot>, piglet: Piglet, pose: Pose) -> Bo
   pose.is_within(pen) and spots.all((other, spot) => other == piglet or not spot.blocks(pose))
 }
 
-pub type Heap { pub readonly pen: List<Cell>, pub readonly spots: Map<Piglet, Spot> }
+pub type Heap {
+  pub readonly pen: List<Cell>,
+  pub readonly spots: Map<Piglet, Spot>,
+  pub readonly pins: Set<Piglet> = Set(),
+}
   // Whoever is lying down is wholly in the pen, and shares no cell with another who is.
   claim are_within(@pen, @spots) and are_apart(@spots)
   // Nobody is left clambering where there's room to lie down, whoever's move made that room.
   claim every piglet: Piglet { is_settled(@pen, @spots, piglet) }
+  // Whoever is pinned is lying down.
+  claim every piglet: Piglet {
+    not @pins.has(piglet) or @spots.get(piglet) is some(:lying(_))
+  }
 
 spec fn are_within(pen: [Cell], spots: Map<Piglet, Spot>) -> Bool {
   every _, spot in spots {
@@ -73,6 +81,29 @@ pub fn Heap.emptied(self) -> Heap {
   Heap(copy @pen, @litter())
 }
 
+// What's left when everyone who isn't pinned has been sent out.
+pub fn Heap.only_pinned(self) -> Heap {
+  claim result.has_pen_and_litter_of(self) and identical(result.pins, @pins)
+  claim every piglet: Piglet {
+    result.spot(piglet) == (if @pins.has(piglet) { @spot(piglet) } else { :outside })
+  }
+
+  spots = Map.of(@litter(), it => (it, if @pins.has(it) { @spot(it) } else { Spot.outside }))
+  Heap { ..self, spots }
+}
+
+pub fn Heap.without_pins(self) -> Heap { Heap { ..self, pins: Set() } }
+
+pub fn Heap.toggle_pin(edit self, piglet: Piglet) {
+  require @lying(piglet) is not none
+  claim identical(@pen, old @pen) and identical(@spots, old @spots)
+  claim every other: Piglet {
+    (@pins.has(other) != old @pins.has(other)) == (other == piglet)
+  }
+
+  if @pins.has(piglet) { @pins.swap_remove(piglet) } else { @pins.add(piglet) }
+}
+
 pub fn Heap.spot(self, piglet: Piglet) -> Spot { @spots.get(piglet) else :outside }
 
 pub fn Heap.lying(self, piglet: Piglet) -> Pose? {
@@ -86,6 +117,15 @@ pub fn Heap.keeps(self, earlier: Heap) -> Bool {
   }
 
   Piglet.all.all(piglet => earlier.lying(piglet) is none or @lying(piglet) == earlier.lying(piglet))
+}
+
+// Whether everyone who was pinned in `earlier` lies in just the same way here.
+pub fn Heap.keeps_pinned(self, earlier: Heap) -> Bool {
+  claim result == every piglet: Piglet {
+    if earlier.pins.has(piglet) { @lying(piglet) == earlier.lying(piglet) }
+  }
+
+  Piglet.all.all(piglet => not earlier.pins.has(piglet) or @lying(piglet) == earlier.lying(piglet))
 }
 
 pub fn Heap.is_full(self) -> Bool {
@@ -124,7 +164,8 @@ pub fn Heap.has_room(self, piglet: Piglet, pose: Pose) -> Bool {
 // Moves a piglet to `target`, or out of the pen if that's none. If that makes room for one that
 // was clambering, it lies down.
 pub fn Heap.put(edit self, piglet: Piglet, target: Pose?) {
-  require @spots.has(piglet)
+  require @spots.has(piglet) and not @pins.has(piglet)
+  claim identical(@pins, old @pins)
   claim @has_pen_and_litter_of(old self) and @spot(piglet).pose() == target
   claim if target is some(pose) and old @has_room(piglet, pose) { @lying(piglet) == pose }
 

@@ -46,3 +46,25 @@ test "warmth counts edges, and not cells or piglets" {
   // Pip's own back is against the fence.
   expect heap.warm_edges(eastward(1, -1)).is_empty()
 }
+
+test "only the pinned stay when the rest are sent out, though a clamberer could lie down" {
+  var heap = empty_pen(), wanted = empty_pen()
+  heap.put(:clover, eastward(0, 0))
+  heap.put(:dot, eastward(0, 0))
+  heap.put(:pip, eastward(0, 1))
+  heap.toggle_pin(:pip)
+  wanted.put(:pip, eastward(0, 1))
+  expect heap.only_pinned() != wanted and heap.only_pinned().without_pins() == wanted
+  wanted.toggle_pin(:pip)
+  expect heap.only_pinned() == wanted
+}
+
+test "the order in which piglets were pinned makes no difference" {
+  var one = empty_pen()
+  one.put(:dot, eastward(0, 0))
+  one.put(:pip, eastward(0, 1))
+  var other = copy one
+  for piglet in [Piglet.dot, Piglet.pip] { one.toggle_pin(piglet) }
+  for piglet in [Piglet.pip, Piglet.dot] { other.toggle_pin(piglet) }
+  expect one == other
+}

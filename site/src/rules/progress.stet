@@ -9,7 +9,16 @@ import ./pose { Pose }
 // Strays are endless, so of the heaps that are older than this many, only the half-done are kept.
 const recent_heaps = 50
 
-data SavedPiglet { name: Text, q: i32, r: i32, facing: Direction, is_curled: Bool, is_rolled: Bool }
+data SavedPiglet {
+  name: Text,
+  q: i32,
+  r: i32,
+  facing: Direction,
+  is_curled: Bool,
+  is_rolled: Bool,
+  is_pinned: Bool = false,
+}
+
 SavedPiglet is Json
 
 data SavedHeap { level: Text, piglets: List<SavedPiglet> }
@@ -67,7 +76,8 @@ fn Progress.is_half_done(self, saved: SavedHeap) -> Bool {
 fn saved_piglets(heap: Heap) -> List<SavedPiglet> {
   heap.litter().sorted_by(piglet => heap.lying(piglet) is none).filter_map(piglet => {
     Pose { waist, facing, is_curled, is_rolled } = try heap.spot(piglet).pose()
-    SavedPiglet { name: piglet.name, q: waist.q, r: waist.r, facing, is_curled, is_rolled }
+    (q, r, is_pinned) = (waist.q, waist.r, heap.pins.has(piglet))
+    SavedPiglet { name: piglet.name, q, r, facing, is_curled, is_rolled, is_pinned }
   })
 }
 
@@ -76,11 +86,12 @@ pub fn Progress.restore(self, level: Level, edit heap: Heap) {
   claim heap.has_pen_and_litter_of(old heap)
 
   saved = @heaps.first_where(saved => saved.level == level.id()) else return
-  for SavedPiglet { name, q, r, facing, is_curled, is_rolled } in saved.piglets {
+  for SavedPiglet { name, q, r, facing, is_curled, is_rolled, is_pinned } in saved.piglets {
     piglet = Piglet.from_name(name) else continue
     waist = Cell { q, r }
-    if heap.spots.has(piglet) and heap.pen.has(waist) {
+    if heap.spots.has(piglet) and heap.pen.has(waist) and not heap.pins.has(piglet) {
       heap.put(piglet, Pose { waist, facing, is_curled, is_rolled })
+      if is_pinned and heap.lying(piglet) is not none { heap.toggle_pin(piglet) }
     }
   }
 }

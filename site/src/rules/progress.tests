@@ -1,3 +1,4 @@
+import json
 import ./samples { eastward, empty_pen }
 
 test "a heap comes back as it was, with the same piglet on top" {
@@ -39,4 +40,35 @@ test "a night that's half done outlasts any number of finished heaps" {
   progress.restore(:night(12), edit restored)
   expect restored.lying(:dot) == eastward(0, 0)
   expect progress.heaps.size == 51
+}
+
+test "pins come back with their heap" {
+  var heap = empty_pen(), progress = Progress(), restored = empty_pen()
+  heap.put(:dot, eastward(0, 0))
+  heap.put(:pip, eastward(0, 1))
+  heap.toggle_pin(:dot)
+  progress.record(:night(1), heap, false)
+  json.decode<Progress>(json.encode(progress)).restore(:night(1), edit restored)
+  expect restored == heap and restored.pins == Set.of([Piglet.dot])
+}
+
+test "a save that was edited by hand can't pin a clamberer, or move a pinned piglet" {
+  dot = SavedPiglet {
+    name: "dot",
+    q: 0,
+    r: 0,
+    facing: 0,
+    is_curled: false,
+    is_rolled: false,
+    is_pinned: true,
+  }
+
+  piglets: List<SavedPiglet> = [
+    dot,
+    SavedPiglet { ..dot, name: "pip" },
+    SavedPiglet { ..dot, r: 1 },
+  ]
+  var restored = empty_pen()
+  Progress { heaps: [SavedHeap { level: "night-1", piglets }] }.restore(:night(1), edit restored)
+  expect restored.lying(:dot) == eastward(0, 0) and restored.pins == Set.of([Piglet.dot])
 }
