@@ -1,5 +1,5 @@
 // Mum's help. She moves one piglet at a time toward a correct heap that she has in mind, and looks
-// for one that keeps as much as any can of what the player has already done.
+// for one that keeps whoever is pinned, and as much as any can of what else the player has done.
 import ./heap { Heap, Spot }
 import ./piglet { Piglet }
 import ./pose { Pose }
@@ -11,11 +11,20 @@ import ./wish { no_latecomer_mends_a_broken_wish }
 pub data Hint { moved: Piglet, heap: Heap, plan: Heap }
 
 // Pass the last hint's plan, or at first the puzzle's answer, so that hints don't go in circles.
+// If that doesn't keep the pinned piglets, `check_pins` looks for one that does.
 pub fn hint(puzzle: Puzzle, heap: Heap, last_plan: Heap) -> Hint? {
   proved require heap.has_pen_and_litter_of(puzzle.answer) and puzzle.is_solved_by(last_plan)
+  proved require last_plan.keeps_pinned(heap)
   claim (result is none) == puzzle.is_solved_by(heap)
   claim if result is some(given) {
     given.heap.has_pen_and_litter_of(heap) and heap.spots.has(given.moved)
+  }
+
+  // Whoever is pinned stays where they are, both now and in her plan, and no pin is touched.
+  claim if result is some(given) {
+    given.heap.keeps_pinned(heap)
+      and given.plan.keeps_pinned(heap)
+      and identical(given.heap.pins, heap.pins)
   }
 
   // The piglet lies down somewhere new, which is its place in a correct heap.
@@ -38,13 +47,7 @@ pub fn hint(puzzle: Puzzle, heap: Heap, last_plan: Heap) -> Hint? {
     given.heap.keeps(heap)
   }
 
-  // No correct heap leaves more piglets as they lie than her plan does, unless the solver misses
-  // it.
-  claim if result is some(given) {
-    every other: Heap {
-      kept(other, heap) <= kept(given.plan, heap) or is_ruled_out(puzzle, other)
-    }
-  }
+  claim if result is some(given) { keeps_the_most(given.plan, puzzle, heap) }
 
   // Each hint leaves more piglets in place than the last, so hints alone reach a correct heap.
   claim if result is some(given) { kept(given.plan, given.heap) > kept(last_plan, heap) }
@@ -64,17 +67,27 @@ pub fn hint(puzzle: Puzzle, heap: Heap, last_plan: Heap) -> Hint? {
   Hint { moved, heap: after, plan }
 }
 
-// How many of the heap's lying piglets lie just the same in the plan.
+// How many of the heap's lying piglets lie just the same in the plan, apart from the pinned.
 fn kept(plan: Heap, heap: Heap, among: [Piglet] = Piglet.all) -> Int {
   among.count(piglet => is_kept(piglet, plan, heap))
 }
 
 fn is_kept(piglet: Piglet, plan: Heap, heap: Heap) -> Bool {
-  heap.lying(piglet) is some(pose) and plan.lying(piglet) == pose
+  not heap.pins.has(piglet) and heap.lying(piglet) is some(pose) and plan.lying(piglet) == pose
+}
+
+// No correct heap that keeps the pinned piglets leaves more of the rest as they lie than this plan
+// does, unless the solver misses it.
+spec fn keeps_the_most(plan: Heap, puzzle: Puzzle, heap: Heap) -> Bool {
+  every other: Heap {
+    if other.keeps_pinned(heap) {
+      kept(other, heap) <= kept(plan, heap) or is_ruled_out(puzzle, other)
+    }
+  }
 }
 
 // The solver says that some part of this heap can't be finished.
-spec fn is_ruled_out(puzzle: Puzzle, heap: Heap) -> Bool {
+pub spec fn is_ruled_out(puzzle: Puzzle, heap: Heap) -> Bool {
   any part: Heap {
     heap.keeps(part)
       and part.has_pen_and_litter_of(puzzle.answer)
@@ -90,6 +103,7 @@ spec fn clear_of(target: Pose, spot: Spot) -> Pose? {
 fn tuck_in(heap: Heap, moved: Piglet, target: Pose) -> Heap {
   proved require target.is_within(heap.pen)
   claim result.has_pen_and_litter_of(heap) and result.lying(moved) == target
+  claim identical(result.pins, heap.pins)
   claim every piglet: Piglet {
     if piglet != moved and heap.lying(piglet) is some(pose) and not pose.overlaps(target) {
       result.lying(piglet) == pose
@@ -102,7 +116,7 @@ fn tuck_in(heap: Heap, moved: Piglet, target: Pose) -> Heap {
 
   var after = heap
   for piglet, spot in heap.spots {
-    invariant after.has_pen_and_litter_of(heap)
+    invariant after.has_pen_and_litter_of(heap) and identical(after.pins, heap.pins)
     invariant every other: Piglet {
       if _rest.has(other) {
         after.spot(other).pose() == heap.spot(other).pose()
@@ -127,21 +141,23 @@ fn tuck_in(heap: Heap, moved: Piglet, target: Pose) -> Heap {
 
 // She tries for the most piglets first, since the more of them stay, the shorter the search is.
 // The last plan wins a tie.
-fn choose_plan(puzzle: Puzzle, heap: Heap, last_plan: Heap) -> Heap {
+pub fn choose_plan(puzzle: Puzzle, heap: Heap, last_plan: Heap) -> Heap {
   proved require heap.has_pen_and_litter_of(puzzle.answer) and puzzle.is_solved_by(last_plan)
+  proved require last_plan.keeps_pinned(heap)
   claim puzzle.is_solved_by(result) and kept(result, heap) >= kept(last_plan, heap)
   claim if solve.finish(puzzle, heap) is not none { result.keeps(heap) }
-  claim every other: Heap {
-    kept(other, heap) <= kept(result, heap) or is_ruled_out(puzzle, other)
-  }
+  claim result.keeps_pinned(heap) and keeps_the_most(result, puzzle, heap)
 
   if last_plan.keeps(heap) { return last_plan }
   if solve.finish(puzzle, heap) is some(plan) { return plan }
+  pinned = heap.only_pinned()
   var wanted = kept(heap, heap) - 1
   while wanted > kept(last_plan, heap) {
-    invariant every other: Heap { kept(other, heap) <= wanted or is_ruled_out(puzzle, other) }
+    invariant every other: Heap {
+      if other.keeps(pinned) { kept(other, heap) <= wanted or is_ruled_out(puzzle, other) }
+    }
 
-    if keep_some(puzzle, heap, heap.emptied(), wanted, Piglet.all) is some(plan) { return plan }
+    if keep_some(puzzle, heap, pinned, wanted, Piglet.all) is some(plan) { return plan }
     wanted -= 1
   }
 
@@ -166,7 +182,7 @@ fn keep_some(puzzle: Puzzle, heap: Heap, part: Heap, wanted: Int, candidates: [P
 
   if wanted <= 0 { return solve.finish(puzzle, part) }
   piglet = try candidates.first()
-  if heap.lying(piglet) is not none {
+  if heap.lying(piglet) is not none and not heap.pins.has(piglet) {
     larger = with_piglet(part, heap, piglet)
     if keep_some(puzzle, heap, larger, wanted - 1, candidates[1..]) is some(plan) { return plan }
   }

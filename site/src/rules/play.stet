@@ -103,7 +103,7 @@ pub fn Play.ask_for_hint(edit self) {
   claim if old @question is not none { identical(self, old self) }
 
   if @question is not none { return }
-  @question = Question(@puzzle, @heap, @plan)
+  @question = Question(:hint, @puzzle, @heap, @plan)
   @has_chosen = false
 }
 

@@ -29,3 +29,13 @@ pub fn muddle(puzzle: Puzzle, seed: Int) -> Heap {
 
   heap
 }
+
+// Pins about half of those that are lying down.
+pub fn pin_some(take heap: Heap, seed: Int) -> Heap {
+  var rng = random.new(seed)
+  for piglet in heap.litter() {
+    if rng.below(2) == 0 and heap.lying(piglet) is not none { heap.toggle_pin(piglet) }
+  }
+
+  heap
+}
