@@ -9,7 +9,7 @@ main {
   padding: 0 1.5rem 1rem;
 }
 
-.play { display: flex; flex: 1; flex-direction: column; gap: 0.5rem; min-width: 0; max-width: max(105dvh, 44rem); }
+.play { display: flex; flex: 1; flex-direction: column; gap: 0.5rem; min-width: 0; max-width: max(105dvh, 44rem); container-type: inline-size; }
 .scene { position: relative; flex: 1; min-height: 0; container-type: size; }
 aside { display: flex; flex-direction: column; justify-content: center; min-height: 0; }
 

@@ -13,6 +13,7 @@ pub type Command =
   | undo
   | redo
   | start_over
+  | check
   | hint
   | next_piglet
   | slide(Arrow)
@@ -27,12 +28,13 @@ pub fn is_available(command: Command) -> Bool {
     :undo => game.can_undo
     :redo => game.can_redo
     :start_over => game.heap != game.heap.emptied()
+    :check => not moods.is_asleep and game.litter.any(piglet => game.heap.lying(piglet) is not none)
     :hint => not moods.is_asleep
   }
 }
 
 pub fn run(command: Command) {
-  if command == :hint and game.question is not none { return }
+  if command is :check | :hint and game.question is not none { return }
 
   // A piglet can be reshaped in the air, but anything else puts it back first.
   if command is not (:turn_left | :turn_right | :curl | :roll) { hand.cancel() }
@@ -45,7 +47,8 @@ pub fn run(command: Command) {
     :undo => game.undo_move()
     :redo => game.redo_move()
     :start_over => game.make(:all_out)
-    :hint => game.ask_for_hint()
+    :check => game.ask(:check)
+    :hint => game.ask(:hint)
     :next_piglet => select_next()
     :slide(arrow) => slide(arrow)
     :let_go => {}

@@ -5,7 +5,7 @@ import ./rules/level { Level }
 import ./rules/piglet { Piglet }
 import ./rules/play { Move, Play }
 import ./rules/progress { Progress }
-import ./rules/question { Answer }
+import ./rules/question { Answer, Request }
 import ./sound
 
 var play = Play(:night(1), Progress())
@@ -17,6 +17,7 @@ pub live heap = @play.heap
 pub live selected = @play.selected
 pub live tucked_in = @play.tucked_in
 pub live question = @play.question
+pub live advice = @play.advice()
 pub live can_undo = @play.history.can_undo()
 pub live can_redo = @play.history.can_redo()
 
@@ -35,18 +36,18 @@ pub fn make(move: Move) {
   respond_to_change(before)
 }
 
-pub fn ask_for_hint() {
-  sound.get_ready()
-  @play.ask_for_hint()
+pub fn ask(request: Request) {
+  if request == :hint { sound.get_ready() }
+  @play.ask(request)
 }
 
-pub fn drop_hint() { @play.drop_hint() }
+pub fn drop_question() { @play.drop_question() }
 
-pub fn take_hint(answer: Answer) {
+pub fn take_answer(answer: Answer) {
   // News of another tab's move may still be on its way.
   @saved.read_again()
   before = copy @heap
-  @play.take_hint(answer)
+  @play.take_answer(answer)
   respond_to_change(before)
 }
 

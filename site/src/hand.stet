@@ -94,7 +94,7 @@ pub fn move_to(pointer: Int, point: Point) {
     press.point = point
   }
 
-  if @press?.is_drag == true and game.question is not none { game.drop_hint() }
+  if @press?.is_drag == true and game.question is not none { game.drop_question() }
 }
 
 pub fn release(pointer: Int) {

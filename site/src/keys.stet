@@ -15,6 +15,7 @@ pub live bindings: List<shortcuts.Command<Command>> = [
   binding(:roll, "r", "Roll over"),
   binding(:undo, "mod+z", "Undo"),
   binding(:redo, "mod+shift+z", "Redo"),
+  binding(:check, "k", "Check"),
   binding(:hint, "h", "Hint"),
   binding(:let_go, "escape", "Cancel a drag"),
 ]

@@ -1,10 +1,15 @@
-// Mum works out the hint that the game is waiting for. She stops as soon as it's no longer wanted.
+// Mum works out the hint or the check that the game is waiting for. She stops as soon as it's no
+// longer wanted.
 import worker
 import ./game
 import ./hand
+import ./rules/check { Advice }
 import ./rules/question { Answer, Question }
 
 pub var is_taking_a_while = false
+
+// Her advice is about the whole heap, so it may not be true while a piglet is lifted out.
+pub live advice: Advice? = if hand.heap == game.heap { game.advice } else { none }
 
 task think {
   restart on game.question
@@ -12,9 +17,9 @@ task think {
   asked = game.question else return
   answer = if asked.needs_search() { await search(asked) } else { asked.answer() }
 
-  // A press may yet become a drag or a trace, which drops the hint.
+  // A press may yet become a drag or a trace, which drops the question.
   await until not hand.is_pressing
-  game.take_hint(answer)
+  game.take_answer(answer)
 }
 
 task watch_the_clock {

@@ -5,7 +5,8 @@
 //     y = -87           -50    50
 //     y = 0        -100      0
 //     y = 87    -150    -50    50
-import test_tabs { BrowserTab, css, wait }
+import json
+import test_tabs { BrowserTab, css, open_blank_tab, wait }
 
 // A piglet glides to its place, and can't be picked up there until it arrives.
 const glide = 300ms
@@ -82,4 +83,46 @@ pub fn put_in_seven(tab: BrowserTab) {
   }
 
   wait(glide)
+}
+
+pub fn choose(tab: BrowserTab, name: Str) { tab.click(css("#card-{name} button")) }
+
+pub fn message(tab: BrowserTab) -> Text { tab.texts(css(".message")).join("") }
+
+// Presses Check or Hint, and gives what the page says once Mum has thought.
+pub fn ask(tab: BrowserTab, button: Str) -> Text {
+  tab.click(button)
+  wait(glide)
+  message(tab)
+}
+
+// A piglet as it was saved before there were pins.
+pub fn saved(name: Str, q: Int, r: Int, facing: Int, curled: Bool = false, rolled: Bool = false) -> Text {
+  json.fill(`{"name":?,"q":?,"r":?,"facing":?,"is_curled":?,"is_rolled":?}`, name, q, r, facing, curled, rolled)
+}
+
+pub fn open_saved(level: Str, piglets: [Text]) -> BrowserTab {
+  tab = open_blank_tab()
+  tab.store(:local, "piglets", `{"finished":[],"heaps":[{"level":"` + level + `","piglets":[` + piglets.join(",") + "]}]}")
+  tab.visit("/?heap={level}")
+  tab
+}
+
+// Nobody in this start on the eighth night complains, but it can't be finished.
+pub fn open_trio() -> BrowserTab {
+  open_saved("night-8", [saved("dot", 0, 0, 2, rolled: true), saved("pip", -2, 1, 1, rolled: true), saved("biscuit", 1, 1, 2)])
+}
+
+// Everyone is lying down on the twelfth night, and Clover and Dot are wrong.
+pub fn open_two_mistakes() -> BrowserTab {
+  open_saved("night-12", [
+    saved("biscuit", 0, 1, 4, rolled: true),
+    saved("mabel", 3, -1, 1, curled: true),
+    saved("pip", -1, 1, 1, curled: true),
+    saved("otis", 1, 1, 1),
+    saved("clover", 2, -2, 3),
+    saved("dot", -2, 0, 5),
+    saved("fig", 0, -1, 0, curled: true),
+    saved("truffle", -1, -2, 0, curled: true),
+  ])
 }

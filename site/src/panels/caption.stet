@@ -30,6 +30,8 @@ pub view Caption() {
         </button>
       } else if mum.is_taking_a_while {
         "Mum is thinking…"
+      } else if mum.advice is some(advice) {
+        <strong class="advice">{words.advice(advice, game.litter)}</strong>
       } else if game.tucked_in is some(piglet) {
         "Mum nudges {piglet.label} into a good spot."
       } else if @clamberer is some(piglet) {

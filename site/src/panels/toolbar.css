@@ -14,7 +14,7 @@ strong { width: 5rem; color: white; text-align: center; }
 .tool {
   flex-direction: column;
   gap: 0.15rem;
-  width: 3.9rem;
+  width: 3.4rem;
   height: auto;
   padding: 0.45rem 0 0.35rem;
   color: white;
@@ -33,7 +33,15 @@ strong { width: 5rem; color: white; text-align: center; }
   strong { display: none; }
 }
 
-/* A page that scrolls has the height for a second row. */
-@media (width < 400px) and (height < 520px) {
-  .toolbar { flex-direction: column; }
+/* Where one row would crowd the buttons there are two, which are low if the pen needs the height. */
+@container (width < 25.5rem) {
+  .toolbar { flex-direction: column; gap: 2px; }
+
+  @media (height < 760px) {
+    .tools { padding: 0; border-radius: 12px; }
+    .tool { gap: 0; min-height: 0; padding: 0.15rem 0; line-height: 1.1; }
+    .tool :global(svg) { width: 1rem; height: 1rem; }
+  }
+
+  .tool { flex: 1; }
 }

@@ -31,6 +31,7 @@ pub view Toolbar() {
       <Tool command={:undo} label="Undo"><Icon name={icons.undo_2}/></Tool>
       <Tool command={:redo} label="Redo"><Icon name={icons.redo_2}/></Tool>
       <Tool command={:start_over} label="All out"><Icon name={icons.door_open}/></Tool>
+      <Tool command={:check} label="Check"><Icon name={icons.search_check}/></Tool>
       <Tool command={:hint} label="Hint"><Icon name={icons.lightbulb}/></Tool>
     </div>
   </div>

@@ -1,5 +1,7 @@
-// What the piglets' cards say, and what they say themselves.
+// What the piglets' cards say, what they say themselves, and what Mum says.
+import ../rules/check { Advice }
 import ../rules/heap { Heap }
+import ../rules/piglet { Piglet }
 import ../rules/wish { Want, Wish }
 
 pub fn request(want: Want) -> Text {
@@ -25,4 +27,27 @@ pub fn complaint(wish: Wish, heap: Heap) -> Text {
       if is_hot { "My back is too hot!" } else { "My back is cold!" }
     }
   }
+}
+
+// The names go in the order of the litter's cards.
+pub fn advice(given: Advice, litter: [Piglet]) -> Text {
+  names = listed(litter.filter(piglet => given.named.has(piglet)))
+  match given.remedy {
+    :carry_on => "So far, so good."
+    :move => "Try moving {names}."
+    :unpin => "Try unpinning {names}."
+  }
+}
+
+fn listed(piglets: [Piglet]) -> Text {
+  var text = ""
+  for i, piglet in piglets {
+    if i > 0 {
+      text.add(if i == piglets.size - 1 { " and " } else { ", " })
+    }
+
+    text.add(piglet.label)
+  }
+
+  text
 }

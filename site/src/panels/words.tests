@@ -30,3 +30,12 @@ test clover_says {
   :warmth(1)              => "My back is too hot!"
   :warmth(3)              => "My back is cold!"
 }
+
+test "Mum names piglets in the order of their cards" {
+  litter: List<Piglet> = [:dot, :pip, :truffle, :mabel]
+  one = Advice { remedy: :move, named: [:dot], plan: empty_pen() }
+  expect advice(one, litter) == "Try moving Dot."
+  expect advice(Advice { ..one, named: [:truffle, :pip] }, litter) == "Try moving Pip and Truffle."
+  three = Advice { ..one, remedy: :unpin, named: [:mabel, :dot, :pip] }
+  expect advice(three, litter) == "Try unpinning Dot, Pip and Mabel."
+}

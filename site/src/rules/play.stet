@@ -1,6 +1,7 @@
 // One level as it's being played. Nothing else can change these fields, so its claims hold after
 // every move, hint, undo, reload and change of level.
 import extra/undo
+import ./check { Advice }
 import ./generate { generate }
 import ./heap { Heap }
 import ./level { Level }
@@ -8,7 +9,7 @@ import ./piglet { Piglet }
 import ./pose { Pose }
 import ./progress { Progress }
 import ./puzzle { Puzzle }
-import ./question { Answer, Question }
+import ./question { Answer, Question, Request }
 import ./solve
 
 // The first two move the selected piglet. One that's carried leaves the heap on its way, so a
@@ -23,9 +24,11 @@ pub type Play {
   pub readonly history: undo.History<Heap> = undo.History<Heap>.new(),
   // The piglet that Mum moved, if hers was the latest change to the heap.
   pub readonly tucked_in: Piglet? = none,
-  // The hint that the player is waiting for, and whether they've chosen a piglet since they asked.
+  // What the player is waiting to hear, and whether they've chosen a piglet since they asked.
   pub readonly question: Question? = none,
   has_chosen: Bool = false,
+  // Her latest answer, if it was advice and the heap hasn't changed since.
+  last_answer: Answer? = none,
   plan: Heap,
 }
   // The puzzle is the level's, the heap is the puzzle's, and the selected piglet is in the litter.
@@ -38,6 +41,10 @@ pub type Play {
   claim if @question is some(asked) {
     identical(asked.puzzle, @puzzle) and asked.heap == @heap and identical(asked.plan, @plan)
   }
+  // The same goes for her advice, which is true of the heap that its question holds.
+  claim if @last_answer is some(answer) {
+    answer.question.puzzle == @puzzle and answer.question.heap == @heap
+  }
 
 // Takes a level up where it was left.
 pub fn Play.new(level: Level, progress: Progress) -> Play {
@@ -49,16 +56,26 @@ pub fn Play.new(level: Level, progress: Progress) -> Play {
   Play { level, plan: puzzle.answer, puzzle, selected: heap.litter()[0], heap }
 }
 
+pub fn Play.advice(self) -> Advice? { @last_answer?.advice }
+
+// Whatever was said or asked about the old heap goes with it.
+fn Play.change_heap(edit self, take heap: Heap) {
+  proved require heap.has_pen_and_litter_of(@puzzle.answer)
+
+  @heap = heap
+  @tucked_in = none
+  @question = none
+  @last_answer = none
+}
+
 // Takes on the heap that another tab has saved, so that no move or Undo here can wipe it out.
 pub fn Play.catch_up(edit self, progress: Progress) {
   if not progress.has_heap(@level) { return }
   var saved = @heap.emptied()
   progress.restore(@level, edit saved)
   if saved != @heap {
-    @heap = saved
     @history.clear()
-    @tucked_in = none
-    @question = none
+    @change_heap(saved)
   }
 }
 
@@ -81,40 +98,39 @@ pub fn Play.make(edit self, move: Move) {
     }
   }
 
-  before = copy @heap
+  var after = @heap
   match move {
-    :put(target) => @heap.put(@selected, target)
+    :put(target) => after.put(@selected, target)
     :carry(target) => {
-      @heap.put(@selected, none)
-      @heap.put(@selected, target)
+      after.put(@selected, none)
+      after.put(@selected, target)
     }
-    :all_out => @heap = @heap.emptied()
+    :all_out => after = @heap.emptied()
   }
 
-  if @heap != before {
-    @history.record(before)
-    @tucked_in = none
-    @question = none
+  if after != @heap {
+    @history.record(@heap)
+    @change_heap(after)
   }
 }
 
-pub fn Play.ask_for_hint(edit self) {
+pub fn Play.ask(edit self, request: Request) {
   claim @question is not none and identical(@heap, old @heap)
   claim if old @question is not none { identical(self, old self) }
 
   if @question is not none { return }
-  @question = Question(:hint, @puzzle, @heap, @plan)
+  @question = Question(request, @puzzle, @heap, @plan)
   @has_chosen = false
 }
 
-pub fn Play.drop_hint(edit self) { @question = none }
+pub fn Play.drop_question(edit self) { @question = none }
 
-// A hint is one step that can be undone.
-pub fn Play.take_hint(edit self, answer: Answer) {
+// A hint is one step that can be undone, and advice is none.
+pub fn Play.take_answer(edit self, answer: Answer) {
   spec asked = answer.question
   spec is_awaited = old @question == asked
 
-  // A hint lands only while it's awaited, and only on the heap that it was worked out for.
+  // An answer lands only while it's awaited, and only on the heap that it was worked out for.
   claim if not is_awaited { identical(self, old self) }
   claim @heap == old @heap or old @heap == asked.heap
 
@@ -123,8 +139,17 @@ pub fn Play.take_hint(edit self, answer: Answer) {
     identical(@heap, given.heap) and identical(@plan, given.plan)
   }
 
-  claim if is_awaited {
+  claim if is_awaited and answer.advice is none {
     (@heap == old @heap) == asked.puzzle.is_solved_by(asked.heap)
+  }
+
+  // Advice moves nobody, chooses nobody and leaves Undo alone. The next hint starts from its plan.
+  claim if is_awaited and answer.advice is some(advice) {
+    identical(@heap, old @heap)
+      and @selected == old @selected
+      and identical(@history, old @history)
+      and identical(@advice(), answer.advice)
+      and identical(@plan, advice.plan)
   }
 
   claim if is_awaited and solve.finish(asked.puzzle, asked.heap) is not none {
@@ -136,12 +161,17 @@ pub fn Play.take_hint(edit self, answer: Answer) {
   prove asked.heap.has_pen_and_litter_of(@heap)
   prove asked.puzzle.answer.has_pen_and_litter_of(@puzzle.answer)
   @question = none
+  if answer.advice is some(advice) {
+    @plan = advice.plan
+    @last_answer = answer
+  }
+
   given = answer.given else return
   prove given.heap.spots.get(given.moved) != @heap.spots.get(given.moved)
   prove given.heap != @heap
   prove if given.heap.keeps(asked.heap) { given.heap.keeps(@heap) }
   @history.record(@heap)
-  @heap = given.heap
+  @change_heap(given.heap)
   @plan = given.plan
   @tucked_in = given.moved
   if not @has_chosen { @selected = given.moved }
@@ -150,25 +180,19 @@ pub fn Play.take_hint(edit self, answer: Answer) {
 // No claim can see the heaps inside a History, so these two check the one that comes out. Each
 // returns false if there's no step to take.
 pub fn Play.undo(edit self) -> Bool {
-  has_moved = @history.undo(edit @heap)
-  if not @heap.has_pen_and_litter_of(@puzzle.answer) { panic("Undo found another puzzle's heap") }
-  if has_moved {
-    @tucked_in = none
-    @question = none
-  }
-
-  has_moved
+  var heap = @heap
+  if not @history.undo(edit heap) { return false }
+  if not heap.has_pen_and_litter_of(@puzzle.answer) { panic("Undo found another puzzle's heap") }
+  @change_heap(heap)
+  true
 }
 
 pub fn Play.redo(edit self) -> Bool {
-  has_moved = @history.redo(edit @heap)
-  if not @heap.has_pen_and_litter_of(@puzzle.answer) { panic("Redo found another puzzle's heap") }
-  if has_moved {
-    @tucked_in = none
-    @question = none
-  }
-
-  has_moved
+  var heap = @heap
+  if not @history.redo(edit heap) { return false }
+  if not heap.has_pen_and_litter_of(@puzzle.answer) { panic("Redo found another puzzle's heap") }
+  @change_heap(heap)
+  true
 }
 
 pub fn Play.save_in(self, edit progress: Progress) {

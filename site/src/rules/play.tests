@@ -8,6 +8,7 @@ type Step =
   | carry(u8)
   | take_out
   | all_out
+  | check
   | hint
   | ask
   | answer_late(u8)
@@ -26,6 +27,7 @@ test "undo, redo and reopening a level bring back the very heaps that were left"
   var progress = Progress(), play = Play(:night(5), progress)
   var past = List<Heap>(), future = List<Heap>(), left = Map<Text, Heap>()
   var nudged: Piglet? = none, answers = List<Answer>(), is_waiting = false
+  var advice: Advice? = none
   for step in steps {
     before = copy play.heap
     match step {
@@ -34,20 +36,30 @@ test "undo, redo and reopening a level bring back the very heaps that were left"
       :carry(number) => play.make(:carry(pose_number(before, number)))
       :take_out => play.make(:put(none))
       :all_out => play.make(:all_out)
-      :hint | :ask => {
-        play.ask_for_hint()
+      :check | :hint | :ask => {
+        play.ask(if step is :check { :check } else { :hint })
         answer = play.question?.answer() else panic("nothing was asked")
+        expect (answer.question.request == :check) == (step is :check and not is_waiting)
         answers.push(answer)
         is_waiting = step is :ask
-        if step is :hint { play.take_hint(answer) }
+        if step is not :ask {
+          play.take_answer(answer)
+          if answer.advice is not none { advice = answer.advice }
+        }
+
+        if answer.question.request == :check { expect play.heap == before }
       }
       :answer_late(number) => if not answers.is_empty() {
         answer = answers[Int(number) % answers.size]
-        is_wanted =
-          is_waiting and (answer.question.heap, answer.question.plan) == (before, play.plan)
-        play.take_hint(answer)
+        is_wanted = is_waiting
+          and answer.question.request == :hint
+          and (answer.question.heap, answer.question.plan) == (before, play.plan)
+        play.take_answer(answer)
         expect play.heap == (if is_wanted { answer.given?.heap else before } else { before })
-        if is_wanted { is_waiting = false }
+        if is_wanted {
+          if answer.advice is not none { advice = answer.advice }
+          is_waiting = false
+        }
       }
       :undo => {
         expect play.undo() == not past.is_empty()
@@ -66,6 +78,7 @@ test "undo, redo and reopening a level bring back the very heaps that were left"
         past.clear()
         future.clear()
         nudged = none
+        advice = none
         is_waiting = false
       }
       :move_in_another_tab(number) => {
@@ -81,12 +94,20 @@ test "undo, redo and reopening a level bring back the very heaps that were left"
       }
     }
 
-    // Mum is mentioned just when the latest change was hers, and any change ends her thinking.
+    // Mum is mentioned just when the latest change was hers, and any change ends her thinking
+    // and her advice.
     if play.heap != before {
-      nudged = if step is :hint | :answer_late(_) { answers.last()?.given?.moved } else { none }
+      nudged = if step is :check | :hint | :answer_late(_) {
+        answers.last()?.given?.moved
+      } else {
+        none
+      }
+
+      advice = none
       is_waiting = false
     }
 
+    expect play.advice() == advice
     expect play.tucked_in == nudged and (play.question is not none) == is_waiting
 
     if step is not (:undo | :redo | :open(_) | :move_in_another_tab(_)) and play.heap != before {
