@@ -7,7 +7,7 @@ with test_tabs
 
 test "Check tells a good first move from a silent dead end, and is no step of Undo" {
   tab = open_tab("/?heap=night-8")
-  expect tab.is_disabled("Check")
+  expect tab.is_disabled("Check") and tab.is_disabled("Pin")
   lay(tab, "dot", [(50.0, -87.0), (0.0, 0.0), (-50.0, 87.0)])
   expect ask(tab, "Check") == "So far, so good."
   tab.click("Right")

@@ -10,6 +10,7 @@ pub type Command =
   | curl
   | roll
   | in_or_out
+  | pin
   | undo
   | redo
   | start_over
@@ -21,13 +22,20 @@ pub type Command =
 
 pub live is_selected_outside = game.heap.spot(game.selected) is :outside
 
+pub fn is_stopped_by_pin(command: Command) -> Bool {
+  game.is_selected_pinned
+    and command is :turn_left | :turn_right | :curl | :roll | :in_or_out | :slide(_)
+}
+
 pub fn is_available(command: Command) -> Bool {
+  if is_stopped_by_pin(command) { return false }
   match command {
     :turn_left | :turn_right | :curl | :roll => not @is_selected_outside or hand.carried is not none
     :in_or_out | :next_piglet | :slide(_) | :let_go => true
+    :pin => hand.heap.lying(game.selected) is not none
     :undo => game.can_undo
     :redo => game.can_redo
-    :start_over => game.heap != game.heap.emptied()
+    :start_over => game.heap != game.heap.only_pinned()
     :check => not moods.is_asleep and game.litter.any(piglet => game.heap.lying(piglet) is not none)
     :hint => not moods.is_asleep
   }
@@ -44,6 +52,7 @@ pub fn run(command: Command) {
     :curl => hand.reshape(pose => pose.curl())
     :roll => hand.reshape(pose => pose.roll())
     :in_or_out => if @is_selected_outside { send_in() } else { game.make(:put(none)) }
+    :pin => game.make(:toggle_pin)
     :undo => game.undo_move()
     :redo => game.redo_move()
     :start_over => game.make(:all_out)

@@ -15,6 +15,8 @@ pub live puzzle = @play.puzzle
 pub live litter = @puzzle.answer.litter()
 pub live heap = @play.heap
 pub live selected = @play.selected
+pub live is_selected_pinned = @heap.pins.has(@selected)
+pub live is_refused = @play.is_refused
 pub live tucked_in = @play.tucked_in
 pub live question = @play.question
 pub live advice = @play.advice()
@@ -36,6 +38,8 @@ pub fn make(move: Move) {
   respond_to_change(before)
 }
 
+pub fn refuse_move() { @play.refuse_move() }
+
 pub fn ask(request: Request) {
   if request == :hint { sound.get_ready() }
   @play.ask(request)
@@ -53,7 +57,12 @@ pub fn take_answer(answer: Answer) {
 
 fn respond_to_change(before: Heap) {
   if @heap == before { return }
-  sound.respond(if has_new_complaint(before) { :squeal } else { :grunt })
+
+  // Pinning stirs nobody, so it's silent.
+  if @heap.spots != before.spots {
+    sound.respond(if has_new_complaint(before) { :squeal } else { :grunt })
+  }
+
   save()
 }
 

@@ -21,9 +21,10 @@ var press: Press? = none
 
 pub live is_pressing = @press is not none
 
-// The pose of the piglet that's in the air, and where its waist is.
+// The pose of the piglet that's in the air, and where its waist is. Another tab may pin it there,
+// which puts it back.
 pub live carried: (Pose, Point)? = match @press {
-  some(Press { gesture: :carry(held, grip), point, is_drag: true, .. }) => (held, point - grip)
+  some(Press { gesture: :carry(held, grip), point, is_drag: true, .. }) if not game.is_selected_pinned => (held, point - grip)
   else => none
 }
 
@@ -44,6 +45,7 @@ fn without_selected() -> Heap {
 fn selected_pose() -> Pose? { game.heap.spot(game.selected).pose() }
 
 fn find_target() -> Pose? {
+  if game.is_selected_pinned { return none }
   if @carried is some((held, waist)) {
     return placing.landing(@heap, game.selected, held, cells_near(waist))
   }
@@ -94,7 +96,9 @@ pub fn move_to(pointer: Int, point: Point) {
     press.point = point
   }
 
-  if @press?.is_drag == true and game.question is not none { game.drop_question() }
+  if @press?.is_drag != true { return }
+  if game.question is not none { game.drop_question() }
+  if game.is_selected_pinned and not game.is_refused { game.refuse_move() }
 }
 
 pub fn release(pointer: Int) {

@@ -1,6 +1,7 @@
 // The keyboard. One list feeds both the keys and the help dialog.
 import widgets/shortcuts
 import ./commands { Command }
+import ./game
 
 pub live bindings: List<shortcuts.Command<Command>> = [
   binding(:next_piglet, "n", "Next piglet"),
@@ -13,6 +14,7 @@ pub live bindings: List<shortcuts.Command<Command>> = [
   binding(:turn_right, "e", "Turn right"),
   binding(:curl, "c", "Curl or uncurl"),
   binding(:roll, "r", "Roll over"),
+  binding(:pin, "p", "Pin or unpin"),
   binding(:undo, "mod+z", "Undo"),
   binding(:redo, "mod+shift+z", "Redo"),
   binding(:check, "k", "Check"),
@@ -27,9 +29,9 @@ fn binding(id: Command, keys: shortcuts.Keys, label: Str) -> shortcuts.Command<C
 }
 
 pub fn press(event: KeyEvent) {
-  if @listener.press(event, @bindings) is some(command) and commands.is_available(command) {
-    commands.run(command)
-  }
+  command = @listener.press(event, @bindings) else return
+  if commands.is_stopped_by_pin(command) { game.refuse_move() }
+  if commands.is_available(command) { commands.run(command) }
 }
 
 pub fn binding_of(command: Command) -> shortcuts.Command<Command>? {

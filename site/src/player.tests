@@ -126,3 +126,11 @@ pub fn open_two_mistakes() -> BrowserTab {
     saved("truffle", -1, -2, 0, curled: true),
   ])
 }
+
+// Pins each of these piglets, or unpins one that's pinned.
+pub fn pin(tab: BrowserTab, names: [Str]) {
+  for name in names {
+    choose(tab, name)
+    tab.press("p")
+  }
+}

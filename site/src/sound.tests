@@ -1,5 +1,5 @@
 import test_tabs { css, open_tab, wait }
-import ./player { drag, finish_first_night }
+import ./player { ask, drag, finish_first_night }
 
 with test_tabs
 
@@ -42,6 +42,16 @@ test "a move squeals if it breaks another wish, or else grunts" with Speaker = F
   tab.click(css("#card-biscuit button"))
   for button in ["Put in", "Take out"] { tab.click(button) }
   expect heard()[3..] == [:squeal, :grunt] and tab.count(css(".wish.broken")) == 1
+}
+
+test "pins and Mum's advice make no noise" with Speaker = FakeSpeaker {} {
+  tab = open_tab("/?heap=night-5")
+  tab.click(css("#card-otis button"))
+  for button in ["Put in", "Pin"] { tab.click(button) }
+  for button in ["Check", "Hint"] { expect ask(tab, button) == "Try unpinning Otis." }
+  tab.press("e")
+  tab.click("Unpin")
+  expect heard() == [:squeal]
 }
 
 test "a correct heap snores six times, ever more softly" with Speaker = FakeSpeaker {} {

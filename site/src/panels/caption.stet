@@ -23,11 +23,10 @@ pub view Caption() {
     <p class="tally">"{game.level.heading()} · {@granted} of {@wishes} granted"</p>
     <h2>{game.level.title()}</h2>
     <p class="message" role="status">
-      if moods.is_asleep {
+      if game.is_refused {
+        <span>"{game.selected.label} is pinned."</span>
+      } else if moods.is_asleep {
         <span class="goodnight">"Shh… the whole heap is snoring."</span>
-        <button class="primary" on.click={journey.go_on()}>
-          if journey.next_night is none { "Another litter" } else { "Next night" }
-        </button>
       } else if mum.is_taking_a_while {
         "Mum is thinking…"
       } else if mum.advice is some(advice) {
@@ -43,6 +42,11 @@ pub view Caption() {
         </span>
       } else {
         {level.advice(game.level)}
+      }
+      if moods.is_asleep {
+        <button class="primary" on.click={journey.go_on()}>
+          if journey.next_night is none { "Another litter" } else { "Next night" }
+        </button>
       }
     </p>
   </div>

@@ -26,6 +26,9 @@ pub view Toolbar() {
       >
         <Icon name={if commands.is_selected_outside { icons.log_in } else { icons.log_out }}/>
       </Tool>
+      <Tool command={:pin} label={if game.is_selected_pinned { "Unpin" } else { "Pin" }}>
+        <Icon name={if game.is_selected_pinned { icons.pin_off } else { icons.pin }}/>
+      </Tool>
     </div>
     <div class="tools" role="group" aria-label="The whole heap">
       <Tool command={:undo} label="Undo"><Icon name={icons.undo_2}/></Tool>

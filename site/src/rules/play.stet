@@ -12,9 +12,9 @@ import ./puzzle { Puzzle }
 import ./question { Answer, Question, Request }
 import ./solve
 
-// The first two move the selected piglet. One that's carried leaves the heap on its way, so a
-// clambering piglet may take its place meanwhile.
-pub type Move = put(Pose?) | carry(Pose?) | all_out
+// All but the last are about the selected piglet. One that's carried leaves the heap on its way, so
+// a clambering piglet may take its place meanwhile.
+pub type Move = put(Pose?) | carry(Pose?) | toggle_pin | all_out
 
 pub type Play {
   pub readonly level: Level,
@@ -24,6 +24,8 @@ pub type Play {
   pub readonly history: undo.History<Heap> = undo.History<Heap>.new(),
   // The piglet that Mum moved, if hers was the latest change to the heap.
   pub readonly tucked_in: Piglet? = none,
+  // Whether the player is being told that the selected piglet is pinned.
+  pub readonly is_refused: Bool = false,
   // What the player is waiting to hear, and whether they've chosen a piglet since they asked.
   pub readonly question: Question? = none,
   has_chosen: Bool = false,
@@ -35,6 +37,7 @@ pub type Play {
   claim identical(@puzzle, generate(@level.recipe()))
   claim @heap.has_pen_and_litter_of(@puzzle.answer)
   claim @heap.spots.has(@selected)
+  claim if @is_refused { @heap.pins.has(@selected) }
   // Mum never has another puzzle's plan in mind.
   claim @puzzle.is_solved_by(@plan)
   // She only ever thinks about the heap in play, so whatever changes it has to drop the question.
@@ -64,6 +67,7 @@ fn Play.change_heap(edit self, take heap: Heap) {
 
   @heap = heap
   @tucked_in = none
+  @is_refused = false
   @question = none
   @last_answer = none
 }
@@ -84,12 +88,28 @@ pub fn Play.select(edit self, piglet: Piglet) {
 
   @selected = piglet
   @has_chosen = true
+  @is_refused = false
+}
+
+// Answers an attempt to move a pinned piglet.
+pub fn Play.refuse_move(edit self) {
+  require @heap.pins.has(@selected)
+
+  @is_refused = true
 }
 
 // Each of the player's moves comes through here, as one step that can be undone.
 pub fn Play.make(edit self, move: Move) {
-  // The piglet ends up where the player put it, and nobody else is moved or made to get up.
-  claim if move is :put(target) | :carry(target) {
+  spec is_pinned = old @heap.pins.has(old @selected)
+
+  // No move shifts a pinned piglet, and one that tries to changes nothing but the message.
+  claim @heap.keeps_pinned(old @heap)
+  claim if is_pinned and move is :put(_) | :carry(_) {
+    identical(self, Play { ..old self, is_refused: true })
+  }
+
+  // Any other piglet ends up where the player put it, and nobody else is moved or made to get up.
+  claim if not is_pinned and move is :put(target) | :carry(target) {
     @heap.spot(old @selected).pose() == target and every other: Piglet {
       if other != old @selected {
         @heap.spot(other).pose() == old @heap.spot(other).pose()
@@ -98,6 +118,21 @@ pub fn Play.make(edit self, move: Move) {
     }
   }
 
+  // Only Pin changes a pin, and that moves nobody. All out leaves just the pinned.
+  claim every piglet: Piglet {
+    (@heap.pins.has(piglet) != old @heap.pins.has(piglet))
+      == (move is :toggle_pin and piglet == old @selected and old @heap.lying(piglet) is not none)
+  }
+
+  claim every piglet: Piglet {
+    if move is :toggle_pin { @heap.spot(piglet) == old @heap.spot(piglet) }
+  }
+
+  claim every piglet: Piglet {
+    if move is :all_out and not @heap.pins.has(piglet) { @heap.spot(piglet) == :outside }
+  }
+
+  if move is :put(_) | :carry(_) and @heap.pins.has(@selected) { return @refuse_move() }
   var after = @heap
   match move {
     :put(target) => after.put(@selected, target)
@@ -105,7 +140,8 @@ pub fn Play.make(edit self, move: Move) {
       after.put(@selected, none)
       after.put(@selected, target)
     }
-    :all_out => after = @heap.emptied()
+    :toggle_pin => if after.lying(@selected) is not none { after.toggle_pin(@selected) }
+    :all_out => after = @heap.only_pinned()
   }
 
   if after != @heap {
@@ -121,6 +157,7 @@ pub fn Play.ask(edit self, request: Request) {
   if @question is not none { return }
   @question = Question(request, @puzzle, @heap, @plan)
   @has_chosen = false
+  @is_refused = false
 }
 
 pub fn Play.drop_question(edit self) { @question = none }
@@ -133,6 +170,9 @@ pub fn Play.take_answer(edit self, answer: Answer) {
   // An answer lands only while it's awaited, and only on the heap that it was worked out for.
   claim if not is_awaited { identical(self, old self) }
   claim @heap == old @heap or old @heap == asked.heap
+
+  // Mum never moves a pinned piglet.
+  claim @heap.keeps_pinned(old @heap)
 
   // What's claimed of hints is what the player gets.
   claim if is_awaited and answer.given is some(given) {
@@ -164,6 +204,7 @@ pub fn Play.take_answer(edit self, answer: Answer) {
   if answer.advice is some(advice) {
     @plan = advice.plan
     @last_answer = answer
+    @is_refused = false
   }
 
   given = answer.given else return

@@ -7,6 +7,7 @@ type Step =
   | put(u8)
   | carry(u8)
   | take_out
+  | pin
   | all_out
   | check
   | hint
@@ -35,6 +36,7 @@ test "undo, redo and reopening a level bring back the very heaps that were left"
       :put(number) => play.make(:put(pose_number(before, number)))
       :carry(number) => play.make(:carry(pose_number(before, number)))
       :take_out => play.make(:put(none))
+      :pin => play.make(:toggle_pin)
       :all_out => play.make(:all_out)
       :check | :hint | :ask => {
         play.ask(if step is :check { :check } else { :hint })
@@ -83,7 +85,7 @@ test "undo, redo and reopening a level bring back the very heaps that were left"
       }
       :move_in_another_tab(number) => {
         var other = Play(play.level, progress)
-        other.make(:put(pose_number(before, number)))
+        other.make(if number % 3 == 0 { :toggle_pin } else { :put(pose_number(before, number)) })
         other.save_in(edit progress)
         play.catch_up(progress)
         expect play.heap == other.heap
@@ -105,6 +107,11 @@ test "undo, redo and reopening a level bring back the very heaps that were left"
 
       advice = none
       is_waiting = false
+    }
+
+    // Nothing moves a pinned piglet, not even Undo, Redo or another tab.
+    if step is not :open(_) {
+      expect before.pins.all(piglet => play.heap.spot(piglet) == before.spot(piglet))
     }
 
     expect play.advice() == advice
