@@ -1,6 +1,6 @@
 import test_tabs { css, open_tab, wait }
 import ./player {
-  ask, choose, drawn, lay, message, open_trio, open_two_mistakes, pick_up, point_at,
+  ask, choose, drawn, lay, message, open_trio, open_two_mistakes, pick_up, point_at, wearing,
 }
 
 with test_tabs
@@ -13,17 +13,18 @@ test "Check tells a good first move from a silent dead end, and is no step of Un
   tab.click("Right")
   expect drawn(tab, "dot") == "lying at 0px 0px, 180°"
   expect tab.count(css(".advice, .complaint, .wish.broken")) == 0
-  expect ask(tab, "Check") == "Try moving Dot."
+  expect ask(tab, "Check") == "Try moving Dot." and wearing(tab, "star") == ["dot"]
   tab.click("Undo")
-  expect drawn(tab, "dot") == "lying at 0px 0px, 120°" and tab.count(css(".advice")) == 0
+  expect drawn(tab, "dot") == "lying at 0px 0px, 120°" and tab.count(css(".advice, .star")) == 0
   tab.click("Redo")
-  expect tab.count(css(".advice")) == 0
+  expect tab.count(css(".advice, .star")) == 0
 }
 
 test "hints after a check move just the piglet that it named" {
   tab = open_trio()
   choose(tab, "mabel")
   expect ask(tab, "Check") == "Try moving Dot." and tab.is_disabled("Undo")
+  expect wearing(tab, "star") == ["dot"] and tab.count(css(".exclamation")) == 2
   expect tab.texts(css(".cards [aria-pressed=true]")) == ["Mabel"]
   others = [drawn(tab, "pip"), drawn(tab, "biscuit")]
   for _ in 0..3 {
@@ -99,7 +100,7 @@ test "the answer is hidden while a piglet is lifted out, and is back if that's c
   expect ask(tab, "Check") == "Try moving Dot."
   pick_up(tab, "dot")
   point_at(tab, 100.0, -87.0)
-  expect tab.count(css(".advice")) == 0
+  expect tab.count(css(".advice, .star")) == 0
   tab.press("escape")
   expect message(tab) == "Try moving Dot."
 }

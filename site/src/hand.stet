@@ -24,7 +24,8 @@ pub live is_pressing = @press is not none
 // The pose of the piglet that's in the air, and where its waist is. Another tab may pin it there,
 // which puts it back.
 pub live carried: (Pose, Point)? = match @press {
-  some(Press { gesture: :carry(held, grip), point, is_drag: true, .. }) if not game.is_selected_pinned => (held, point - grip)
+  some(Press { gesture: :carry(held, grip), point, is_drag: true, .. })
+    if not game.is_selected_pinned => (held, point - grip)
   else => none
 }
 

@@ -4,12 +4,15 @@ import worker
 import ./game
 import ./hand
 import ./rules/check { Advice }
+import ./rules/piglet { Piglet }
 import ./rules/question { Answer, Question }
 
 pub var is_taking_a_while = false
 
 // Her advice is about the whole heap, so it may not be true while a piglet is lifted out.
 pub live advice: Advice? = if hand.heap == game.heap { game.advice } else { none }
+
+pub live named: List<Piglet> = @advice?.named else []
 
 task think {
   restart on game.question

@@ -1,6 +1,7 @@
 import test_tabs { BrowserTab, css, open_tab, wait }
 import ./player {
   ask, choose, drag, drawn, drop_at, finish_first_night, message, open_trio, pick_up, pin, point_at,
+  wearing,
 }
 
 with test_tabs
@@ -9,6 +10,7 @@ const pips_bed = "lying at -150px 87px, 60°, rolled"
 
 fn is_pinned(tab: BrowserTab, name: Str) -> Bool {
   choose(tab, name)
+  expect tab.is_visible("Unpin") == wearing(tab, "pin").has(name)
   tab.is_visible("Unpin")
 }
 
@@ -32,7 +34,8 @@ test "when the pins rule out every heap, Check and Hint say whom to unpin" {
   pin(tab, ["dot", "pip", "biscuit"])
   saved = tab.stored(:local, "piglets")
   expect ask(tab, each("Check", "Hint")) == "Try unpinning Dot."
-  expect tab.stored(:local, "piglets") == saved
+  expect tab.stored(:local, "piglets") == saved and wearing(tab, "star") == ["dot"]
+  expect wearing(tab, "pin") == ["biscuit", "dot", "pip"]
   tab.click("Undo")
   expect not is_pinned(tab, "biscuit")
   either = ask(tab, "Check")

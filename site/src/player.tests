@@ -7,6 +7,7 @@
 //     y = 87    -150    -50    50
 import json
 import test_tabs { BrowserTab, css, open_blank_tab, wait }
+import ./rules/piglet { Piglet }
 
 // A piglet glides to its place, and can't be picked up there until it arrives.
 const glide = 300ms
@@ -97,20 +98,43 @@ pub fn ask(tab: BrowserTab, button: Str) -> Text {
 }
 
 // A piglet as it was saved before there were pins.
-pub fn saved(name: Str, q: Int, r: Int, facing: Int, curled: Bool = false, rolled: Bool = false) -> Text {
-  json.fill(`{"name":?,"q":?,"r":?,"facing":?,"is_curled":?,"is_rolled":?}`, name, q, r, facing, curled, rolled)
+pub fn saved(
+  name: Str,
+  q: Int,
+  r: Int,
+  facing: Int,
+  curled: Bool = false,
+  rolled: Bool = false,
+) -> Text {
+  json.fill(
+    `{"name":?,"q":?,"r":?,"facing":?,"is_curled":?,"is_rolled":?}`,
+    name,
+    q,
+    r,
+    facing,
+    curled,
+    rolled,
+  )
 }
 
 pub fn open_saved(level: Str, piglets: [Text]) -> BrowserTab {
   tab = open_blank_tab()
-  tab.store(:local, "piglets", `{"finished":[],"heaps":[{"level":"` + level + `","piglets":[` + piglets.join(",") + "]}]}")
+  tab.store(
+    :local,
+    "piglets",
+    `{"finished":[],"heaps":[{"level":"` + level + `","piglets":[` + piglets.join(",") + "]}]}",
+  )
   tab.visit("/?heap={level}")
   tab
 }
 
 // Nobody in this start on the eighth night complains, but it can't be finished.
 pub fn open_trio() -> BrowserTab {
-  open_saved("night-8", [saved("dot", 0, 0, 2, rolled: true), saved("pip", -2, 1, 1, rolled: true), saved("biscuit", 1, 1, 2)])
+  open_saved("night-8", [
+    saved("dot", 0, 0, 2, rolled: true),
+    saved("pip", -2, 1, 1, rolled: true),
+    saved("biscuit", 1, 1, 2),
+  ])
 }
 
 // Everyone is lying down on the twelfth night, and Clover and Dot are wrong.
@@ -133,4 +157,11 @@ pub fn pin(tab: BrowserTab, names: [Str]) {
     choose(tab, name)
     tab.press("p")
   }
+}
+
+// The piglets that wear a "pin" or a "star", which must be the same in the pen and on the cards.
+pub fn wearing(tab: BrowserTab, badge: Str) -> List<Text> {
+  in_pen = Piglet.all.filter(it => tab.count(css(".stage .wearing.coat-{it.name} .{badge}")) == 1)
+  expect in_pen == Piglet.all.filter(it => tab.count(css("#card-{it.name} .wearing .{badge}")) == 1)
+  in_pen.map(piglet => "{piglet.name}")
 }

@@ -1,6 +1,6 @@
 // The largest litter in small windows. test/windows.mjs tries many more sizes.
 import test_tabs { BrowserTab, css, open_tab }
-import ./player { drawn, drop_at, point_at }
+import ./player { ask, choose, drawn, drop_at, open_two_mistakes, point_at, wearing }
 
 with test_tabs
 
@@ -55,4 +55,31 @@ test "a phone shows a large pen, the buttons and the chosen card together" {
 
   (card, list) = (tab.bounding_box(css("#card-dot")), tab.bounding_box(css(".cards")))
   expect list.y <= card.y and card.y + card.height <= list.y + list.height
+}
+
+test "a phone shows Mum's answer with all the rest, and no pin or star is on a name" {
+  set_time_limit(120s)
+  (width, height) = each((375, 620), (844, 390))
+  tab = open_two_mistakes()
+  tab.resize(width, height)
+  expect wearing(tab, "pin").is_empty() and ask(tab, "Check") == "Try moving Clover and Dot."
+  for _ in 0..8 {
+    for key in ["p", "n"] { tab.press(key) }
+  }
+
+  choose(tab, "dot")
+  expect ask(tab, "Check") == "Try unpinning Clover and Dot."
+  expect wearing(tab, "pin").size == 8 and wearing(tab, "star") == ["clover", "dot"]
+  expect tab.bounding_box(css(".bedding")).width >= 290.0
+  for selector in [".advice", ".stage", ".toolbar", "#card-dot"] {
+    expect shows_whole(tab, css(selector), width, height)
+  }
+
+  expect not tab.overflows_horizontally(css(".toolbar, .tool"))
+  for (place, name) in [(".stage", ".name"), (".cards", "button")] {
+    names = tab.bounding_boxes(css("{place} {name}"))
+    for badge in tab.bounding_boxes(css("{place} .wearing")) {
+      expect not names.any(it => it.overlaps(badge))
+    }
+  }
 }

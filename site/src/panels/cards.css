@@ -31,6 +31,9 @@ ul { margin: 0; padding: 0; list-style: none; }
 
 .wish-card :global(.portrait) { grid-row: span 2; width: 3.5rem; height: 3.5rem; }
 
+/* A badge takes no room, so the cards keep their places when one comes or goes. */
+.wish-card :global(.badge-icon) { position: absolute; top: 0.15rem; right: 0.15rem; width: 1.9rem; pointer-events: none; }
+
 button { justify-self: start; color: var(--kerchief); font: 700 1.1rem/1.25 var(--font-heading); }
 
 /* This makes the whole card a part of its button. */
@@ -92,6 +95,7 @@ small { color: inherit; font-size: inherit; white-space: nowrap; }
   .cards { grid-template-columns: 1fr; }
   .wish-card { grid-template: auto / auto 4.5rem 1fr; padding-block: 0.15rem 0.3rem; }
   .wish-card ul { grid-column: auto; align-self: center; }
+  .wish-card :global(.badge-icon) { top: 0; left: 0; width: 1.65rem; }
 }
 
 /* Here the page scrolls, and the list doesn't. */

@@ -3,8 +3,10 @@ import icons { Icon }
 import ../game
 import ../hand
 import ../moods
+import ../mum
 import ../rules/piglet { Piglet }
 import ../rules/wish { Wish }
+import ../scene/badge { BadgeIcon }
 import ../scene/figure { Portrait }
 import ../viewport
 import ./words
@@ -27,12 +29,17 @@ pub view Cards() {
 
 view Card(piglet: Piglet) {
   live wishes = game.puzzle.wishes.filter(wish => wish.owner == piglet)
+  live is_pinned = game.heap.pins.has(piglet)
+  live is_named = mum.named.has(piglet)
 
   <li id="card-{piglet.name}" class="wish-card coat-{piglet.name}">
     <Portrait piglet={piglet} mood={moods.mood_of(piglet)}/>
     <button class="plain" aria-pressed={piglet == game.selected} on.click={hand.choose(piglet)}>
       {piglet.label}
     </button>
+    if @is_pinned or @is_named {
+      <BadgeIcon piglet={piglet} is_pinned={@is_pinned} is_named={@is_named}/>
+    }
     <ul>
       for i, wish in @wishes key i { <WishLine wish={wish}/> }
       if @wishes.is_empty() { <li class="easygoing">"Happy anywhere"</li> }

@@ -18,7 +18,7 @@ strong { width: 5rem; color: white; text-align: center; }
   height: auto;
   padding: 0.45rem 0 0.35rem;
   color: white;
-  font-size: 0.72rem;
+  font-size: 0.68rem;
   white-space: nowrap;
   touch-action: manipulation;
 }

@@ -45,7 +45,10 @@ pub fn Question.new(request: Request, puzzle: Puzzle, heap: Heap, plan: Heap) ->
 pub fn Question.needs_search(self) -> Bool { not @plan.keeps(@heap) }
 
 pub fn Question.answer(self) -> Answer {
-  if @request == :check { return Answer { question: self, advice: check(@puzzle, @heap, @plan) } }
+  if @request == :check {
+    return Answer { question: self, advice: check(@puzzle, @heap, @plan) }
+  }
+
   about_pins = check_pins(@puzzle, @heap, @plan)
   if about_pins.remedy == :unpin { return Answer { question: self, advice: about_pins } }
   Answer { question: self, given: hint(@puzzle, @heap, about_pins.plan) }

@@ -1,5 +1,5 @@
 import test_tabs { BrowserTab, css, open_tab }
-import ../player { drag, drawn, put_in_seven }
+import ../player { drag, drawn, pin, put_in_seven }
 
 with test_tabs
 
@@ -45,4 +45,14 @@ test "however a clamberer is turned, and however many pile up, every name can be
     if i % 3 == 0 { drag(tab, piglet.name, 50.0, -87.0) } else { drag(tab, piglet.name, 0.0, 0.0) }
     expect_readable(tab, Piglet.all.map(it => it.label))
   }
+}
+
+test "a clamberer's name isn't set on another's pin" {
+  tab = open_tab("/?heap=night-12")
+  drag(tab, "clover", 0.0, 0.0)
+  pin(tab, ["clover"])
+  drag(tab, "truffle", -100.0, 0.0)
+  badge = tab.bounding_box(css(".stage .wearing"))
+  name = tab.bounding_box(css("#tag-truffle .name"))
+  expect name.y + name.height <= badge.y + badge.height / 4.0
 }

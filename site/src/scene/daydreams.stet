@@ -1,9 +1,12 @@
-// Finds room for each daydream, as near to its piglet's head as the marks, names and faces allow.
+// Finds room for each daydream, as near to its piglet's head as the marks, badges, names and
+// faces allow.
 import ../rules/feeling { Feeling, feelings }
 import ../rules/heap { Heap }
 import ../rules/hex { Cell }
+import ../rules/piglet { Piglet }
 import ../rules/puzzle { Puzzle }
 import ../rules/wish { Wish }
+import ./badge
 import ./geometry { Point, center, mark_place, unit_at }
 import ./layout
 import ./perch
@@ -28,8 +31,10 @@ fn Patch.is_clear_of(self, others: [Patch]) -> Bool {
 const dream_reach = 25.0
 const face_reach = 25.0
 
-pub fn daydreams(puzzle: Puzzle, heap: Heap) -> List<Daydream> {
+// `named` are those that Mum has named.
+pub fn daydreams(puzzle: Puzzle, heap: Heap, named: [Piglet] = []) -> List<Daydream> {
   marks = puzzle.wishes.flat_map(wish => feelings(wish, heap).map(it => patch_of(wish, it)))
+    + badges(heap, named)
   var taken = marks + names_and_faces(heap), dreams = List<Daydream>()
   for wish in puzzle.broken_wishes(heap) {
     if not (wish.want is :about(bond, _) and bond.is_fond) { continue }
@@ -69,6 +74,11 @@ fn patch_of(wish: Wish, feeling: Feeling) -> Patch {
     middle,
     reach: if is_upright { Point { x: 11.0, y: 29.0 } } else { Point { x: 27.0, y: 20.0 } },
   }
+}
+
+fn badges(heap: Heap, named: [Piglet]) -> List<Patch> {
+  wearers = heap.litter().filter(piglet => heap.pins.has(piglet) or named.has(piglet))
+  wearers.filter_map(piglet => square(center(try heap.lying(piglet)?.rump()), badge.reach + 2.0))
 }
 
 fn names_and_faces(heap: Heap) -> List<Patch> {

@@ -4,11 +4,13 @@ import ../player { put_in_seven }
 import ../rules/generate { LitterSize, Recipe, generate }
 import ../rules/level { Level }
 import ../rules/progress { Progress }
-import ../rules/samples { muddle }
+import ../rules/samples { muddle, pin_some }
 
 fn expect_clear(tab: BrowserTab) {
-  (dreams, others) =
-    (tab.bounding_boxes(css(".daydream")), tab.bounding_boxes(css(".mark, .heart, .name")))
+  (dreams, others) = (
+    tab.bounding_boxes(css(".daydream")),
+    tab.bounding_boxes(css(".mark, .heart, .name, .stage .wearing")),
+  )
   for i, dream in dreams {
     expect not (others + dreams[..i]).any(box => box.overlaps(dream))
   }
@@ -27,8 +29,8 @@ test "in any muddle, each longing has a daydream that's clear of the rest" with 
   level = Level.night(each(8, 12))
   (tab, puzzle) = (open_tab("/?heap={level.id()}"), generate(level.recipe()))
   tab.resize(320, 568)  // Names are at their largest here.
-  for seed in 0..15 {
-    heap = muddle(puzzle, seed)
+  for seed in 0..20 {
+    heap = if seed < 15 { muddle(puzzle, seed) } else { pin_some(muddle(puzzle, seed), seed) }
     var progress = Progress()
     progress.record(level, heap, false)
     tab.store(:local, "piglets", json.encode(progress))
@@ -47,7 +49,7 @@ test "there's room for every daydream within three cells of its piglet" (
   puzzle = generate(Recipe { seed, piglets, spare_cells: 2, wishes_each: 3 })
   for mix in 0..5 {
     heap = muddle(puzzle, mix)
-    for dream in daydreams(puzzle, heap) {
+    for dream in daydreams(puzzle, heap) + daydreams(puzzle, heap, named: Piglet.all) {
       pose = heap.lying(dream.wish.owner) else panic("it isn't lying down")
       expect 50.0 <= dream.place.distance_to(center(pose.head())) <= 300.0
     }

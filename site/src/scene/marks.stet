@@ -1,10 +1,12 @@
 // What's drawn over the heap, to show how it feels.
 import ../game
 import ../hand
+import ../mum
 import ../rules/feeling { Feeling, feelings }
 import ../rules/piglet { Piglet }
 import ../rules/pose { Part, Pose }
 import ../rules/wish { Bond, Wish }
+import ./badge { Badge }
 import ./daydreams { daydreams }
 import ./figure { Face }
 import ./geometry { Point, angle, center, edges_path, mark_place, midpoint }
@@ -18,7 +20,7 @@ const flame =
 const snowflake = "M0 -10 V10 M-8.7 -5 L8.7 5 M-8.7 5 L8.7 -5"
 const pillow = "M-23 -22 Q0 -13 23 -22 Q16 0 23 22 Q0 13 -23 22 Q-16 0 -23 -22Z"
 
-live dreams = daydreams(game.puzzle, hand.heap)
+live dreams = daydreams(game.puzzle, hand.heap, named: mum.named)
 
 pub view Marks() {
   <g class="marks">
@@ -30,6 +32,17 @@ pub view Marks() {
     }
     for i, wish in game.puzzle.wishes key i { <WishMarks wish={wish}/> }
   </g>
+}
+
+// A badge goes on the rump, where there's no name or face.
+pub view Badges() {
+  for piglet in game.litter {
+    pose = hand.heap.lying(piglet) else continue
+    (is_pinned, is_named) = (hand.heap.pins.has(piglet), mum.named.has(piglet))
+    if is_pinned or is_named {
+      <Badge piglet={piglet} is_pinned={is_pinned} is_named={is_named} place={center(pose.rump())}/>
+    }
+  }
 }
 
 // Outlines a piglet's cells, with a color for each part of its body.

@@ -1,5 +1,5 @@
 // Where piglets are drawn in the pen. One that clambers is moved up or down a little, if its name
-// would be on another's name or face.
+// would be on another's name, face or pin.
 import ../rules/heap { Heap }
 import ../rules/hex { Cell }
 import ../rules/piglet { Piglet }
@@ -15,6 +15,7 @@ pub fn perches(heap: Heap) -> Map<Piglet, Point> {
     pose = heap.lying(piglet) else continue
     places[piglet] = center(pose.waist)
     taken.extend([center(pose.waist), center(pose.head())])
+    if heap.pins.has(piglet) { taken.push(center(pose.rump())) }
   }
 
   for piglet, spot in heap.spots {

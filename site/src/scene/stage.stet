@@ -8,7 +8,7 @@ import ../viewport
 import ./actor { Actor, NameTag }
 import ./geometry { Point, cells_path }
 import ./layout { Layout }
-import ./marks { Marks, Snores }
+import ./marks { Badges, Marks, Snores }
 import ./pen { Pen }
 
 live frame = if viewport.is_low_and_wide {
@@ -59,6 +59,7 @@ pub view Stage() {
       stall = game.litter.find(piglet) else continue
       <Actor piglet={piglet} stall={@frame.stalls[stall]} on.pointerdown={@pressed = piglet}/>
     }
+    <Badges/>
     if moods.is_asleep { <Snores/> } else { <Marks/> }
     for piglet in @back_to_front {
       stall = game.litter.find(piglet) else continue
