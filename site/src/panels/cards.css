@@ -43,6 +43,8 @@ button::after { content: ""; position: absolute; inset: 0; }
 .easygoing { color: #6d5748; font-style: italic; }
 small { color: inherit; font-size: inherit; white-space: nowrap; }
 
+.names-selected { border-radius: 0.6em; background: #ffe27a; box-shadow: 0 0 0 1px #ffe27a; text-decoration: underline; }
+
 .verdict {
   display: grid;
   flex: none;

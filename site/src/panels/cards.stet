@@ -49,8 +49,9 @@ view Card(piglet: Piglet) {
 
 view WishLine(wish: Wish) {
   live verdict = wish.verdict(hand.heap)
+  live names_selected = wish.want is :about(_, other) and other == game.selected
 
-  <li class="wish {@verdict.name}">
+  <li class="wish {@verdict.name}" class.names-selected={@names_selected}>
     <span class="verdict" role="img" aria-label={@verdict.name}>
       if @verdict != :waiting {
         <Icon name={if @verdict == :granted { icons.check } else { icons.x }}/>

@@ -1,5 +1,5 @@
 import test_tabs { css, open_tab }
-import ../player { drag }
+import ../player { choose, drag, open_trio }
 
 with test_tabs
 
@@ -22,4 +22,14 @@ test "a card chooses its piglet" {
   tab.click(css("#card-otis button"))
   expect tab.texts(css(".for-piglet strong")) == ["Otis"]
   expect tab.texts(css(".cards [aria-pressed=true]")) == ["Otis"]
+}
+
+test "the lines that name the chosen piglet are marked on the other cards" {
+  tab = open_trio()
+  choose(tab, "truffle")
+  expect tab.texts(css(".names-selected")) == ["Touch Truffle", "Don’t touch Truffle"]
+  for name in ["pip", "biscuit"] { expect tab.count(css("#card-{name} .names-selected")) == 1 }
+  choose(tab, "mabel")
+  expect tab.texts(css(".names-selected")) == ["Head on Mabel’s belly", "Don’t touch Mabel"]
+  for name in ["dot", "pip"] { expect tab.count(css("#card-{name} .names-selected")) == 1 }
 }

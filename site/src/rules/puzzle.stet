@@ -1,5 +1,8 @@
 // A puzzle is a pen, a litter and its wishes, along with a heap that shows that it can be solved.
 import ./heap { Heap }
+import ./hex { Edge }
+import ./piglet { Piglet }
+import ./pose { Part }
 import ./wish { Wish }
 
 pub type Puzzle { pub readonly answer: Heap, pub readonly wishes: List<Wish> }
@@ -38,4 +41,25 @@ pub fn Puzzle.broken_wishes(self, heap: Heap) -> List<Wish> {
   claim if @is_solved_by(heap) { result.is_empty() }
 
   @wishes.filter(wish => wish.verdict(heap) == :broken)
+}
+
+// The edges of each belly, or each snout, that this piglet's wishes name.
+pub fn Puzzle.named_edges(self, owner: Piglet, part: Part, heap: Heap) -> List<Edge> {
+  claim every edge: Edge {
+    result.has(edge) == any other: Piglet {
+      heap.lying(other) is some(pose) and pose.edges(part).has(edge) and match part {
+        :belly => @wishes.has(Wish { owner, want: :about(:pillow, other) })
+        :snout => @wishes.has(Wish { owner, want: :about(:no_snout, other) })
+        :back | :tail => false
+      }
+    }
+  }
+
+  @wishes
+    .filter_map(wish => match (wish.want, part) {
+      (:about(:pillow, other), :belly) | (:about(:no_snout, other), :snout)
+        if wish.owner == owner => heap.lying(other)
+      else => none
+    })
+    .flat_map(pose => pose.edges(part))
 }

@@ -63,6 +63,16 @@ pub fn edges_path(edges: [Edge]) -> Text {
   edges.map(edge => "M{ends(edge).0.svg()} L{ends(edge).1.svg()}").join(" ")
 }
 
+// The edges as they run just inside their own cells, which shows whose they are.
+pub fn inner_edges_path(edges: [Edge]) -> Text {
+  pieces = edges.map(edge => {
+    ((from, to), pull) = (ends(edge), center(edge.cell) * 0.1)
+    "M{(from * 0.9 + pull).svg()} L{(to * 0.9 + pull).svg()}"
+  })
+
+  pieces.join(" ")
+}
+
 pub fn cells_path(cells: [Cell]) -> Text {
   var path = ""
   for cell in cells {

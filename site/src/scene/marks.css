@@ -4,6 +4,9 @@ path { fill: none; stroke-linecap: round; stroke-linejoin: round; }
 .anatomy-casing { stroke: #2c1718; stroke-width: 6.5; opacity: 0.7; }
 .anatomy { stroke: var(--part); stroke-width: 3.5; }
 
+.named-casing { stroke: #2c1718; stroke-width: 12; }
+.named-part { stroke: var(--part); stroke-width: 7.5; }
+
 .heart { fill: #f0508a; stroke: white; stroke-width: 2; animation: pop 0.35s ease-out; }
 .ember { fill: #ff9d1f; stroke: #fff3d0; stroke-width: 2; animation: pop 0.35s ease-out; }
 .flame { fill: #f4491e; stroke: #ffe9a8; stroke-width: 2.5; }

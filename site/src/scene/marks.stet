@@ -9,7 +9,7 @@ import ../rules/wish { Bond, Wish }
 import ./badge { Badge }
 import ./daydreams { daydreams }
 import ./figure { Face }
-import ./geometry { Point, angle, center, edges_path, mark_place, midpoint }
+import ./geometry { Point, angle, center, edges_path, inner_edges_path, mark_place, midpoint }
 
 const heart = "M0 8 C-16 -3 -6 -13 0 -5 C6 -13 16 -3 0 8Z"
 const zigzag = "M0 -22 L6 -15 L-6 -5 L6 5 L-6 15 L0 22"
@@ -24,6 +24,7 @@ live dreams = daydreams(game.puzzle, hand.heap, named: mum.named)
 
 pub view Marks() {
   <g class="marks">
+    for part in Part.all { <NamedParts part={part}/> }
     if hand.heap.lying(game.selected) is some(pose) { <Anatomy pose={pose}/> }
     for i, dream in @dreams key i {
       for j, wisp in dream.wisps key j {
@@ -50,6 +51,16 @@ pub view Anatomy(pose: Pose) {
   <path class="anatomy-casing" d={edges_path(Part.all.flat_map(part => pose.edges(part)))}/>
   for part in Part.all {
     <path class="anatomy part-{part.name}" d={edges_path(pose.edges(part))}/>
+  }
+}
+
+// Outlines the bellies, or the snouts, that the selected piglet's wishes name.
+view NamedParts(part: Part) {
+  live edges = game.puzzle.named_edges(game.selected, part, hand.heap)
+
+  if not @edges.is_empty() {
+    <path class="named-casing" d={inner_edges_path(@edges)}/>
+    <path class="named-part part-{part.name}" d={inner_edges_path(@edges)}/>
   }
 }
 

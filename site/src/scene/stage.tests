@@ -1,5 +1,5 @@
 import test_tabs { BoundingBox, BrowserTab, css, open_tab }
-import ../player { drag, drawn, pick_up, point_at }
+import ../player { choose, drag, drawn, open_trio, pick_up, point_at }
 import ../rules/hex { Cell }
 
 with test_tabs
@@ -34,6 +34,52 @@ test "the selected piglet's outline has its back above and its belly below" {
     == ["0.0 57.7", "-50.0 28.9", "-100.0 57.7", "-150.0 28.9"]
   expect starts(tab, ".anatomy.part-belly")
     == ["50.0 144.3", "0.0 115.5", "-50.0 144.3", "-100.0 115.5"]
+}
+
+// Each outlined edge, as its cell's q and r and the way that it faces.
+fn outlined(tab: BrowserTab, part: Str) -> List<(i32, i32, Int)> {
+  path = tab.attribute(css(".named-part.part-{part}"), "d") else panic("it has no path")
+  edges = path.split('M').list()[1..].map(piece => {
+    n = piece.replace("L", "").words().list().filter_map(word => word.to_float())
+    halfway = Point { x: n[0] + n[2], y: n[1] + n[3] } / 2.0
+    cell = geometry.cell_at(halfway)
+    outward = halfway - geometry.center(cell)
+    sixths = (outward.y.atan2(outward.x).to_degrees() / 60.0).round().to_int_clamped()
+    (cell.q, cell.r, Int(sixths.floor_mod(6)))
+  })
+
+  edges.sorted()
+}
+
+test "just the bellies and snouts that the chosen piglet's wishes name are outlined" {
+  tab = open_trio()
+  choose(tab, "truffle")
+  expect tab.count(css(".named-part")) == 2
+  expect outlined(tab, "belly") == [(-1, 1, 0), (0, 0, 0), (0, 0, 1), (1, -1, 1)]
+  expect outlined(tab, "snout")
+    == [(-2, 2, 0), (-2, 2, 1), (-2, 2, 2), (-1, 1, 1), (-1, 1, 2), (-1, 1, 3)]
+  choose(tab, "mabel")
+  expect tab.count(css(".named-part")) == 2
+  expect outlined(tab, "belly") == [(0, 2, 4), (1, 1, 3), (1, 1, 4), (2, 0, 3)]
+  expect outlined(tab, "snout") == [(0, 2, 1), (0, 2, 2), (0, 2, 3)]
+}
+
+test "nothing is outlined on a clamberer, or in a heap that snores" {
+  tab = open_tab("/?heap=night-5")
+  for _ in 0..2 { tab.click("Hint") }
+  choose(tab, "fig")
+  expect tab.count(css(".named-part")) == 1
+  if each(true, false) {
+    tab.click("Hint")
+    expect tab.count(css(".snore")) == 3
+  } else {
+    choose(tab, "biscuit")
+    tab.click("Right")
+    expect tab.count(css("#piglet-biscuit.clambering")) == 1
+  }
+
+  choose(tab, "fig")
+  expect tab.count(css(".named-part")) == 0
 }
 
 test "a piglet that's picked up by its head is carried by its head" {
