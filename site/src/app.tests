@@ -28,6 +28,18 @@ test "the help shows a daydream for each kind of longing, and no two have the sa
   }
 }
 
+test "the help explains Check, Pin and the chosen piglet's outlines, and lists their keys" {
+  tab = open_tab("/")
+  tab.click("How to play")
+  tab.click(css("dialog summary"))
+  for words in ["Check asks Mum", "Pin holds the chosen piglet", "each belly and snout"] {
+    expect tab.has_text(css("dialog"), words)
+  }
+
+  for label in ["Check", "Pin or unpin"] { expect tab.has_text(css("dialog details"), label) }
+  expect tab.count(css("dialog .star")) == 1 and tab.count(css("dialog .pin")) == 1
+}
+
 test "on a phone, the largest litter's controls fit, and the chosen card comes into view" {
   tab = open_tab("/?heap=night-12")
   tab.resize(360, 700)

@@ -8,5 +8,5 @@ text { fill: #f1e2c6; font-size: 22px; text-anchor: middle; }
 dt { color: #e6b964; font-weight: 700; }
 dd { margin: 0; }
 
-.dream { display: flex; align-items: center; gap: 0.75rem; }
-.dream svg { flex: none; width: 3.25rem; margin: 0; }
+.dream, .explained { display: flex; align-items: center; gap: 0.75rem; }
+.dream svg, .explained :global(svg) { flex: none; width: 3.25rem; margin: 0; }

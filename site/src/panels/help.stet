@@ -5,6 +5,7 @@ import ../keys
 import ../rules/hex { Cell }
 import ../rules/pose { Pose }
 import ../rules/wish { Bond, Want }
+import ../scene/badge { BadgeIcon }
 import ../scene/figure { Figure }
 import ../scene/geometry { center }
 import ../scene/marks { Anatomy, Daydream }
@@ -44,6 +45,23 @@ pub view Help(on.close) {
     </p>
     <p>
       "It’s quicker to choose a piglet, and trace three empty cells from its tail to its snout."
+    </p>
+    <h3>"Who has to do with whom"</h3>
+    <p>
+      "Choose a piglet, and each belly and snout that its wishes name gets a thick outline, on whoever is lying down. "
+      "On the other cards, each line that names it is underlined."
+    </p>
+    <h3>"Checking your start"</h3>
+    <p class="explained">
+      <BadgeIcon piglet={:dot} is_pinned={false} is_named={true}/>
+      "Check asks Mum whether the piglets that are lying down can all stay as they are. "
+      "If they can’t, she stars the fewest that have to move. She moves nobody until you ask for a Hint."
+    </p>
+    <h3>"Pinning what’s right"</h3>
+    <p class="explained">
+      <BadgeIcon piglet={:dot} is_pinned={true} is_named={false}/>
+      "Pin holds the chosen piglet where it lies. Nothing moves it until you unpin it, not even Hint or All out. "
+      "If your pins rule out every correct heap, Mum stars the fewest that have to come out."
     </p>
     <details>
       <summary>"Keys"</summary>
