@@ -1,5 +1,5 @@
 #!/usr/bin/env node
-// Hint's search has no limit, so this times it on the built site, on the largest litters.
+// Mum's search has no limit, so this times it on the built site, on the largest litters.
 import assert from "node:assert/strict"
 import { withPage } from "./support/chromium.mjs"
 import { click, saveHeap, waitForMessage } from "./support/player.mjs"
@@ -17,18 +17,23 @@ const starts = {
   "strays-8-500084": { name: "fig", q: -2, r: 1, facing: 1, is_curled: true, is_rolled: true },
 }
 
+const trials = Object.entries(starts).flatMap(([level, piglet]) => [
+  [level, piglet, "Hint", false, ["Mum nudges"]],
+  [level, piglet, "Check", true, ["So far", "Try unpinning"]],
+])
+
 await withPage(async ({ visit, run, workDone }) => {
   await visit("/?heap=night-1")
-  for (const [level, piglet] of Object.entries(starts)) {
-    await run(saveHeap, level, [piglet])
+  for (const [level, piglet, button, is_pinned, replies] of trials) {
+    await run(saveHeap, level, [{ ...piglet, is_pinned }])
     await visit(`/?heap=${level}`)
     assert.equal(await run(() => document.querySelectorAll(".actor.lying").length), 1)
     const began = await workDone()
-    await run(click, "Hint")
-    await run(waitForMessage, "Mum nudges")
+    await run(click, button)
+    await run(waitForMessage, ...replies)
     const ended = await workDone()
     const taken = ended.inAll - began.inAll, heldUp = ended.byScripts - began.byScripts
-    console.log(`${level}: ${taken} ms, and held up the page for ${heldUp} ms`)
+    console.log(`${button} on ${level}: ${taken} ms, and held up the page for ${heldUp} ms`)
     assert.ok(taken < limit && heldUp < pageLimit)
   }
 })

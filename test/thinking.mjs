@@ -1,6 +1,7 @@
 #!/usr/bin/env node
 // Page tests have no real workers, so this has Mum think on the built site.
 import assert from "node:assert/strict"
+import { setTimeout as sleep } from "node:timers/promises"
 import { withPage } from "./support/chromium.mjs"
 import { click, saveHeap, waitForMessage } from "./support/player.mjs"
 
@@ -47,11 +48,32 @@ await withPage(async ({ visit, run }) => {
     assert.deepEqual(await run(savedHeaps), [{ level, piglets: [fig] }])
   }
 
+  // A check takes her as long, and Hint does nothing meanwhile.
+  await visit(`/?heap=${level}`)
+  await run(click, "Fig", "Check", "Hint")
+  await run(waitForMessage, "Mum is thinking…")
+  const began = Date.now()
+  await run(waitForMessage, "Try moving Fig.")
+  const taken = Date.now() - began
+  assert.deepEqual(await run(savedHeaps), [{ level, piglets: [fig] }])
+
+  // A pin drops the check, so its answer doesn't come in twice the time that it needs.
+  await visit(`/?heap=${level}`)
+  await run(click, "Fig", "Check")
+  await run(waitForMessage, "Mum is thinking…")
+  await run(click, "Pin")
+  await sleep(2 * taken)
+  assert.doesNotMatch(await run(textOf, ".message"), /^(Mum|Try)/)
+  await run(click, "Check")
+  await run(waitForMessage, "Try unpinning Fig.")
+
   for (const lackWorkers of waysToLackWorkers) {
     await run(saveHeap, "night-5", [])
     await visit("/?heap=night-5")
     await run(lackWorkers)
-    await run(click, "Otis", "Put in", "Hint")
+    await run(click, "Otis", "Put in", "Check")
+    await run(waitForMessage, "Try moving Otis.")
+    await run(click, "Hint")
     await run(waitForMessage, "Mum nudges Otis into a good spot.")
   }
 })

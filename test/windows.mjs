@@ -2,13 +2,13 @@
 // Page tests can't measure a line of text, so this checks the built site in windows of many sizes.
 import assert from "node:assert/strict"
 import { withPage } from "./support/chromium.mjs"
-import { click } from "./support/player.mjs"
+import { click, waitForMessage } from "./support/player.mjs"
 
 // These are on both sides of each size at which the layout changes.
 const sizes = [
   [320, 240], [320, 256], [427, 240], [567, 319], [1280, 240], [320, 519], [567, 519],
   [320, 520], [320, 568], [375, 620], [567, 520], [320, 760], [567, 760], [601, 700], [701, 900],
-  [568, 320], [667, 375], [844, 390], [840, 500],
+  [420, 620], [422, 620], [568, 320], [659, 375], [667, 375], [844, 390], [840, 500],
   [568, 501], [701, 501], [901, 501], [1001, 501], [1100, 501], [1280, 800],
 ]
 
@@ -33,6 +33,11 @@ function faults() {
   }
 
   if (all(".message").some(it => it.scrollHeight > it.clientHeight)) found.push("the message spills over")
+
+  for (const badge of all(".wish-card .badge-icon")) {
+    const name = badge.parentElement.querySelector("button").getBoundingClientRect()
+    if (isSizable(common(badge.getBoundingClientRect(), name))) found.push("a badge is on a card's name")
+  }
 
   const pieces = all(".bedding").map(pen => [pen, pen.getBoundingClientRect()])
   const texts = document.createTreeWalker(root, NodeFilter.SHOW_TEXT), range = new Range()
@@ -81,6 +86,16 @@ await withPage(async ({ visit, run, resize }) => {
 
   await visit("/?heap=night-12")
   await tryEverySize("an empty pen")
+
+  // Whatever Mum says of this muddle, it's then replaced by the longest answer that she could give.
+  const litter = ["Biscuit", "Mabel", "Pip", "Otis", "Clover", "Dot", "Fig", "Truffle"]
+  await run(click, ...litter.slice(0, 7).flatMap(name => [name, "Put in", "Pin"]), "Check")
+  await run(waitForMessage, "Try unpinning")
+  const longest = `Try unpinning ${litter.slice(0, 7).join(", ")} and Truffle.`
+  await run(text => { document.querySelector(".advice").textContent = text }, longest)
+  await tryEverySize("pins and a long answer")
+  await run(() => localStorage.clear())
+  await visit("/?heap=night-12")
   await run(click, ...Array(8).fill("Hint"))
   await tryEverySize("a sleeping heap")
   await run(click, "Nights")

@@ -147,3 +147,12 @@ test "a sleeping piglet can be pinned, and trying to move it leaves the way to t
   for key in ["p", "r"] { tab.press(key) }
   expect tab.count(css(".snore")) == 2 and message(tab) == "Otis is pinned. Next night"
 }
+
+test "keys still work when a pin has made the focused button unavailable" {
+  tab = open_trio()
+  for _ in 0..2 { tab.click("Roll over") }
+  for key in ["p", "r"] { tab.press(key) }
+  expect message(tab) == "Dot is pinned." and drawn(tab, "dot") == "lying at 0px 0px, 120°, rolled"
+  tab.press("p")
+  expect tab.is_enabled("Roll over")
+}

@@ -11,8 +11,8 @@ export function saveHeap(level, piglets) {
   localStorage.piglets = JSON.stringify({ finished: [], heaps: [{ level, piglets }] })
 }
 
-export async function waitForMessage(start) {
-  while (!document.querySelector(".message").textContent.startsWith(start)) {
+export async function waitForMessage(...starts) {
+  while (!starts.some(start => document.querySelector(".message").textContent.startsWith(start))) {
     await new Promise(resolve => setTimeout(resolve, 10))
   }
 }
