@@ -1,7 +1,7 @@
 // Mum's opinion of the piglets that are lying down. It comes from the plan that a hint would
 // follow.
 import ./heap { Heap }
-import ./hint { choose_plan, is_ruled_out }
+import ./hint { choose_plan, is_ruled_out, keeps_the_most, kept }
 import ./piglet { Piglet }
 import ./puzzle { Puzzle }
 
@@ -22,6 +22,8 @@ pub spec fn is_true_of(advice: Advice, puzzle: Puzzle, heap: Heap) -> Bool {
 // She names someone, and just those of `start` that her plan moves. No heap that keeps its pinned
 // piglets moves fewer.
 spec fn names_the_fewest(advice: Advice, puzzle: Puzzle, start: Heap) -> Bool {
+  opaque
+
   not advice.named.is_empty()
     and every piglet: Piglet {
       advice.named.has(piglet) == is_moved(piglet, start, advice.plan)
@@ -41,9 +43,20 @@ spec fn is_moved(piglet: Piglet, start: Heap, later: Heap) -> Bool {
 // Finds a correct heap that keeps as many of the pinned piglets as any can, and names the rest.
 pub fn check_pins(puzzle: Puzzle, heap: Heap, last_plan: Heap) -> Advice {
   proved require heap.has_pen_and_litter_of(puzzle.answer) and puzzle.is_solved_by(last_plan)
+  claim puzzle.is_solved_by(result.plan)
+  claim if result.remedy == :unpin {
+    is_true_of(result, puzzle, heap)
+  } else {
+    result.plan.keeps_pinned(heap)
+  }
+
+  claim if last_plan.keeps_pinned(heap) {
+    result.remedy == :carry_on and identical(result.plan, last_plan)
+  }
 
   pinned = heap.only_pinned().without_pins()
-  advise(:unpin, pinned, choose_plan(puzzle, pinned, last_plan))
+  prove every other: Heap { other.keeps(pinned) == other.keeps_pinned(heap) }
+  advise(:unpin, puzzle, pinned, choose_plan(puzzle, pinned, last_plan))
 }
 
 pub fn check(puzzle: Puzzle, heap: Heap, last_plan: Heap) -> Advice {
@@ -52,10 +65,35 @@ pub fn check(puzzle: Puzzle, heap: Heap, last_plan: Heap) -> Advice {
 
   about_pins = check_pins(puzzle, heap, last_plan)
   if about_pins.remedy == :unpin { return about_pins }
-  advise(:move, heap, choose_plan(puzzle, heap, about_pins.plan))
+  advise(:move, puzzle, heap, choose_plan(puzzle, heap, about_pins.plan))
 }
 
-fn advise(remedy: Remedy, start: Heap, plan: Heap) -> Advice {
+fn advise(remedy: Remedy, puzzle: Puzzle, start: Heap, plan: Heap) -> Advice {
+  proved require plan.keeps_pinned(start) and keeps_the_most(plan, puzzle, start)
+  claim identical(result.plan, plan)
+  claim if plan.keeps(start) {
+    result.remedy == :carry_on and result.named.is_empty()
+  } else {
+    result.remedy == remedy and names_the_fewest(result, puzzle, start)
+  }
+
   named = Piglet.all.filter(it => start.lying(it) is some(pose) and plan.lying(it) != pose)
+  prove named.size == Piglet.all.count(it => is_moved(it, start, plan))
+  prove every other: Heap {
+    if other.keeps_pinned(start) {
+      kept(other, start) + Piglet.all.count(it => is_moved(it, start, other)) == kept(start, start)
+    }
+  } by {
+    each_is_kept_or_moved(start, other, Piglet.all)
+  }
+
   Advice { remedy: if named.is_empty() { :carry_on } else { remedy }, named, plan }
+}
+
+proof fn each_is_kept_or_moved(start: Heap, later: Heap, among: [Piglet]) {
+  require later.keeps_pinned(start)
+  claim kept(later, start, among) + among.count(it => is_moved(it, start, later))
+    == kept(start, start, among)
+
+  if not among.is_empty() { each_is_kept_or_moved(start, later, among[1..]) }
 }

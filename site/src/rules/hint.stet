@@ -68,7 +68,7 @@ pub fn hint(puzzle: Puzzle, heap: Heap, last_plan: Heap) -> Hint? {
 }
 
 // How many of the heap's lying piglets lie just the same in the plan, apart from the pinned.
-fn kept(plan: Heap, heap: Heap, among: [Piglet] = Piglet.all) -> Int {
+pub fn kept(plan: Heap, heap: Heap, among: [Piglet] = Piglet.all) -> Int {
   among.count(piglet => is_kept(piglet, plan, heap))
 }
 
@@ -78,7 +78,7 @@ fn is_kept(piglet: Piglet, plan: Heap, heap: Heap) -> Bool {
 
 // No correct heap that keeps the pinned piglets leaves more of the rest as they lie than this plan
 // does, unless the solver misses it.
-spec fn keeps_the_most(plan: Heap, puzzle: Puzzle, heap: Heap) -> Bool {
+pub spec fn keeps_the_most(plan: Heap, puzzle: Puzzle, heap: Heap) -> Bool {
   every other: Heap {
     if other.keeps_pinned(heap) {
       kept(other, heap) <= kept(plan, heap) or is_ruled_out(puzzle, other)
@@ -147,10 +147,19 @@ pub fn choose_plan(puzzle: Puzzle, heap: Heap, last_plan: Heap) -> Heap {
   claim puzzle.is_solved_by(result) and kept(result, heap) >= kept(last_plan, heap)
   claim if solve.finish(puzzle, heap) is not none { result.keeps(heap) }
   claim result.keeps_pinned(heap) and keeps_the_most(result, puzzle, heap)
+  claim if last_plan.keeps(heap) { identical(result, last_plan) }
+
+  prove every other: Heap {
+    kept(other, heap) <= kept(heap, heap)
+      and (kept(other, heap) == kept(heap, heap) and other.keeps_pinned(heap)) == other.keeps(heap)
+  } by {
+    all_are_kept(other, heap, Piglet.all)
+  }
 
   if last_plan.keeps(heap) { return last_plan }
   if solve.finish(puzzle, heap) is some(plan) { return plan }
   pinned = heap.only_pinned()
+  prove every other: Heap { other.keeps(pinned) == other.keeps_pinned(heap) }
   var wanted = kept(heap, heap) - 1
   while wanted > kept(last_plan, heap) {
     invariant every other: Heap {
@@ -241,4 +250,12 @@ proof fn one_more_is_kept(moved: Piglet, plan: Heap, before: Heap, after: Heap, 
   claim kept(plan, after, among) >= kept(plan, before, among) + Int(among.has(moved))
 
   if not among.is_empty() { one_more_is_kept(moved, plan, before, after, among[1..]) }
+}
+
+proof fn all_are_kept(plan: Heap, heap: Heap, among: [Piglet]) {
+  claim kept(plan, heap, among) <= kept(heap, heap, among)
+  claim (kept(plan, heap, among) == kept(heap, heap, among))
+    == every piglet in among { is_kept(piglet, plan, heap) == is_kept(piglet, heap, heap) }
+
+  if not among.is_empty() { all_are_kept(plan, heap, among[1..]) }
 }

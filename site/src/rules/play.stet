@@ -198,6 +198,8 @@ pub fn Play.take_answer(edit self, answer: Answer) {
 
   if @question != answer.question { return }
   prove every piglet: Piglet { asked.heap.spots.get(piglet) == @heap.spots.get(piglet) }
+  prove every piglet: Piglet { asked.heap.pins.has(piglet) == @heap.pins.has(piglet) }
+  prove @heap == asked.heap
   prove asked.heap.has_pen_and_litter_of(@heap)
   prove asked.puzzle.answer.has_pen_and_litter_of(@puzzle.answer)
   @question = none
@@ -205,11 +207,14 @@ pub fn Play.take_answer(edit self, answer: Answer) {
     @plan = advice.plan
     @last_answer = answer
     @is_refused = false
+    return
   }
 
   given = answer.given else return
   prove given.heap.spots.get(given.moved) != @heap.spots.get(given.moved)
   prove given.heap != @heap
+  prove given.heap.keeps_pinned(asked.heap)
+  prove given.heap.keeps_pinned(@heap)
   prove if given.heap.keeps(asked.heap) { given.heap.keeps(@heap) }
   @history.record(@heap)
   @change_heap(given.heap)

@@ -19,20 +19,26 @@ pub type Answer {
   pub readonly question: Question,
   pub readonly given: Hint? = none,
   pub readonly advice: Advice? = none,
+  start: Heap,
 }
   claim if @advice is some(advice) { is_true_of(advice, @question.puzzle, @question.heap) }
   // A check gets advice, and moves nobody.
   claim if @question.request == :check { @advice is not none and @given is none }
-  // So does a hint that the pins rule out.
-  claim if @question.request == :hint {
-    about_pins = check_pins(@question.puzzle, @question.heap, @question.plan)
-    if about_pins.remedy == :unpin {
-      identical(@advice, about_pins) and @given is none
-    } else {
-      @advice is none
-        and identical(@given, hint(@question.puzzle, @question.heap, about_pins.plan))
-        and (@given is none) == @question.puzzle.is_solved_by(@question.heap)
-    }
+  // A hint gets advice only if it's to unpin someone, and then it moves nobody either.
+  claim if @question.request == :hint and @advice is some(advice) {
+    advice.remedy == :unpin and @given is none
+  }
+  // Otherwise it starts from the last plan, or if that moves a pinned piglet, from one that
+  // doesn't.
+  claim if @question.plan.keeps_pinned(@question.heap) { identical(@start, @question.plan) }
+  claim if @advice is none {
+    @question.puzzle.is_solved_by(@start) and @start.keeps_pinned(@question.heap)
+  }
+  claim if @advice is none {
+    identical(@given, hint(@question.puzzle, @question.heap, @start))
+  }
+  claim if @advice is none {
+    (@given is none) == @question.puzzle.is_solved_by(@question.heap)
   }
 
 pub fn Question.new(request: Request, puzzle: Puzzle, heap: Heap, plan: Heap) -> Question {
@@ -45,11 +51,15 @@ pub fn Question.new(request: Request, puzzle: Puzzle, heap: Heap, plan: Heap) ->
 pub fn Question.needs_search(self) -> Bool { not @plan.keeps(@heap) }
 
 pub fn Question.answer(self) -> Answer {
+  // So once a hint has come, the next ones do too.
+  claim if @request == :hint and @plan.keeps_pinned(@heap) { result.advice is none }
+
   if @request == :check {
-    return Answer { question: self, advice: check(@puzzle, @heap, @plan) }
+    return Answer { question: self, start: @plan, advice: check(@puzzle, @heap, @plan) }
   }
 
   about_pins = check_pins(@puzzle, @heap, @plan)
-  if about_pins.remedy == :unpin { return Answer { question: self, advice: about_pins } }
-  Answer { question: self, given: hint(@puzzle, @heap, about_pins.plan) }
+  start = about_pins.plan
+  if about_pins.remedy == :unpin { return Answer { question: self, start, advice: about_pins } }
+  Answer { question: self, start, given: hint(@puzzle, @heap, start) }
 }
