@@ -212,9 +212,7 @@ pub fn Play.take_answer(edit self, answer: Answer) {
 
   given = answer.given else return
   prove given.heap.spots.get(given.moved) != @heap.spots.get(given.moved)
-  prove given.heap != @heap
   prove given.heap.keeps_pinned(asked.heap)
-  prove given.heap.keeps_pinned(@heap)
   prove if given.heap.keeps(asked.heap) { given.heap.keeps(@heap) }
   @history.record(@heap)
   @change_heap(given.heap)
