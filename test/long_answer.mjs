@@ -1,0 +1,20 @@
+#!/usr/bin/env node
+// Checks that pins, stars and Mum's longest answer fit in windows of many sizes, on the built site.
+import assert from "node:assert/strict"
+import { withPage } from "./support/chromium.mjs"
+import { click, waitForMessage } from "./support/player.mjs"
+import { faultsAtEverySize } from "./support/sizes.mjs"
+
+const seven = ["Biscuit", "Mabel", "Pip", "Otis", "Clover", "Dot", "Fig"]
+
+await withPage(async ({ visit, run, resize }) => {
+  await visit("/?heap=night-12")
+  await run(click, ...seven.flatMap(name => [name, "Put in", "Pin"]), "Check")
+  await run(waitForMessage, "Try unpinning")
+
+  // She names fewer than this, so her words are replaced by the longest that she could say.
+  const longest = `Try unpinning ${seven.join(", ")} and Truffle.`
+  await run(text => { document.querySelector(".advice").textContent = text }, longest)
+  const found = await faultsAtEverySize({ run, resize }, "a long answer")
+  assert.equal(found.length, 0, found.join("\n"))
+})
