@@ -40,7 +40,7 @@ The brief and the tickets left these open:
 
 - A piglet covers three cells, and curls toward its belly. Its back has four edges when it's straight, and five when it's curled.
 - Only piglets are warm. The fence covers nothing.
-- A piglet that's put where it doesn't fit *clambers* there, touching nobody, and lies down when there's room. On top of another, it's drawn smaller, and a little higher or lower if their names would meet. Names are drawn over everything else.
+- A piglet that's put where it doesn't fit *clambers* there, touching nobody, and lies down when there's room. On top of another, it's drawn smaller, and a little higher or lower if its name would meet the other's name or pin. Names are drawn over everything else.
 - A wish about another piglet waits until both are lying down. A cold back waits until everyone is, unless the fence already leaves it too few edges.
 - A daydream takes the nearest place to its piglet's head that's clear of marks, names, faces and other daydreams. It has a rim in that piglet's color, and a trail of bubbles leads back to it.
 - Snowflakes go on a cold back's bare edges. If it has none, the piglet has to curl, and they go on all four.
@@ -54,6 +54,8 @@ The brief and the tickets left these open:
 - With a pinned piglet chosen, any drag or trace gets "Dot is pinned." as it begins, and so does an arrow key that points at the fence.
 - Tabs that have the same level open show the same heap. A move in one clears the others' Undo and Redo.
 - The 50 latest heaps are saved, and so is any older start on a level that has never been finished.
+- A pin or a star is worn on the rump, and in a corner of the card. A star has the pin in it if that's to come out. Pins and marked lines still show when the heap snores.
+- Where one row would crowd the buttons, as on an upright phone, they take two.
 - Names grow as the pen shrinks, to stay at 10 px, until two side by side would no longer fit. In a low, wide window the yard is beside the pen.
 - A window that's under 320 px high, or under both 568 wide and 520 high, scrolls down. There, choosing a piglet doesn't bring its card into view, since that would scroll the pen away.
 - Any heap that grants every wish wins. Most puzzles have many.
@@ -63,17 +65,20 @@ The brief and the tickets left these open:
 These are proved, in site/src/rules. A proof says nothing about a call that panics or never ends, and none covers what's drawn or heard.
 
 - Piglets that are lying down are inside the pen, and never share a cell.
-- Putting a piglet somewhere moves nobody else, and it lies down if there's room. Nobody is ever left clambering where there's room, whoever's move made it.
+- Putting a piglet that isn't pinned somewhere moves nobody else, and it lies down if there's room. Nobody is ever left clambering where there's room, whoever's move made it.
+- A pinned piglet is always lying down, and no move or hint shifts it or takes its pin out. Trying to move it changes nothing but the message. Pinning moves nobody, and All out leaves just the pinned. That Undo, Redo and another tab's moves leave it alone too is only tested.
 - Two piglets touch exactly when they share a whole cell edge, and touching is mutual.
 - Warmth is the exact count of back edges that have a piglet against them, and no piglet covers its own back. Which edges are back, belly, snout and tail is only tested.
 - A wish is granted exactly when it's true, and waits just as the list above says. A heap is solved exactly when it has the puzzle's pen and litter, everyone is lying down and every wish is granted.
 - The complaints are exactly the wishes that are broken now. Nobody complains about something that the remaining piglets could mend by lying down.
 - A wish is felt at just the edges that it's about, as snug, chafed, hot or cold. Every complaint is felt at some edge, unless it's about a missed friend or pillow. Drawing the marks and the daydreams is only tested.
+- The edges to outline are exactly those of the bellies and snouts that a piglet's wishes name, on piglets that are lying down. Drawing them, and marking the cards' lines, is only tested.
 - The puzzle in play is the level's own, the heap in play has its pen and litter, and the selected piglet is in that litter. That holds after every move, hint, reload and change of level. For Undo and Redo, it rests on a check that's listed below.
-- There's a hint unless the heap is solved, and it lays a piglet somewhere new, in its place in a correct heap. Anyone else stays put, or is sent out for being in its way. If the solver finds a way to finish your start, nobody who's lying down is disturbed. That it finds one whenever there is one is only tested.
-- No correct heap leaves more of your lying piglets as they lie than the one that Mum steers toward, so long as the solver misses nothing. The claim counts them with the code's own function, which is only tested.
-- Each hint in a row leaves more piglets in their places than the one before, so hints alone reach a correct heap.
-- A hint lands only while it's awaited, and only on the heap that it was worked out for. Mum is never left thinking about a heap that has changed. Noticing a drag, or another tab's move, is only tested.
+- There's a hint unless the heap is solved or Mum says to unpin someone, and it lays a piglet somewhere new, in its place in a correct heap that keeps every pinned piglet. Anyone else stays put, or is sent out for being in its way. If the solver finds a way to finish your start, nobody who's lying down is disturbed. That it finds one whenever there is one is only tested.
+- No correct heap that keeps your pinned piglets leaves more of the other lying ones as they lie than the one that Mum steers toward, so long as the solver misses nothing. The claim counts them with the code's own function, which is only tested.
+- Each hint in a row leaves more piglets in their places than the one before, so hints alone reach a correct heap. She says to unpin someone only if the solver finds no correct heap that keeps the pins, and never straight after a hint.
+- Each of Check's answers means what the table above says, and she has a correct heap in mind that bears it out. That no heap does better, so that she names the fewest and gives the first answer that applies, holds so long as the solver misses nothing. An answer moves nobody, chooses nobody and leaves Undo alone. Putting it into words and stars is only tested.
+- A hint or an answer lands only while it's awaited, and only on the heap that it was worked out for. Mum is never left thinking about a heap that has changed, and her answer never outlasts its heap. Noticing a drag, or another tab's move, is only tested.
 - Saving marks a level finished exactly when its heap is solved or it was finished before. It marks no other level, and forgets none. That two levels never share a name is only tested.
 - Saving a heap changes no other level's. It drops none of the 50 latest, and no start on an unfinished level.
 
@@ -88,14 +93,15 @@ These are only tested:
 - The generator, the solver, Undo and Redo always pass those checks.
 - The solver misses no way to finish. It's compared with trying every pose for up to four piglets, and given parts of known answers for up to eight.
 - Mum's heap moves as few piglets as trying every pose would, for three or four piglets. A muddle takes at most one hint for each piglet.
-- Hint answers within 8 s of processor time from three hard starts. The page stays alive meanwhile, and the hint comes even without a worker.
-- A drag, a trace, a change of level or another tab's move drops a hint, and choosing a card doesn't.
-- Drops, taps, traces, keys, Undo and Redo do what they should, and an interrupted drag changes nothing.
-- Heaps come back after a reload, just as they were left, and one tab doesn't wipe out another's moves.
+- Check agrees with trying every pose, for three or four piglets and any pins. For up to eight, asking again gives the same answer, and the next hint follows it.
+- Hint and Check answer within 8 s of processor time from three hard starts. The page stays alive meanwhile, and they answer even without a worker.
+- A drag, a trace, a pin, a change of level or another tab's move drops a question, and choosing a card doesn't.
+- Drops, taps, traces, keys, Undo and Redo do what they should, and an interrupted drag changes nothing. Each way of moving a pinned piglet says that it's pinned.
+- Heaps and their pins come back after a reload, just as they were left, and one tab doesn't wipe out another's moves. A heap that was saved before there were pins opens with none.
 - An address leads to the puzzle that it always has. That's pinned for every night, 70 litters of strays and 34 days. No two of 400 days in a row have the same heap.
 - The pen, the piglets, their marks, the cards, the complaints and the tally show what the rules say.
-- Every name can be read in a pile of piglets, and daydreams find room clear of the marks, the names and each other.
-- In 25 sizes of window, from 320 × 240 up, no words overlap, nothing scrolls sideways, and the whole pen, each button and each card can be seen.
+- Every name can be read in a pile of piglets, and daydreams find room clear of the marks, the pins, the names and each other. On a phone, no pin or star is on a name in a full pen.
+- In 28 sizes of window, from 320 × 240 up, no words overlap, nothing scrolls sideways, and the whole pen, each button and each card can be seen.
 - Every night's names are 10 px or more on phones of 375 × 620 and 844 × 390.
 - A cross piglet wriggles toward its sore edge, a content one lies still, and a correct heap breathes and gives off snores.
 - Each noise is played when it should be, and none is started while the sound is off.
@@ -106,9 +112,9 @@ No test judges whether the animations look good, or how the noises sound.
 
 | In site/src | |
 |-|-|
-| rules/ | The grid, poses, heaps and wishes, the generator, the solver, hints, the level in play and what's saved. It has no vars or views. |
+| rules/ | The grid, poses, heaps and wishes, the generator, the solver, hints and checks, the level in play and what's saved. It has no vars or views. |
 | game, hand, journey, moods | The state: the heap, the gesture in progress, the level's address, and who's cross |
-| mum, viewport | Working out a hint in the background, and following the window's size |
+| mum, viewport | Working out a hint or a check in the background, and following the window's size |
 | commands, keys | What the buttons and keys do |
 | sound, speaker | When there's a noise, and the port that makes it |
 | scene/ | The SVG drawing |
