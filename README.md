@@ -25,6 +25,8 @@ Drag a piglet into the pen, and use the buttons to turn it, curl it or roll it o
 
 **Pin** holds the chosen piglet where it's lying, until it's unpinned. Nothing moves it meanwhile, not even Hint or All out, and if you try, the page says "Dot is pinned." until the next choice, question or change of the heap. Pinning or unpinning is a change of the heap like any other, but makes no noise.
 
+**Swap** asks "Swap Dot with whom?" about the chosen piglet, in place of any other message. Tap another piglet or press its card, and each takes the other's place exactly, whether that's lying, clambering or in the yard. The first stays chosen, and it's a move like any other. Swap again, Escape, a tap on empty straw or picking the same piglet just calls it off. A drag, a trace, or another of the game's keys or the buttons under the pen calls it off and then does its usual job. Any change of the heap or the level calls it off too. The question isn't saved, and leaves the heap, Undo and Mum as they were. Swap is unavailable when the pen is empty.
+
 Choosing a piglet outlines each belly and snout that its wishes name, on whoever of those is lying down, until the heap snores. It also marks each line that names it on the other cards.
 
 | A card says | It means | If it's broken, you see |
@@ -52,6 +54,10 @@ The brief and the tickets left these open:
 - While a piglet is lifted out of the heap, it can't be pinned, and Mum's answer is hidden, since it may not be true of the rest. It's back if the drag changes nothing.
 - "Dot is pinned." takes the place of any other message, but leaves Mum's stars, and the button for the next night. If she was thinking, her answer replaces it when it comes.
 - With a pinned piglet chosen, any drag or trace gets "Dot is pinned." as it begins, and so does an arrow key that points at the fence.
+- A pinned piglet is never swapped. While it's chosen, Swap is unavailable, and S gets "Dot is pinned." Picking one as the other piglet ends the question with "Pip is pinned.", and leaves Dot chosen. Swap's next question clears that message.
+- While Swap is asking, a press on a piglet or the straw does nothing until it ends, or becomes a drag or a trace. If the question has gone by then, a tap on a piglet only chooses it, and one on the straw does nothing.
+- A key calls Swap off even if it has nothing else to do. A tap on the bare ground outside the pen doesn't, and nor do Nights, How to play, Sound or an answer from Mum that moves nobody.
+- A snoring heap can be swapped. While the page asks, the view draws back, the names show, the piglets can be tapped, and the button for the next night stays.
 - Tabs that have the same level open show the same heap. A move in one clears the others' Undo and Redo.
 - The 50 latest heaps are saved, and so is any older start on a level that has never been finished.
 - A pin or a star is worn on the rump, and in a corner of the card. A star has the pin in it if that's to come out. Pins and marked lines still show when the heap snores.
