@@ -68,3 +68,15 @@ test "the order in which piglets were pinned makes no difference" {
   for piglet in [Piglet.pip, Piglet.dot] { other.toggle_pin(piglet) }
   expect one == other
 }
+
+test "a swap trades spots, and a clamberer doesn't slip into either meanwhile" {
+  var heap = empty_pen()
+  heap.put(:clover, eastward(0, 0))
+  heap.put(:dot, eastward(0, 0).curl())
+  heap.swap(:clover, :pip)
+  expect heap.litter().map(piglet => heap.spot(piglet))
+    == [:outside, :lying(eastward(0, 0)), :clambering(eastward(0, 0).curl())]
+  heap.swap(:pip, :dot)
+  expect heap.litter().map(piglet => heap.spot(piglet))
+    == [:outside, :clambering(eastward(0, 0).curl()), :lying(eastward(0, 0))]
+}
