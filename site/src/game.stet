@@ -16,7 +16,7 @@ pub live litter = @puzzle.answer.litter()
 pub live heap = @play.heap
 pub live selected = @play.selected
 pub live is_selected_pinned = @heap.pins.has(@selected)
-pub live is_refused = @play.is_refused
+pub live refused = @play.refused
 pub live tucked_in = @play.tucked_in
 pub live question = @play.question
 pub live advice = @play.advice()
@@ -38,7 +38,7 @@ pub fn make(move: Move) {
   respond_to_change(before)
 }
 
-pub fn refuse_move() { @play.refuse_move() }
+pub fn refuse_move() { @play.refuse_move(@selected) }
 
 pub fn ask(request: Request) {
   if request == :hint { sound.get_ready() }

@@ -99,7 +99,7 @@ pub fn move_to(pointer: Int, point: Point) {
 
   if @press?.is_drag != true { return }
   if game.question is not none { game.drop_question() }
-  if game.is_selected_pinned and not game.is_refused { game.refuse_move() }
+  if game.is_selected_pinned and game.refused != game.selected { game.refuse_move() }
 }
 
 pub fn release(pointer: Int) {

@@ -23,8 +23,8 @@ pub view Caption() {
     <p class="tally">"{game.level.heading()} · {@granted} of {@wishes} granted"</p>
     <h2>{game.level.title()}</h2>
     <p class="message" role="status">
-      if game.is_refused {
-        <span>"{game.selected.label} is pinned."</span>
+      if game.refused is some(piglet) {
+        <span>"{piglet.label} is pinned."</span>
       } else if moods.is_asleep {
         <span class="goodnight">"Shh… the whole heap is snoring."</span>
       } else if mum.is_taking_a_while {

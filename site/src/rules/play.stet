@@ -14,7 +14,7 @@ import ./solve
 
 // All but the last are about the selected piglet. One that's carried leaves the heap on its way, so
 // a clambering piglet may take its place meanwhile.
-pub type Move = put(Pose?) | carry(Pose?) | toggle_pin | all_out
+pub type Move = put(Pose?) | carry(Pose?) | swap(Piglet) | toggle_pin | all_out
 
 pub type Play {
   pub readonly level: Level,
@@ -24,8 +24,8 @@ pub type Play {
   pub readonly history: undo.History<Heap> = undo.History<Heap>.new(),
   // The piglet that Mum moved, if hers was the latest change to the heap.
   pub readonly tucked_in: Piglet? = none,
-  // Whether the player is being told that the selected piglet is pinned.
-  pub readonly is_refused: Bool = false,
+  // The piglet that the player tried to move, and is being told is pinned.
+  pub readonly refused: Piglet? = none,
   // What the player is waiting to hear, and whether they've chosen a piglet since they asked.
   pub readonly question: Question? = none,
   has_chosen: Bool = false,
@@ -37,7 +37,7 @@ pub type Play {
   claim identical(@puzzle, generate(@level.recipe()))
   claim @heap.has_pen_and_litter_of(@puzzle.answer)
   claim @heap.spots.has(@selected)
-  claim if @is_refused { @heap.pins.has(@selected) }
+  claim if @refused is some(piglet) { @heap.pins.has(piglet) }
   // Mum never has another puzzle's plan in mind.
   claim @puzzle.is_solved_by(@plan)
   // She only ever thinks about the heap in play, so whatever changes it has to drop the question.
@@ -67,7 +67,7 @@ fn Play.change_heap(edit self, take heap: Heap) {
 
   @heap = heap
   @tucked_in = none
-  @is_refused = false
+  @refused = none
   @question = none
   @last_answer = none
 }
@@ -88,24 +88,29 @@ pub fn Play.select(edit self, piglet: Piglet) {
 
   @selected = piglet
   @has_chosen = true
-  @is_refused = false
+  @refused = none
 }
 
 // Answers an attempt to move a pinned piglet.
-pub fn Play.refuse_move(edit self) {
-  require @heap.pins.has(@selected)
+pub fn Play.refuse_move(edit self, piglet: Piglet) {
+  require @heap.pins.has(piglet)
 
-  @is_refused = true
+  @refused = piglet
 }
 
 // Each of the player's moves comes through here, as one step that can be undone.
 pub fn Play.make(edit self, move: Move) {
+  require if move is :swap(other) { @heap.spots.has(other) }
   spec is_pinned = old @heap.pins.has(old @selected)
 
   // No move shifts a pinned piglet, and one that tries to changes nothing but the message.
   claim @heap.keeps_pinned(old @heap)
-  claim if is_pinned and move is :put(_) | :carry(_) {
-    identical(self, Play { ..old self, is_refused: true })
+  claim if is_pinned and move is :put(_) | :carry(_) | :swap(_) {
+    identical(self, Play { ..old self, refused: old @selected })
+  }
+
+  claim if not is_pinned and move is :swap(other) and old @heap.pins.has(other) {
+    identical(self, Play { ..old self, refused: other })
   }
 
   // Any other piglet ends up where the player put it, and nobody else is moved or made to get up.
@@ -115,6 +120,19 @@ pub fn Play.make(edit self, move: Move) {
         @heap.spot(other).pose() == old @heap.spot(other).pose()
           and (old @heap.lying(other) is none or @heap.lying(other) is not none)
       }
+    }
+  }
+
+  // In a swap each takes the other's spot, and nobody else changes. The first stays chosen.
+  claim @selected == old @selected
+  claim if not is_pinned and move is :swap(other) and not old @heap.pins.has(other) {
+    @heap.spot(@selected) == old @heap.spot(other)
+      and @heap.spot(other) == old @heap.spot(@selected)
+  }
+
+  claim every piglet: Piglet {
+    if move is :swap(other) and piglet != @selected and piglet != other {
+      @heap.spot(piglet) == old @heap.spot(piglet)
     }
   }
 
@@ -132,7 +150,11 @@ pub fn Play.make(edit self, move: Move) {
     if move is :all_out and not @heap.pins.has(piglet) { @heap.spot(piglet) == :outside }
   }
 
-  if move is :put(_) | :carry(_) and @heap.pins.has(@selected) { return @refuse_move() }
+  if move is :put(_) | :carry(_) | :swap(_) and @heap.pins.has(@selected) {
+    return @refuse_move(@selected)
+  }
+
+  if move is :swap(other) and @heap.pins.has(other) { return @refuse_move(other) }
   var after = @heap
   match move {
     :put(target) => after.put(@selected, target)
@@ -140,6 +162,7 @@ pub fn Play.make(edit self, move: Move) {
       after.put(@selected, none)
       after.put(@selected, target)
     }
+    :swap(other) => after.swap(@selected, other)
     :toggle_pin => if after.lying(@selected) is not none { after.toggle_pin(@selected) }
     :all_out => after = @heap.only_pinned()
   }
@@ -157,7 +180,7 @@ pub fn Play.ask(edit self, request: Request) {
   if @question is not none { return }
   @question = Question(request, @puzzle, @heap, @plan)
   @has_chosen = false
-  @is_refused = false
+  @refused = none
 }
 
 pub fn Play.drop_question(edit self) { @question = none }
@@ -206,7 +229,7 @@ pub fn Play.take_answer(edit self, answer: Answer) {
   if answer.advice is some(advice) {
     @plan = advice.plan
     @last_answer = answer
-    @is_refused = false
+    @refused = none
     return
   }
 

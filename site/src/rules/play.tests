@@ -6,6 +6,7 @@ type Step =
   | select(u8)
   | put(u8)
   | carry(u8)
+  | swap(u8)
   | take_out
   | pin
   | all_out
@@ -35,6 +36,15 @@ test "undo, redo and reopening a level bring back the very heaps that were left"
       :select(number) => play.select(before.litter()[Int(number) % before.spots.size])
       :put(number) => play.make(:put(pose_number(before, number)))
       :carry(number) => play.make(:carry(pose_number(before, number)))
+      :swap(number) => {
+        (one, other) = (play.selected, before.litter()[Int(number) % before.spots.size])
+        play.make(:swap(other))
+        is_held = before.pins.has(one) or before.pins.has(other)
+        for piglet in before.litter() {
+          partner = if piglet == one { other } else if piglet == other { one } else { piglet }
+          expect play.heap.spot(piglet) == before.spot(if is_held { piglet } else { partner })
+        }
+      }
       :take_out => play.make(:put(none))
       :pin => play.make(:toggle_pin)
       :all_out => play.make(:all_out)
@@ -138,4 +148,15 @@ test "a piglet that's carried loses its place to a clamberer, and one that's put
   expect play.heap.lying(:truffle) == bed
   play.make(:carry(bed))
   expect play.heap.lying(:otis) == bed and play.heap.spot(:truffle) is :clambering(_)
+}
+
+test "a swap with a pinned piglet, chosen or not, moves nobody and says who's pinned" {
+  var play = Play(:night(1), Progress())
+  play.make(:put(play.puzzle.answer.lying(:truffle)))
+  play.make(:toggle_pin)
+  before = copy play.heap
+  (one, other) = each((Piglet.truffle, Piglet.otis), (Piglet.otis, Piglet.truffle))
+  play.select(one)
+  play.make(:swap(other))
+  expect play.heap == before and play.refused == :truffle and play.selected == one
 }
