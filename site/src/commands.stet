@@ -10,6 +10,7 @@ pub type Command =
   | curl
   | roll
   | in_or_out
+  | swap
   | pin
   | undo
   | redo
@@ -24,7 +25,7 @@ pub live is_selected_outside = game.heap.spot(game.selected) is :outside
 
 pub fn is_stopped_by_pin(command: Command) -> Bool {
   game.is_selected_pinned
-    and command is :turn_left | :turn_right | :curl | :roll | :in_or_out | :slide(_)
+    and command is :turn_left | :turn_right | :curl | :roll | :in_or_out | :swap | :slide(_)
 }
 
 pub fn is_available(command: Command) -> Bool {
@@ -32,6 +33,7 @@ pub fn is_available(command: Command) -> Bool {
   match command {
     :turn_left | :turn_right | :curl | :roll => not @is_selected_outside or hand.carried is not none
     :in_or_out | :next_piglet | :slide(_) | :let_go => true
+    :swap => game.litter.any(piglet => game.heap.spot(piglet) is not :outside)
     :pin => hand.heap.lying(game.selected) is not none
     :undo => game.can_undo
     :redo => game.can_redo
@@ -42,6 +44,7 @@ pub fn is_available(command: Command) -> Bool {
 }
 
 pub fn run(command: Command) {
+  if command is not :swap { game.call_off_swap() }
   if command is :check | :hint and game.question is not none { return }
 
   // A piglet can be reshaped in the air, but anything else puts it back first.
@@ -52,6 +55,7 @@ pub fn run(command: Command) {
     :curl => hand.reshape(pose => pose.curl())
     :roll => hand.reshape(pose => pose.roll())
     :in_or_out => if @is_selected_outside { send_in() } else { game.make(:put(none)) }
+    :swap => if game.is_swapping { game.call_off_swap() } else { game.begin_swap() }
     :pin => game.make(:toggle_pin)
     :undo => game.undo_move()
     :redo => game.redo_move()

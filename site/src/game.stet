@@ -17,6 +17,7 @@ pub live heap = @play.heap
 pub live selected = @play.selected
 pub live is_selected_pinned = @heap.pins.has(@selected)
 pub live refused = @play.refused
+pub live is_swapping = @play.is_swapping
 pub live tucked_in = @play.tucked_in
 pub live question = @play.question
 pub live advice = @play.advice()
@@ -39,6 +40,10 @@ pub fn make(move: Move) {
 }
 
 pub fn refuse_move() { @play.refuse_move(@selected) }
+
+pub fn begin_swap() { @play.begin_swap() }
+
+pub fn call_off_swap() { @play.call_off_swap() }
 
 pub fn ask(request: Request) {
   if request == :hint { sound.get_ready() }

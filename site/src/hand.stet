@@ -120,9 +120,10 @@ pub fn lose(pointer: Int) {
   if not is_busy_with_another(pointer) { cancel() }
 }
 
+// Swapping a piglet with itself changes nothing, so that only ends the question.
 pub fn choose(piglet: Piglet) {
   cancel()
-  game.select(piglet)
+  if game.is_swapping { game.make(:swap(piglet)) } else { game.select(piglet) }
 }
 
 // Turns, curls or rolls the selected piglet, whether it's in the pen or in the air.

@@ -14,12 +14,13 @@ pub live bindings: List<shortcuts.Command<Command>> = [
   binding(:turn_right, "e", "Turn right"),
   binding(:curl, "c", "Curl or uncurl"),
   binding(:roll, "r", "Roll over"),
+  binding(:swap, "s", "Swap with another piglet"),
   binding(:pin, "p", "Pin or unpin"),
   binding(:undo, "mod+z", "Undo"),
   binding(:redo, "mod+shift+z", "Redo"),
   binding(:check, "k", "Check"),
   binding(:hint, "h", "Hint"),
-  binding(:let_go, "escape", "Cancel a drag"),
+  binding(:let_go, "escape", "Cancel a drag or a swap"),
 ]
 
 var listener = shortcuts.Listener()
@@ -31,7 +32,7 @@ fn binding(id: Command, keys: shortcuts.Keys, label: Str) -> shortcuts.Command<C
 pub fn press(event: KeyEvent) {
   command = @listener.press(event, @bindings) else return
   if commands.is_stopped_by_pin(command) { game.refuse_move() }
-  if commands.is_available(command) { commands.run(command) }
+  if commands.is_available(command) { commands.run(command) } else { game.call_off_swap() }
 }
 
 pub fn binding_of(command: Command) -> shortcuts.Command<Command>? {

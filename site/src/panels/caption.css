@@ -18,7 +18,7 @@ h2 { color: #fff3dc; font: 700 2rem/1.2 var(--font-heading); }
 
 .goodnight { color: #dfe4ff; font: italic 1.15em var(--font-heading); }
 
-.advice { color: #ffe39a; font-weight: 600; }
+.advice, .question { color: #ffe39a; font-weight: 600; }
 
 .complaint { padding: 0.3em 0.9em; border-radius: 1em; background: #fffaee; color: #3d2a22; }
 b { color: var(--kerchief); }

@@ -23,7 +23,9 @@ pub view Caption() {
     <p class="tally">"{game.level.heading()} · {@granted} of {@wishes} granted"</p>
     <h2>{game.level.title()}</h2>
     <p class="message" role="status">
-      if game.refused is some(piglet) {
+      if game.is_swapping {
+        <strong class="question">"Swap {game.selected.label} with whom?"</strong>
+      } else if game.refused is some(piglet) {
         <span>"{piglet.label} is pinned."</span>
       } else if moods.is_asleep {
         <span class="goodnight">"Shh… the whole heap is snoring."</span>

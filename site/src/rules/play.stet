@@ -26,6 +26,8 @@ pub type Play {
   pub readonly tucked_in: Piglet? = none,
   // The piglet that the player tried to move, and is being told is pinned.
   pub readonly refused: Piglet? = none,
+  // Whether the player is being asked whom to swap the selected piglet with.
+  pub readonly is_swapping: Bool = false,
   // What the player is waiting to hear, and whether they've chosen a piglet since they asked.
   pub readonly question: Question? = none,
   has_chosen: Bool = false,
@@ -38,6 +40,7 @@ pub type Play {
   claim @heap.has_pen_and_litter_of(@puzzle.answer)
   claim @heap.spots.has(@selected)
   claim if @refused is some(piglet) { @heap.pins.has(piglet) }
+  claim if @is_swapping { not @heap.pins.has(@selected) and @refused is none }
   // Mum never has another puzzle's plan in mind.
   claim @puzzle.is_solved_by(@plan)
   // She only ever thinks about the heap in play, so whatever changes it has to drop the question.
@@ -67,6 +70,7 @@ fn Play.change_heap(edit self, take heap: Heap) {
 
   @heap = heap
   @tucked_in = none
+  @is_swapping = false
   @refused = none
   @question = none
   @last_answer = none
@@ -89,6 +93,22 @@ pub fn Play.select(edit self, piglet: Piglet) {
   @selected = piglet
   @has_chosen = true
   @refused = none
+  @is_swapping = false
+}
+
+// Asking, and calling it off, change nothing but the message.
+pub fn Play.begin_swap(edit self) {
+  require not @heap.pins.has(@selected)
+  claim identical(self, Play { ..old self, is_swapping: true, refused: none })
+
+  @is_swapping = true
+  @refused = none
+}
+
+pub fn Play.call_off_swap(edit self) {
+  claim identical(self, Play { ..old self, is_swapping: false })
+
+  @is_swapping = false
 }
 
 // Answers an attempt to move a pinned piglet.
@@ -96,6 +116,7 @@ pub fn Play.refuse_move(edit self, piglet: Piglet) {
   require @heap.pins.has(piglet)
 
   @refused = piglet
+  @is_swapping = false
 }
 
 // Each of the player's moves comes through here, as one step that can be undone.
@@ -110,7 +131,7 @@ pub fn Play.make(edit self, move: Move) {
   }
 
   claim if not is_pinned and move is :swap(other) and old @heap.pins.has(other) {
-    identical(self, Play { ..old self, refused: other })
+    identical(self, Play { ..old self, refused: other, is_swapping: false })
   }
 
   // Any other piglet ends up where the player put it, and nobody else is moved or made to get up.
@@ -124,7 +145,7 @@ pub fn Play.make(edit self, move: Move) {
   }
 
   // In a swap each takes the other's spot, and nobody else changes. The first stays chosen.
-  claim @selected == old @selected
+  claim @selected == old @selected and not @is_swapping
   claim if not is_pinned and move is :swap(other) and not old @heap.pins.has(other) {
     @heap.spot(@selected) == old @heap.spot(other)
       and @heap.spot(other) == old @heap.spot(@selected)
@@ -155,6 +176,7 @@ pub fn Play.make(edit self, move: Move) {
   }
 
   if move is :swap(other) and @heap.pins.has(other) { return @refuse_move(other) }
+  @is_swapping = false
   var after = @heap
   match move {
     :put(target) => after.put(@selected, target)

@@ -6,6 +6,8 @@ type Step =
   | select(u8)
   | put(u8)
   | carry(u8)
+  | begin_swap
+  | call_off_swap
   | swap(u8)
   | take_out
   | pin
@@ -29,13 +31,18 @@ test "undo, redo and reopening a level bring back the very heaps that were left"
   var progress = Progress(), play = Play(:night(5), progress)
   var past = List<Heap>(), future = List<Heap>(), left = Map<Text, Heap>()
   var nudged: Piglet? = none, answers = List<Answer>(), is_waiting = false
-  var advice: Advice? = none
+  var advice: Advice? = none, is_swapping = false
   for step in steps {
     before = copy play.heap
     match step {
       :select(number) => play.select(before.litter()[Int(number) % before.spots.size])
       :put(number) => play.make(:put(pose_number(before, number)))
       :carry(number) => play.make(:carry(pose_number(before, number)))
+      :begin_swap => if not before.pins.has(play.selected) {
+        play.begin_swap()
+        is_swapping = true
+      }
+      :call_off_swap => play.call_off_swap()
       :swap(number) => {
         (one, other) = (play.selected, before.litter()[Int(number) % before.spots.size])
         play.make(:swap(other))
@@ -118,6 +125,15 @@ test "undo, redo and reopening a level bring back the very heaps that were left"
       advice = none
       is_waiting = false
     }
+
+    // Any choice or move ends Swap's question, as does a change from anywhere.
+    is_players_own =
+      step is :select(_) | :put(_) | :carry(_) | :swap(_) | :take_out | :pin | :all_out
+    if play.heap != before or is_players_own or step is :call_off_swap | :open(_) {
+      is_swapping = false
+    }
+
+    expect play.is_swapping == is_swapping
 
     // Nothing moves a pinned piglet, not even Undo, Redo or another tab.
     if step is not :open(_) {
