@@ -13,8 +13,15 @@ const tap_reach = 14.0
 const drop_reach = 85.0
 
 // Each gesture is about the selected piglet. `grip` leads from its waist to the pointer. A tap
-// becomes a trace once it's dragged off its cell.
-type Gesture = carry(held: Pose, grip: Point) | tap(Cell) | trace(trail: List<Cell>)
+// becomes a trace once it's dragged off its cell. The last two answer Swap's question, unless they
+// become a carry or a trace.
+type Gesture =
+  | carry(held: Pose, grip: Point)
+  | tap(Cell)
+  | trace(trail: List<Cell>)
+  | pick(Piglet)
+  | call_off(Cell)
+
 data Press { pointer: Int, gesture: Gesture, start: Point, point: Point, is_drag: Bool = false }
 
 var press: Press? = none
@@ -63,19 +70,21 @@ fn cells_near(point: Point) -> List<Cell> {
 
 pub fn press_piglet(pointer: Int, point: Point, piglet: Piglet) {
   if is_busy_with_another(pointer) { return }
+  gesture: Gesture = if game.is_swapping { :pick(piglet) } else { take_hold(piglet, point) }
+  @press = Press { pointer, gesture, start: point, point }
+}
+
+fn take_hold(piglet: Piglet, point: Point) -> Gesture {
   game.select(piglet)
   grip = if selected_pose() is some(pose) { point - center(pose.waist) } else { Point {} }
-  @press = Press {
-    pointer,
-    gesture: :carry(selected_pose() else Pose {}, grip),
-    start: point,
-    point,
-  }
+  :carry(selected_pose() else Pose {}, grip)
 }
 
 pub fn press_straw(pointer: Int, point: Point) {
-  if is_busy_with_another(pointer) or not game.heap.pen.has(cell_at(point)) { return }
-  @press = Press { pointer, gesture: :tap(cell_at(point)), start: point, point }
+  cell = cell_at(point)
+  if is_busy_with_another(pointer) or not game.heap.pen.has(cell) { return }
+  gesture: Gesture = if game.is_swapping { :call_off(cell) } else { :tap(cell) }
+  @press = Press { pointer, gesture, start: point, point }
 }
 
 fn is_busy_with_another(pointer: Int) -> Bool { @press is some(press) and press.pointer != pointer }
@@ -83,7 +92,11 @@ fn is_busy_with_another(pointer: Int) -> Bool { @press is some(press) and press.
 pub fn move_to(pointer: Int, point: Point) {
   if edit @press is some(press) and press.pointer == pointer {
     if point.distance_to(press.start) > tap_reach { press.is_drag = true }
-    if press.gesture is :tap(cell) and press.is_drag and cell_at(point) != cell {
+    if press.gesture is :pick(piglet) and press.is_drag {
+      press.gesture = take_hold(piglet, press.start)
+    }
+
+    if press.gesture is :tap(cell) | :call_off(cell) and press.is_drag and cell_at(point) != cell {
       press.gesture = :trace([cell])
     }
 
@@ -97,7 +110,8 @@ pub fn move_to(pointer: Int, point: Point) {
     press.point = point
   }
 
-  if @press?.is_drag != true { return }
+  if @press?.is_drag != true or @press?.gesture is some(:call_off(_)) { return }
+  if game.is_swapping { game.call_off_swap() }
   if game.question is not none { game.drop_question() }
   if game.is_selected_pinned and game.refused != game.selected { game.refuse_move() }
 }
@@ -111,6 +125,8 @@ pub fn release(pointer: Int) {
     :carry(_, _) => if ended.is_drag { game.make(:carry(destination)) }
     :tap(cell) => game.make(:put(placing.nestled(@heap, game.selected, cell)))
     :trace(_) => if destination is not none { game.make(:put(destination)) }
+    :pick(piglet) => choose(piglet)
+    :call_off(_) => game.call_off_swap()
   }
 }
 

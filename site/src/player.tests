@@ -25,6 +25,12 @@ pub fn drop_at(tab: BrowserTab, x: F64, y: F64) {
   wait(glide)
 }
 
+pub fn tap_piglet(tab: BrowserTab, name: Str) {
+  pick_up(tab, name)
+  tab.pointer_up()
+  wait(glide)
+}
+
 pub fn drag(tab: BrowserTab, name: Str, x: F64, y: F64) {
   pick_up(tab, name)
   drop_at(tab, x, y)

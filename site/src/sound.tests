@@ -1,5 +1,5 @@
 import test_tabs { css, open_tab, wait }
-import ./player { ask, drag, finish_first_night }
+import ./player { ask, choose, drag, finish_first_night, open_trio }
 
 with test_tabs
 
@@ -52,6 +52,20 @@ test "pins and Mum's advice make no noise" with Speaker = FakeSpeaker {} {
   tab.press("e")
   tab.click("Unpin")
   expect heard() == [:squeal]
+}
+
+test "a swap makes one noise, unless nobody moves" with Speaker = FakeSpeaker {} {
+  tab = open_trio()
+  tab.press("s")
+  choose(tab, "pip")
+  expect heard() == [:squeal]
+  tab.click("Undo")
+  for other in ["truffle", "mabel"] {
+    choose(tab, other)
+    tab.press("s")
+    choose(tab, "dot")
+    expect heard() == [:squeal, :grunt]
+  }
 }
 
 test "a correct heap snores six times, ever more softly" with Speaker = FakeSpeaker {} {

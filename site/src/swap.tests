@@ -1,5 +1,8 @@
-import test_tabs { BrowserTab, css, wait }
-import ./player { ask, choose, drawn, message, open_saved, open_trio, pin, saved, wearing }
+import test_tabs { BrowserTab, css, open_tab, wait }
+import ./player {
+  ask, choose, drag, drawn, drop_at, message, open_saved, open_trio, pick_up, pin, point_at, saved,
+  tap_piglet, wearing,
+}
 
 with test_tabs
 
@@ -17,6 +20,40 @@ fn is_the_trio(tab: BrowserTab) -> Bool {
 }
 
 fn chosen(tab: BrowserTab) -> Text { tab.texts(css(".cards [aria-pressed=true]")).join(" ") }
+
+test "a tap answers the question, and the swap is saved, shared and undone like a move" {
+  set_time_limit(120s)
+  tab = open_trio()
+  other = open_tab("/?heap=night-8")
+  choose(tab, "dot")
+  tab.press("s")
+  expect message(tab) == asking
+  tap_piglet(tab, "pip")
+  swapped: List<Text> = [pips_bed, dots_bed, biscuits_bed]
+  expect trio(tab) == swapped and chosen(tab) == "Dot" and message(tab).contains("My back is cold!")
+  tab.click("Undo")
+  expect is_the_trio(tab) and tab.is_disabled("Undo")
+  tab.click("Redo")
+  expect trio(tab) == swapped and trio(other) == swapped
+  tab.reload()
+  expect trio(tab) == swapped
+}
+
+test "a piglet in the yard takes another's place, and two in the yard stay as they are" {
+  set_time_limit(120s)
+  tab = open_trio()
+  for name in ["truffle", "mabel"] {
+    choose(tab, name)
+    tab.press("s")
+    tap_piglet(tab, "dot")
+    expect drawn(tab, "truffle") == dots_bed and trio(tab) == ["outside", pips_bed, biscuits_bed]
+    expect tab.has_text(css(".tally"), "· 5 of 15 wishes granted")
+    expect not message(tab).starts_with("Swap") and chosen(tab).lower_ascii() == name
+  }
+
+  tab.click("Undo")
+  expect is_the_trio(tab) and tab.is_disabled("Undo")
+}
 
 test "a swap by the keyboard alone clears Mum's stars, and can finish the night" {
   tab = open_saved("night-8", [
@@ -58,6 +95,93 @@ test "a swap leaves a clamberer clambering, or has it lie down in the other's pl
     tab.reload()
     expect trio(tab) == [dots_bed, pip, pips_bed] and drawn(tab, "truffle") == truffle
   }
+}
+
+// The last way is a tap that strays a little, but stays on its cell.
+fn call_off(tab: BrowserTab, way: Str) {
+  match way {
+    "s" | "escape" => tab.press(way)
+    "dot" => tap_piglet(tab, "dot")
+    else => {
+      point_at(tab, -50.0, -87.0)
+      tab.pointer_down()
+      drop_at(tab, if way == "straw" { -50.0 } else { -25.0 }, -87.0)
+    }
+  }
+}
+
+const ways_to_call_off: List<Text> = ["s", "escape", "dot", "straw", "shaky"]
+
+test "calling the question off brings Mum's advice back, and does nothing else" {
+  set_time_limit(120s)
+  tab = open_trio()
+  expect ask(tab, "Check") == "Try moving Dot."
+  for way in ways_to_call_off {
+    tab.press("s")
+    expect message(tab) == asking
+    call_off(tab, way)
+    expect message(tab) == "Try moving Dot." and is_the_trio(tab) and tab.is_disabled("Undo")
+  }
+}
+
+test "no way of calling the question off drops what Mum is thinking about" {
+  set_time_limit(120s)
+  tab = open_trio()
+  for way in ways_to_call_off {
+    for key in ["q", "e", "k", "s"] { tab.press(key) }
+    call_off(tab, way)
+    wait(1s)
+    expect message(tab) == "Try moving Dot."
+  }
+}
+
+test "a drag or a trace calls the question off, and does its usual job" {
+  set_time_limit(120s)
+  tab = open_trio()
+  for key in ["n", "s"] { tab.press(key) }
+  drag(tab, "biscuit", 0.0, 330.0)
+  expect trio(tab) == [dots_bed, pips_bed, "outside"] and chosen(tab) == "Biscuit"
+  tab.press("s")
+  point_at(tab, -50.0, -87.0)
+  tab.pointer_down()
+  expect message(tab) == "Swap Biscuit with whom?"
+  point_at(tab, -100.0, 0.0)
+  expect not message(tab).starts_with("Swap")
+  drop_at(tab, -50.0, 87.0)
+  expect drawn(tab, "biscuit").contains(" at -100px 0px, 60°, curled")
+}
+
+test "another tab's move calls the question off, even in the middle of a tap" {
+  set_time_limit(120s)
+  tab = open_trio()
+  other = open_tab("/?heap=night-8")
+  tab.press("s")
+  pressed = each("nothing", "pip", "straw")
+  if pressed == "pip" { pick_up(tab, "pip") }
+  if pressed == "straw" {
+    point_at(tab, -50.0, -87.0)
+    tab.pointer_down()
+  }
+
+  expect message(tab) == asking
+  choose(other, "biscuit")
+  other.click("Take out")
+  expect message(tab) != asking
+  if pressed == "nothing" { tap_piglet(tab, "pip") } else { tab.pointer_up() }
+  expect trio(tab) == [dots_bed, pips_bed, "outside"]
+  expect chosen(tab) == (if pressed == "straw" { "Dot" } else { "Pip" })
+}
+
+test "a touch that's interrupted leaves the question, and a finger can answer it" {
+  tab = open_trio()
+  tab.press("s")
+  tab.finger_down(css(".stage"), -150.0, 87.0)
+  tab.cancel_touch()
+  expect message(tab) == asking and is_the_trio(tab)
+  tab.finger_down(css(".stage"), -150.0, 87.0)
+  tab.finger_move(css(".stage"), -145.0, 87.0)
+  tab.finger_up()
+  expect trio(tab) == [pips_bed, dots_bed, biscuits_bed] and chosen(tab) == "Dot"
 }
 
 test "another key calls the question off and does its job, even if it has none to do" {
