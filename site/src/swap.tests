@@ -1,7 +1,7 @@
 import test_tabs { BrowserTab, css, open_tab, wait }
 import ./player {
-  ask, choose, drag, drawn, drop_at, message, open_saved, open_trio, pick_up, pin, point_at, saved,
-  tap_piglet, wearing,
+  ask, choose, drag, drawn, drop_at, finish_first_night, message, open_saved, open_trio, pick_up,
+  pin, point_at, saved, tap_piglet, wearing,
 }
 
 with test_tabs
@@ -254,4 +254,17 @@ test "a pinned piglet is never swapped, and the page says why" {
   }
 
   expect is_the_trio(tab) and tab.stored(:local, "piglets") == stored
+}
+
+test "a snoring heap shows its names while the page asks, and a tap can answer" {
+  tab = open_tab("/")
+  finish_first_night(tab)
+  wait(3s)
+  beds = [drawn(tab, "truffle"), drawn(tab, "otis")]
+  expect tab.count(css(".name.faded")) == 2
+  tab.press("s")
+  wait(1s)
+  expect message(tab) == "Swap Otis with whom? Next night" and tab.count(css(".name.faded")) == 0
+  tap_piglet(tab, "truffle")
+  expect [drawn(tab, "otis"), drawn(tab, "truffle")] == beds
 }

@@ -27,7 +27,7 @@ pub view Actor(piglet: Piglet, stall: Point, ...g) {
 // A name goes wherever its piglet does, but is drawn apart from it, so that nothing covers it.
 pub view NameTag(piglet: Piglet, stall: Point, ...g) {
   <Placed id="tag-{piglet.name}" class="tag" piglet={piglet} stall={stall} ...>
-    <text class="name" class.faded={moods.is_asleep}>{piglet.label}</text>
+    <text class="name" class.faded={moods.is_hushed}>{piglet.label}</text>
   </Placed>
 }
 

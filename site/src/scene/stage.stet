@@ -41,7 +41,7 @@ pub view Stage() {
 
   <svg
     class="stage"
-    class.hushed={moods.is_asleep}
+    class.hushed={moods.is_hushed}
     class.yard-beside={viewport.is_low_and_wide}
     style.--units-wide={@frame.size.x}
     style.--units-high={@frame.size.y}
