@@ -1,4 +1,4 @@
-import test_tabs { BrowserTab, css, open_tab, wait }
+import test_tabs { BrowserTab, css, open_tab, role, wait }
 import ./player {
   ask, choose, drag, drawn, drop_at, finish_first_night, message, open_saved, open_trio, pick_up,
   pin, point_at, saved, tap_piglet, wearing,
@@ -21,12 +21,22 @@ fn is_the_trio(tab: BrowserTab) -> Bool {
 
 fn chosen(tab: BrowserTab) -> Text { tab.texts(css(".cards [aria-pressed=true]")).join(" ") }
 
+test "Swap is unavailable while the pen is empty, and one clamberer is enough" {
+  tab = open_tab("/?heap=night-8")
+  tab.press("s")
+  expect tab.is_disabled("Swap") and message(tab) != asking
+  tab.click("Put in")
+  for _ in 0..2 { tab.click("Left") }
+  choose(tab, "pip")
+  expect tab.count(css(".actor.clambering")) == 1 and tab.is_enabled("Swap")
+}
+
 test "a tap answers the question, and the swap is saved, shared and undone like a move" {
   set_time_limit(120s)
   tab = open_trio()
   other = open_tab("/?heap=night-8")
   choose(tab, "dot")
-  tab.press("s")
+  tab.click("Swap")
   expect message(tab) == asking
   tap_piglet(tab, "pip")
   swapped: List<Text> = [pips_bed, dots_bed, biscuits_bed]
@@ -100,6 +110,7 @@ test "a swap leaves a clamberer clambering, or has it lie down in the other's pl
 // The last way is a tap that strays a little, but stays on its cell.
 fn call_off(tab: BrowserTab, way: Str) {
   match way {
+    "Swap" => tab.click(way)
     "s" | "escape" => tab.press(way)
     "dot" => tap_piglet(tab, "dot")
     else => {
@@ -110,14 +121,14 @@ fn call_off(tab: BrowserTab, way: Str) {
   }
 }
 
-const ways_to_call_off: List<Text> = ["s", "escape", "dot", "straw", "shaky"]
+const ways_to_call_off: List<Text> = ["Swap", "s", "escape", "dot", "straw", "shaky"]
 
 test "calling the question off brings Mum's advice back, and does nothing else" {
   set_time_limit(120s)
   tab = open_trio()
   expect ask(tab, "Check") == "Try moving Dot."
   for way in ways_to_call_off {
-    tab.press("s")
+    tab.click("Swap")
     expect message(tab) == asking
     call_off(tab, way)
     expect message(tab) == "Try moving Dot." and is_the_trio(tab) and tab.is_disabled("Undo")
@@ -184,6 +195,27 @@ test "a touch that's interrupted leaves the question, and a finger can answer it
   expect trio(tab) == [pips_bed, dots_bed, biscuits_bed] and chosen(tab) == "Dot"
 }
 
+test "another button calls the question off, and does its usual job" {
+  tab = open_trio()
+  tab.click("Swap")
+  expect ask(tab, "Check") == "Try moving Dot."
+  for button in ["Swap", "Take out"] { tab.click(button) }
+  expect message(tab) != asking and drawn(tab, "dot") == "outside"
+}
+
+test "Escape calls the question off, even when the pointer has rested on a button" {
+  tab = open_trio()
+  tab.hover("Swap")
+  wait(1s)
+  expect tab.is_visible(role(:tooltip))
+  tab.click("Swap")
+  tab.hover("Check")
+  wait(1s)
+  expect message(tab) == asking
+  tab.press("escape")
+  expect message(tab) != asking
+}
+
 test "another key calls the question off and does its job, even if it has none to do" {
   tab = open_trio()
   for key in ["s", "ctrl+z"] { tab.press(key) }
@@ -244,7 +276,7 @@ test "a pinned piglet is never swapped, and the page says why" {
   pin(tab, ["pip"])
   stored = tab.stored(:local, "piglets")
   tab.press("s")
-  expect message(tab) == "Pip is pinned."
+  expect message(tab) == "Pip is pinned." and tab.is_disabled("Swap")
   choose(tab, "dot")
   for _ in 0..2 {
     tab.press("s")

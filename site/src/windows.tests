@@ -1,6 +1,8 @@
 // The largest litter in small windows. test/windows.mjs tries many more sizes.
-import test_tabs { BrowserTab, css, open_tab }
-import ./player { ask, choose, drawn, drop_at, open_two_mistakes, point_at, wearing }
+import test_tabs { BrowserTab, css, open_tab, wait }
+import ./player {
+  ask, choose, drawn, drop_at, message, open_two_mistakes, point_at, tap_piglet, wearing,
+}
 
 with test_tabs
 
@@ -82,4 +84,31 @@ test "a phone shows Mum's answer with all the rest, and no pin or star is on a n
       expect not names.any(it => it.overlaps(badge))
     }
   }
+}
+
+test "a phone shows Swap's question with all the rest, and a tap answers it, asleep or not" {
+  set_time_limit(120s)
+  (width, height) = each((375, 620), (844, 390))
+  is_asleep = each(false, true)
+  tab = open_two_mistakes()
+  if is_asleep {
+    for _ in 0..2 { _ = ask(tab, "Hint") }
+  }
+
+  expect tab.count(css(".snore")) == (if is_asleep { 8 } else { 0 })
+  tab.resize(width, height)
+  choose(tab, "dot")
+  beds = [drawn(tab, "dot"), drawn(tab, "otis")]
+  tab.click("Swap")
+  wait(1s)
+  expect message(tab).starts_with("Swap Dot with whom?")
+  for selector in [".question", ".stage", ".toolbar", "#card-dot"] {
+    expect shows_whole(tab, css(selector), width, height)
+  }
+
+  (card, list) = (tab.bounding_box(css("#card-dot")), tab.bounding_box(css(".cards")))
+  expect list.y <= card.y and card.y + card.height <= list.y + list.height
+  expect not tab.overflows_horizontally(css(".toolbar, .tool"))
+  tap_piglet(tab, "otis")
+  expect [drawn(tab, "otis"), drawn(tab, "dot")] == beds
 }

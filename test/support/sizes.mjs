@@ -4,7 +4,7 @@
 const sizes = [
   [320, 240], [320, 256], [427, 240], [567, 319], [1280, 240], [320, 519], [567, 519],
   [320, 520], [320, 568], [375, 620], [567, 520], [320, 760], [567, 760], [601, 700], [701, 900],
-  [420, 620], [422, 620], [568, 320], [659, 375], [667, 375], [844, 390], [840, 500],
+  [452, 620], [454, 620], [568, 320], [667, 375], [692, 375], [844, 390], [840, 500],
   [568, 501], [701, 501], [901, 501], [1001, 501], [1100, 501], [1280, 800],
 ]
 

@@ -1,4 +1,4 @@
-.toolbar { display: flex; flex-wrap: wrap; justify-content: center; gap: 0.35rem 0.75rem; }
+.toolbar { display: flex; flex-wrap: wrap; justify-content: center; gap: 0.35rem 0.45rem; }
 
 .tools {
   display: flex;
@@ -9,16 +9,16 @@
 }
 
 .for-piglet { background: var(--kerchief); transition: background 0.2s; }
-strong { width: 5rem; color: white; text-align: center; }
+strong { width: 4.3rem; color: white; text-align: center; }
 
 .tool {
   flex-direction: column;
   gap: 0.15rem;
-  width: 3.4rem;
+  width: 3.2rem;
   height: auto;
   padding: 0.45rem 0 0.35rem;
   color: white;
-  font-size: 0.68rem;
+  font-size: 0.65rem;
   white-space: nowrap;
   touch-action: manipulation;
 }
@@ -34,7 +34,7 @@ strong { width: 5rem; color: white; text-align: center; }
 }
 
 /* Where one row would crowd the buttons there are two, which are low if the pen needs the height. */
-@container (width < 25.5rem) {
+@container (width < 27.5rem) {
   .toolbar { flex-direction: column; gap: 2px; }
 
   @media (height < 760px) {

@@ -31,6 +31,7 @@ pub view Toolbar() {
       </Tool>
     </div>
     <div class="tools" role="group" aria-label="The whole heap">
+      <Tool command={:swap} label="Swap"><Icon name={icons.shuffle}/></Tool>
       <Tool command={:undo} label="Undo"><Icon name={icons.undo_2}/></Tool>
       <Tool command={:redo} label="Redo"><Icon name={icons.redo_2}/></Tool>
       <Tool command={:start_over} label="All out"><Icon name={icons.door_open}/></Tool>
@@ -48,9 +49,12 @@ view Tool(command: Command, label: Str, children: view()) {
     none
   }
 
+  // A tip would take the Escape that's meant to call a swap off.
+  live tip: Text? = if game.is_swapping { none } else { @binding?.label }
+
   <button
     class="tool ghost"
-    data-tip={@binding?.label}
+    data-tip={@tip}
     data-tip-keys={@letter}
     disabled={not commands.is_available(command)}
     on.click={commands.run(command)}
