@@ -300,3 +300,18 @@ test "a snoring heap shows its names while the page asks, and a tap can answer" 
   tap_piglet(tab, "truffle")
   expect [drawn(tab, "otis"), drawn(tab, "truffle")] == beds
 }
+
+test "a snoring heap keeps still for a trace that calls the question off" {
+  set_time_limit(120s)
+  tab = open_trio()
+  for _ in 0..3 { _ = ask(tab, "Hint") }
+  expect tab.count(css(".hushed")) == 1 and chosen(tab) == "Mabel"
+  tab.click("Swap")
+  wait(1s)
+  point_at(tab, 0.0, 173.0)
+  tab.pointer_down()
+  point_at(tab, 50.0, 87.0)
+  expect not message(tab).starts_with("Swap") and tab.count(css(".hushed")) == 0
+  drop_at(tab, 100.0, 0.0)
+  expect drawn(tab, "mabel").starts_with("lying at 50px 87px, -60°")
+}
