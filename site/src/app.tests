@@ -40,6 +40,15 @@ test "the help explains Check, Pin and the chosen piglet's outlines, and lists t
   expect tab.count(css("dialog .star")) == 1 and tab.count(css("dialog .pin")) == 1
 }
 
+test "the help explains Swap, and lists its key" {
+  tab = open_tab("/")
+  tab.click("How to play")
+  tab.click(css("dialog summary"))
+  expect tab.has_text(css("dialog"), "Each takes the other’s place exactly")
+  expect tab.has_text(css("dialog details"), "Swap with another piglet")
+  expect tab.texts(css("dialog kbd")).has("S")
+}
+
 test "on a phone, the largest litter's controls fit, and the chosen card comes into view" {
   tab = open_tab("/?heap=night-12")
   tab.resize(360, 700)

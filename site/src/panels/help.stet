@@ -46,6 +46,12 @@ pub view Help(on.close) {
     <p>
       "It’s quicker to choose a piglet, and trace three empty cells from its tail to its snout."
     </p>
+    <h3>"Swapping two piglets"</h3>
+    <p>
+      "Choose a piglet, press Swap, and then tap another piglet or its card. "
+      "Each takes the other’s place exactly, in the pen or the yard, unless one is pinned. "
+      "To call it off, press Swap again or Escape, or tap the empty straw."
+    </p>
     <h3>"Who has to do with whom"</h3>
     <p>
       "Choose a piglet, and each belly and snout that its wishes name gets a thick outline, on whoever is lying down. "
