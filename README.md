@@ -57,7 +57,7 @@ The brief and the tickets left these open:
 - A pinned piglet is never swapped. While it's chosen, Swap is unavailable, and S gets "Dot is pinned." Picking one as the other piglet ends the question with "Pip is pinned.", and leaves Dot chosen. Swap's next question clears that message.
 - While Swap is asking, a press on a piglet or the straw does nothing until it ends, or becomes a drag or a trace. If the question has gone by then, a tap on a piglet only chooses it, and one on the straw does nothing.
 - A key calls Swap off even if it has nothing else to do. A tap on the bare ground outside the pen doesn't, and nor do Nights, How to play, Sound or an answer from Mum that moves nobody.
-- A snoring heap can be swapped. While the page asks, the view draws back, the names show, the piglets can be tapped, and the button for the next night stays.
+- A snoring heap can be swapped. While the page asks, the view draws back, the names show in place of the snores, the piglets can be tapped, and the button for the next night stays.
 - Tabs that have the same level open show the same heap. A move in one clears the others' Undo and Redo.
 - The 50 latest heaps are saved, and so is any older start on a level that has never been finished.
 - A pin or a star is worn on the rump, and in a corner of the card. A star has the pin in it if that's to come out. Pins and marked lines still show when the heap snores.

@@ -9,8 +9,8 @@ import ./scene/figure { Mood }
 pub live complaints = game.puzzle.broken_wishes(hand.heap)
 pub live is_asleep = game.puzzle.is_solved_by(hand.heap)
 
-// A sleeping heap is out of reach and shows no names, except while Swap is asking, and until a
-// press that began then has ended.
+// A sleeping heap is out of reach, and shows snores in place of names, except while Swap is asking,
+// and until a press that began then has ended.
 pub live is_hushed = @is_asleep and not game.is_swapping and not hand.is_pressing
 
 pub fn sore_edges(piglet: Piglet) -> List<Edge> {

@@ -296,7 +296,11 @@ test "a snoring heap shows its names while the page asks, and a tap can answer" 
   expect tab.count(css(".name.faded")) == 2
   tab.press("s")
   wait(1s)
-  expect message(tab) == "Swap Otis with whom? Next night" and tab.count(css(".name.faded")) == 0
+  expect message(tab) == "Swap Otis with whom? Next night" and tab.count(css(".faded, .snore")) == 0
+  tab.press("escape")
+  expect tab.count(css(".name.faded")) == 2 and tab.count(css(".snore")) == 2
+  tab.press("s")
+  wait(1s)
   tap_piglet(tab, "truffle")
   expect [drawn(tab, "otis"), drawn(tab, "truffle")] == beds
 }

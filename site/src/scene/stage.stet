@@ -60,7 +60,7 @@ pub view Stage() {
       <Actor piglet={piglet} stall={@frame.stalls[stall]} on.pointerdown={@pressed = piglet}/>
     }
     <Badges/>
-    if moods.is_asleep { <Snores/> } else { <Marks/> }
+    if moods.is_hushed { <Snores/> } else if not moods.is_asleep { <Marks/> }
     for piglet in @back_to_front {
       stall = game.litter.find(piglet) else continue
       <NameTag piglet={piglet} stall={@frame.stalls[stall]} on.pointerdown={@pressed = piglet}/>
