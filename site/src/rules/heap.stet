@@ -192,39 +192,6 @@ pub fn Heap.put(edit self, piglet: Piglet, target: Pose?) {
   }
 }
 
-// Each takes the other's spot just as it is. All piglets have the same shape, so that makes no room
-// and takes none.
-pub fn Heap.swap(edit self, one: Piglet, other: Piglet) {
-  require @spots.has(one) and not @pins.has(one)
-  require @spots.has(other) and not @pins.has(other)
-  claim @has_pen_and_litter_of(old self) and identical(@pins, old @pins)
-  claim @spot(one) == old @spot(other) and @spot(other) == old @spot(one)
-
-  // Nobody else changes, and the same cells are covered.
-  claim every piglet: Piglet {
-    piglet == one or piglet == other or @spot(piglet) == old @spot(piglet)
-  }
-
-  claim every cell: Cell { @is_covered(cell) == old @is_covered(cell) }
-
-  (first, second) = (@spot(one), @spot(other))
-  @spots[one] = second
-  @spots[other] = first
-}
-
-spec fn swapped(heap: Heap, one: Piglet, other: Piglet) -> Heap {
-  var after = heap
-  after.swap(one, other)
-  after
-}
-
-pub proof fn swapping_again_gives_the_heap_back(heap: Heap, one: Piglet, other: Piglet) {
-  require heap.spots.has(one) and not heap.pins.has(one)
-  require heap.spots.has(other) and not heap.pins.has(other)
-  claim swapped(swapped(heap, one, other), one, other) == heap
-  claim swapped(swapped(heap, one, other), other, one) == heap
-}
-
 spec fn only_lie_down(before: Map<Piglet, Spot>, after: Map<Piglet, Spot>) -> Bool {
   every piglet: Piglet {
     after.get(piglet) == before.get(piglet)
@@ -242,4 +209,32 @@ fn settle(pen: [Cell], edit spots: Map<Piglet, Spot>, piglet: Piglet) {
   if spots.get(piglet) is some(:clambering(pose)) and fits(pen, spots, piglet, pose) {
     spots[piglet] = :lying(pose)
   }
+}
+
+// Each takes the other's spot just as it is. All piglets have the same shape, so that makes no room
+// and takes none.
+pub fn Heap.swapped(self, one: Piglet, other: Piglet) -> Heap {
+  require @spots.has(one) and not @pins.has(one)
+  require @spots.has(other) and not @pins.has(other)
+  claim result.has_pen_and_litter_of(self) and identical(result.pins, @pins)
+  claim result.spot(one) == @spot(other) and result.spot(other) == @spot(one)
+
+  // Nobody else changes, and the same cells are covered.
+  claim every piglet: Piglet {
+    piglet == one or piglet == other or result.spot(piglet) == @spot(piglet)
+  }
+
+  claim every cell: Cell { result.is_covered(cell) == @is_covered(cell) }
+
+  var spots = @spots
+  spots[one] = @spot(other)
+  spots[other] = @spot(one)
+  Heap { ..self, spots }
+}
+
+pub proof fn swapping_again_gives_the_heap_back(heap: Heap, one: Piglet, other: Piglet) {
+  require heap.spots.has(one) and not heap.pins.has(one)
+  require heap.spots.has(other) and not heap.pins.has(other)
+  claim heap.swapped(one, other).swapped(one, other) == heap
+  claim heap.swapped(one, other).swapped(other, one) == heap
 }

@@ -73,10 +73,10 @@ test "a swap trades spots, and a clamberer doesn't slip into either meanwhile" {
   var heap = empty_pen()
   heap.put(:clover, eastward(0, 0))
   heap.put(:dot, eastward(0, 0).curl())
-  heap.swap(:clover, :pip)
+  heap = heap.swapped(:clover, :pip)
   expect heap.litter().map(piglet => heap.spot(piglet))
     == [:outside, :lying(eastward(0, 0)), :clambering(eastward(0, 0).curl())]
-  heap.swap(:pip, :dot)
+  heap = heap.swapped(:pip, :dot)
   expect heap.litter().map(piglet => heap.spot(piglet))
     == [:outside, :clambering(eastward(0, 0).curl()), :lying(eastward(0, 0))]
 }

@@ -184,9 +184,13 @@ pub fn Play.make(edit self, move: Move) {
       after.put(@selected, none)
       after.put(@selected, target)
     }
-    :swap(other) => after.swap(@selected, other)
+    :swap(other) => after = @heap.swapped(@selected, other)
     :toggle_pin => if after.lying(@selected) is not none { after.toggle_pin(@selected) }
     :all_out => after = @heap.only_pinned()
+  }
+
+  prove every piglet: Piglet {
+    if @heap.pins.has(piglet) { after.lying(piglet) == @heap.lying(piglet) }
   }
 
   if after != @heap {
