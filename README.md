@@ -23,7 +23,7 @@ Drag a piglet into the pen, and use the buttons to turn it, curl it or roll it o
 | Try moving Dot and Pip. | Some correct heap keeps every pinned piglet, and these are the fewest others that have to move. A Hint now steers toward a heap that moves just them |
 | Try unpinning Dot. | These are the fewest pins that have to come out for a correct heap to keep the rest |
 
-**Pin** holds the chosen piglet where it's lying, until it's unpinned. Nothing moves it meanwhile, not even Hint or All out, and if you try, the page says "Dot is pinned." until the next choice, question or change of the heap. Pinning or unpinning is a change of the heap like any other, but makes no noise.
+**Pin** holds the chosen piglet where it's lying, until it's unpinned. Nothing moves it meanwhile, not even Swap, Hint or All out, and if you try, the page says "Dot is pinned." until the next choice, question or change of the heap. Pinning or unpinning is a change of the heap like any other, but makes no noise.
 
 **Swap** asks "Swap Dot with whom?" about the chosen piglet, in place of any other message. Tap another piglet or press its card, and each takes the other's place exactly, whether that's lying, clambering or in the yard. The first stays chosen, and it's a move like any other. Swap again, Escape, a tap on empty straw or picking the same piglet just calls it off. A drag, a trace, or another of the game's keys or the buttons under the pen calls it off and then does its usual job. Any change of the heap or the level calls it off too. The question isn't saved, and leaves the heap, Undo and Mum as they were. Swap is unavailable when the pen is empty.
 
@@ -61,7 +61,7 @@ The brief and the tickets left these open:
 - Tabs that have the same level open show the same heap. A move in one clears the others' Undo and Redo.
 - The 50 latest heaps are saved, and so is any older start on a level that has never been finished.
 - A pin or a star is worn on the rump, and in a corner of the card. A star has the pin in it if that's to come out. Pins and marked lines still show when the heap snores.
-- Where one row would crowd the buttons, as on an upright phone, they take two.
+- Where one row would crowd the buttons, as on an upright phone, they take two. They show no tips while Swap is asking, since a tip would take the Escape.
 - Names grow as the pen shrinks, to stay at 10 px, until two side by side would no longer fit. In a low, wide window the yard is beside the pen.
 - A window that's under 320 px high, or under both 568 wide and 520 high, scrolls down. There, choosing a piglet doesn't bring its card into view, since that would scroll the pen away.
 - Any heap that grants every wish wins. Most puzzles have many.
@@ -73,6 +73,8 @@ These are proved, in site/src/rules. A proof says nothing about a call that pani
 - Piglets that are lying down are inside the pen, and never share a cell.
 - Putting a piglet that isn't pinned somewhere moves nobody else, and it lies down if there's room. Nobody is ever left clambering where there's room, whoever's move made it.
 - A pinned piglet is always lying down, and no move or hint shifts it or takes its pin out. Trying to move it changes nothing but the message. Pinning moves nobody, and All out leaves just the pinned. That Undo, Redo and another tab's moves leave it alone too is only tested.
+- In a swap of two piglets that aren't pinned, each takes the other's place exactly, nobody else changes, and the same cells are covered. The first stays chosen, and swapping them again gives the heap back. If either is pinned, nothing changes but the message.
+- Asking whom to swap with, and calling it off, change nothing but the message. Which taps, keys and changes call it off is only tested.
 - Two piglets touch exactly when they share a whole cell edge, and touching is mutual.
 - Warmth is the exact count of back edges that have a piglet against them, and no piglet covers its own back. Which edges are back, belly, snout and tail is only tested.
 - A wish is granted exactly when it's true, and waits just as the list above says. A heap is solved exactly when it has the puzzle's pen and litter, everyone is lying down and every wish is granted.
@@ -103,6 +105,7 @@ These are only tested:
 - Hint and Check answer within 8 s of processor time from three hard starts. The page stays alive meanwhile, and they answer even without a worker.
 - A drag, a trace, a pin, a change of level or another tab's move drops a question, and choosing a card doesn't.
 - Drops, taps, traces, keys, Undo and Redo do what they should, and an interrupted drag changes nothing. Each way of moving a pinned piglet says that it's pinned.
+- A tap or a card answers Swap's question, and the swap is one step of Undo, makes one noise, is saved and reaches other tabs. Mum thinks on through the question, and a swap stops her.
 - Heaps and their pins come back after a reload, just as they were left, and one tab doesn't wipe out another's moves. A heap that was saved before there were pins opens with none.
 - An address leads to the puzzle that it always has. That's pinned for every night, 70 litters of strays and 34 days. No two of 400 days in a row have the same heap.
 - The pen, the piglets, their marks, the cards, the complaints and the tally show what the rules say.
