@@ -68,27 +68,36 @@ The brief and the tickets left these open:
 
 ## The rules, and how they're kept
 
-These are proved, in site/src/rules. A proof says nothing about a call that panics or never ends, and none covers what's drawn or heard.
+The proofs are in site/src/rules, and share these gaps:
+
+- They say nothing about a call that panics or never ends.
+- They don't cover what's drawn, written or heard, or which move a tap, a drag, a key or a button makes.
+- Which of a piglet's edges are its back, belly, snout and tail is only tested.
+- Mum's solver looks for a correct heap that keeps some piglets as they lie. That it finds one whenever there is one is only tested, and the rules marked † depend on that.
+
+These are proved:
 
 - Piglets that are lying down are inside the pen, and never share a cell.
 - Putting a piglet that isn't pinned somewhere moves nobody else, and it lies down if there's room. Nobody is ever left clambering where there's room, whoever's move made it.
-- A pinned piglet is always lying down, and no move or hint shifts it or takes its pin out. Trying to move it changes nothing but the message. Pinning moves nobody, and All out leaves just the pinned. That Undo, Redo and another tab's moves leave it alone too is only tested.
+- A pinned piglet is always lying down. No move or hint shifts it, or takes its pin out unless you unpin it. Trying to move it leaves the heap and Undo as they were. Pinning moves nobody, and All out leaves just the pinned. That Undo, Redo and another tab's moves don't shift it either is only tested.
 - In a swap of two piglets that aren't pinned, each takes the other's place exactly, nobody else changes, and the same cells are covered. The first stays chosen, and swapping them again gives the heap back. If either is pinned, nothing changes but the message.
-- Asking whom to swap with, and calling it off, change nothing but the message. Which taps, keys and changes call it off is only tested.
+- Asking whom to swap with, and calling it off, change nothing but the message. If you call it off by picking the same piglet, it's proved that nobody moves, and only tested that Undo and Mum are left alone. That a change of the heap from elsewhere calls it off is only tested.
 - Two piglets touch exactly when they share a whole cell edge, and touching is mutual.
-- Warmth is the exact count of back edges that have a piglet against them, and no piglet covers its own back. Which edges are back, belly, snout and tail is only tested.
-- A wish is granted exactly when it's true, and waits just as the list above says. A heap is solved exactly when it has the puzzle's pen and litter, everyone is lying down and every wish is granted.
+- Warmth is the exact count of back edges that have a piglet against them, and no piglet covers its own back.
+- A wish is granted exactly when it's true, and waits in just the cases that are listed above. A heap is solved exactly when everyone in the puzzle's litter is lying down in its pen, and every wish is granted.
 - The complaints are exactly the wishes that are broken now. Nobody complains about something that the remaining piglets could mend by lying down.
-- A wish is felt at just the edges that it's about, as snug, chafed, hot or cold. Every complaint is felt at some edge, unless it's about a missed friend or pillow. Drawing the marks and the daydreams is only tested.
-- The edges to outline are exactly those of the bellies and snouts that a piglet's wishes name, on piglets that are lying down. Drawing them, and marking the cards' lines, is only tested.
-- The puzzle in play is the level's own, the heap in play has its pen and litter, and the selected piglet is in that litter. That holds after every move, hint, reload and change of level. For Undo and Redo, it rests on a check that's listed below.
-- There's a hint unless the heap is solved or Mum says to unpin someone, and it lays a piglet somewhere new, in its place in a correct heap that keeps every pinned piglet. Anyone else stays put, or is sent out for being in its way. If the solver finds a way to finish your start, nobody who's lying down is disturbed. That it finds one whenever there is one is only tested.
-- No correct heap that keeps your pinned piglets leaves more of the other lying ones as they lie than the one that Mum steers toward, so long as the solver misses nothing. The claim counts them with the code's own function, which is only tested.
-- Each hint in a row leaves more piglets in their places than the one before, so hints alone reach a correct heap. She says to unpin someone only if the solver finds no correct heap that keeps the pins, and never straight after a hint.
-- Each of Check's answers means what the table above says, and she has a correct heap in mind that bears it out. That no heap does better, so that she names the fewest and gives the first answer that applies, holds so long as the solver misses nothing. An answer moves nobody, chooses nobody and leaves Undo alone. Putting it into words and stars is only tested.
-- A hint or an answer lands only while it's awaited, and only on the heap that it was worked out for. Mum is never left thinking about a heap that has changed, and her answer never outlasts its heap. Noticing a drag, or another tab's move, is only tested.
+- A wish is felt at just the edges that it's about, as snug, chafed, hot or cold. Every complaint is felt at some edge, unless it's about a missed friend or pillow.
+- The edges to outline are exactly those of the bellies and snouts that a piglet's wishes name, on piglets that are lying down.
+- You're always playing the level's own puzzle, with its pen and litter, and the chosen piglet is in that litter. For Undo and Redo, that rests on a check that's listed below.
+- There's a hint unless the heap is solved or Mum says to unpin someone. It lays one piglet somewhere new, in its place in a correct heap that keeps every pinned piglet. Anyone else stays put, or is sent out for being in its way.
+- † A hint steers toward a correct heap that keeps your pinned piglets, and as many of the other lying ones as any could. So if your start can be finished, nobody who's lying down is disturbed. The claim counts the piglets with the code's own function, which is only tested.
+- Each hint in a row leaves more piglets in their places than the one before, and Mum never says to unpin someone straight after a hint. So once a hint has come, hints alone reach a correct heap.
+- Check's answer is borne out by a correct heap. It keeps all the lying piglets after "So far, so good", all but those named after "Try moving", and all the pinned but those named after "Try unpinning". That the next Hint steers toward that very heap is only tested.
+- † Mum gives the first answer that applies, and names the fewest piglets. She says to unpin someone only if no correct heap keeps the pins.
+- Check's answer moves nobody, chooses nobody and leaves Undo alone.
+- A hint or an answer lands only while it's awaited, and only on the heap that it was worked out for. A change of the heap drops the question, and clears her answer. Noticing another tab's move is only tested.
 - Saving marks a level finished exactly when its heap is solved or it was finished before. It marks no other level, and forgets none. That two levels never share a name is only tested.
-- Saving a heap changes no other level's. It drops none of the 50 latest, and no start on an unfinished level.
+- Saving a heap changes no other level's. It drops none of the latest heaps, and no start on a level that has never been finished. That it keeps 50 of the latest, and that a heap comes back as it was saved, is only tested. These rules are about one save at a time: if two tabs save within a few milliseconds of each other, one's move can be lost.
 
 These are checked on every call. If one failed, the page would report an error and not use the bad value.
 
