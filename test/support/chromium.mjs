@@ -36,7 +36,8 @@ function connect(chromium) {
 
 // `check` is given `visit(address)`, `resize(width, height, hasTouch)`, and `run(f, ...args)`, which
 // calls `f` inside the page. `workDone()` gives the milliseconds that have been spent on a
-// processor: `inAll`, workers included, and `byScripts` that hold up the page.
+// processor: `inAll`, workers included, and `byScripts` that hold up the page. `screenshot()` gives
+// a PNG of the window, in base64.
 export async function withPage(check) {
   const server = createServer(serveFile).listen(0, "127.0.0.1").unref()
   await once(server, "listening")
@@ -87,8 +88,10 @@ export async function withPage(check) {
       return { inAll: time("ProcessTime"), byScripts: time("ScriptDuration") }
     }
 
+    const screenshot = async () => (await send("Page.captureScreenshot", { optimizeForSpeed: true }, sessionId)).data
+
     await send("Performance.enable", { timeDomain: "threadTicks" }, sessionId)
-    await check({ visit, run, resize, workDone })
+    await check({ visit, run, resize, workDone, screenshot })
   } finally {
     chromium.kill()
     await stopped

@@ -1,0 +1,28 @@
+// Heaps for the scripts to start from. A cell is [q, r].
+import { saveHeap } from "./player.mjs"
+
+// A piglet as it's saved.
+export function pose(name, q, r, facing, { curled = false, rolled = false } = {}) {
+  return { name, q, r, facing, is_curled: curled, is_rolled: rolled, is_pinned: false }
+}
+
+// Nobody in this start on the eighth night complains.
+export const trio = [
+  pose("dot", 0, 0, 2, { rolled: true }),
+  pose("pip", -2, 1, 1, { rolled: true }),
+  pose("biscuit", 1, 1, 2),
+]
+
+export async function openHeap({ visit, run }, level, piglets) {
+  await visit(`/?heap=${level}`)
+  await run(saveHeap, level, piglets)
+  await visit(`/?heap=${level}`)
+}
+
+// Where the middle of each cell is in the window. This runs inside the page.
+export function middlesOf(cells) {
+  const toWindow = document.querySelector(".stage").getScreenCTM()
+  return cells
+    .map(([q, r]) => new DOMPoint(100 * q + 50 * r, 86.6 * r).matrixTransform(toWindow))
+    .map(({ x, y }) => ({ x, y }))
+}
