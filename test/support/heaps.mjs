@@ -13,6 +13,14 @@ export const trio = [
   pose("biscuit", 1, 1, 2),
 ]
 
+const steps = [[1, 0], [0, 1], [-1, 1], [-1, 0], [0, -1], [1, -1]]
+
+// The head, the waist and the rump.
+export function cellsOf({ q, r, facing, is_curled, is_rolled }) {
+  const toward = way => [q + steps[way % 6][0], r + steps[way % 6][1]]
+  return [toward(facing), [q, r], toward(facing + (is_curled ? (is_rolled ? 4 : 2) : 3))]
+}
+
 export async function openHeap({ visit, run }, level, piglets) {
   await visit(`/?heap=${level}`)
   await run(saveHeap, level, piglets)
@@ -25,4 +33,16 @@ export function middlesOf(cells) {
   return cells
     .map(([q, r]) => new DOMPoint(100 * q + 50 * r, 86.6 * r).matrixTransform(toWindow))
     .map(({ x, y }) => ({ x, y }))
+}
+
+// The cells that have straw on them. This runs inside the page.
+export function cellsOfPen() {
+  const straw = document.querySelector(".bedding"), cells = []
+  for (let r = -5; r <= 5; r++) {
+    for (let q = -5; q <= 5; q++) {
+      if (straw.isPointInFill(new DOMPoint(100 * q + 50 * r, 86.6 * r))) cells.push([q, r])
+    }
+  }
+
+  return cells
 }
