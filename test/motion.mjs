@@ -2,6 +2,7 @@
 // Page tests don't play CSS animations or hear Web Audio, so this checks those on the built site.
 import assert from "node:assert/strict"
 import { withPage } from "./support/chromium.mjs"
+import { openHeap, pose } from "./support/heaps.mjs"
 import { click, saveHeap } from "./support/player.mjs"
 
 // The farthest that an element's own animations move it, in the scene's units. Their clocks are set
@@ -54,6 +55,10 @@ await withPage(async ({ visit, run }) => {
   assert.deepEqual(await biscuit(".hind"), still)
   await run(click, "Otis", "Take out")
   for (const part of [".fidget", ".head", ".leg"]) assert.deepEqual(await biscuit(part), still)
+
+  // The fence leaves Dot's back cold, and she's curled.
+  await openHeap({ visit, run }, "night-8", [pose("dot", -2, 0, 1, { curled: true, rolled: true })])
+  assert.deepEqual(await run(motionOf, "#piglet-dot .hind"), { ...still, turns: true })
 
   // A correct heap breathes, and its snores drift up.
   await visit("/?heap=night-1")

@@ -18,7 +18,8 @@ export function dyePiglets() {
   const sheet = new CSSStyleSheet(), names = {}
   sheet.insertRule(".marks, .wearing, .snore, .tag { visibility: hidden }")
   for (const [i, { id }] of [...document.querySelectorAll(".actor")].entries()) {
-    const color = [30 * i, 255, 0], paint = `rgb(${color}) !important`
+    // Any level but none and full would be rounded where two shapes meet.
+    const color = [1, 2, 4].map(bit => i & bit ? 255 : 0), paint = `rgb(${color}) !important`
     sheet.insertRule(`#${id} .figure * { fill: ${paint}; stroke: ${paint} }`)
     names[color] = id.replace("piglet-", "")
   }

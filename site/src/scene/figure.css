@@ -19,8 +19,8 @@ path { stroke-linecap: round; stroke-linejoin: round; }
 .markings { fill: var(--marking); }
 .stripes, .freckles { fill: none; stroke: var(--marking); stroke-width: 7; }
 
-.hind { transition: rotate 0.22s ease-out; }
-.curled .hind { rotate: -60deg; }
+.curling { transition: rotate 0.22s ease-out; }
+.curled .curling { rotate: -60deg; }
 .curled .fold { display: none; }
 
 .shut-eyes, .scowl, .cross .smile, :is(.content, .asleep) .open-eyes { display: none; }

@@ -17,23 +17,23 @@ pub view Figure(
     class.sore-head={has_sore_head}
     class.sore-rump={has_sore_rump}
   >
-    <g class="hind">
+    <Hind>
       <path class="tail" d="M-126 -6 c-10 -2 -20 -8 -17 -16 c3 -7 12 -2 8 6 c-3 6 -10 8 -15 4"/>
       <Legs x={-92}/>
-    </g>
+    </Hind>
     <Legs x={32}/>
 
     // Both outlines go under both halves, so that there's no seam at the waist.
-    <path class="outline hind" d={hind_half}/>
+    <Hind><path class="outline" d={hind_half}/></Hind>
     <path class="outline" d={front_half}/>
-    <path class="skin hind" d={hind_half}/>
+    <Hind><path class="skin" d={hind_half}/></Hind>
     <path class="skin" d={front_half}/>
-    <g class="hind">
+    <Hind>
       <path class="belly" d="M-80 38 C-72 12 -36 11 -6 12 L0 39 C-30 39 -56 42 -80 42Z"/>
       <path class="sheen" d="M-104 -27 Q-84 -37 -48 -32"/>
       <Markings piglet={piglet}/>
       <path class="crease" d="M-108 24 Q-88 -2 -72 30"/>
-    </g>
+    </Hind>
     <path class="belly" d="M6 12 C24 12 44 16 56 36 L0 39Z"/>
     <path class="belly fold" d="M-8 12 H8 L2 39 H-2Z"/>
     <path class="kerchief" d="M58 -40 Q30 0 58 40 L76 38 V-38Z"/>
@@ -57,6 +57,12 @@ const hind_half =
   "M0 -39 C-30 -39 -56 -43 -86 -43 A43 43 0 0 0 -86 43 C-56 43 -30 39 0 39 A39 39 0 0 0 0 -39Z"
 
 const front_half = "M0 -39 L80 -36 V36 L0 39 A39 39 0 0 1 0 -39Z"
+
+// One group curls and another flinches, since Chromium paints an SVG element without its `rotate`
+// while its `transform` is animated.
+view Hind(children: view()) {
+  <g class="curling"><g class="hind">children()</g></g>
+}
 
 view Legs(x: Int) {
   for (shift, tilt) in [(11, -20), (-9, 8)] key shift {
