@@ -3,14 +3,13 @@
 import assert from "node:assert/strict"
 import { setTimeout as sleep } from "node:timers/promises"
 import { withPage } from "./support/chromium.mjs"
-import { click, saveHeap, waitForMessage } from "./support/player.mjs"
+import { click, message, saveHeap, waitForMessage } from "./support/player.mjs"
 import { faultsAtEverySize } from "./support/sizes.mjs"
 
 // This start takes her several seconds.
 const level = "strays-8-500577"
 const fig = { name: "fig", q: -2, r: 0, facing: 2, is_curled: false, is_rolled: false, is_pinned: false }
 
-const message = () => document.querySelector(".message").textContent
 const savedHeaps = () => JSON.parse(localStorage.piglets).heaps
 
 async function pressEscape() {

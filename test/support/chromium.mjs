@@ -5,6 +5,7 @@ import { mkdtemp, readFile, rm } from "node:fs/promises"
 import { createServer } from "node:http"
 import { tmpdir } from "node:os"
 import { extname, join } from "node:path"
+import { setTimeout as sleep } from "node:timers/promises"
 
 const timeLimit = 300_000
 const types = { ".html": "text/html", ".js": "text/javascript", ".css": "text/css" }
@@ -37,7 +38,8 @@ function connect(chromium) {
 // `check` is given `visit(address)`, `resize(width, height, hasTouch)`, and `run(f, ...args)`, which
 // calls `f` inside the page. `workDone()` gives the milliseconds that have been spent on a
 // processor: `inAll`, workers included, and `byScripts` that hold up the page. `screenshot()` gives
-// a PNG of the window, in base64.
+// a PNG of the window, in base64. `tap(point, ...gaps)` clicks there, or taps if the screen has
+// touch, and does so again after each gap of so many milliseconds.
 export async function withPage(check) {
   const server = createServer(serveFile).listen(0, "127.0.0.1").unref()
   await once(server, "listening")
@@ -73,13 +75,38 @@ export async function withPage(check) {
       })
     }
 
+    const settle = () => run(async () => {
+      for (let frame = 0; frame < 2; frame++) await new Promise(requestAnimationFrame)
+    })
+
+    let usesFinger = false
     async function resize(width, height, hasTouch) {
+      usesFinger = hasTouch
       const screen = { width, height, deviceScaleFactor: 1, mobile: hasTouch }
       await send("Emulation.setDeviceMetricsOverride", screen, sessionId)
       await send("Emulation.setTouchEmulationEnabled", { enabled: hasTouch }, sessionId)
-      await run(async () => {
-        for (let frame = 0; frame < 2; frame++) await new Promise(requestAnimationFrame)
-      })
+      await settle()
+    }
+
+    function setPressed(isDown, point, clickCount, timestamp) {
+      const touch = { type: isDown ? "touchStart" : "touchEnd", touchPoints: isDown ? [point] : [] }
+      const mouse = { type: isDown ? "mousePressed" : "mouseReleased", button: "left", clickCount, ...point }
+      const method = usesFinger ? "Input.dispatchTouchEvent" : "Input.dispatchMouseEvent"
+      return send(method, { ...usesFinger ? touch : mouse, timestamp }, sessionId)
+    }
+
+    // Each event says when it happened, so the gaps are exact however slow the machine is.
+    async function tap(point, ...gaps) {
+      let time = Date.now()
+      for (const [i, gap] of [0, ...gaps].entries()) {
+        for (const [isDown, wait] of [[true, gap], [false, 40]]) {
+          time += wait
+          await sleep(Math.max(0, time - Date.now()))
+          await setPressed(isDown, point, i + 1, time / 1000)
+        }
+      }
+
+      await settle()
     }
 
     async function workDone() {
@@ -91,7 +118,7 @@ export async function withPage(check) {
     const screenshot = async () => (await send("Page.captureScreenshot", { optimizeForSpeed: true }, sessionId)).data
 
     await send("Performance.enable", { timeDomain: "threadTicks" }, sessionId)
-    await check({ visit, run, resize, workDone, screenshot })
+    await check({ visit, run, resize, tap, workDone, screenshot })
   } finally {
     chromium.kill()
     await stopped
