@@ -49,12 +49,20 @@ function faults() {
     }
   })
 
+  // These keep clear of a rounded corner.
+  const shares = [0.2, 0.5, 0.8]
+  const takesItsPresses = (element, { x, y, width, height }) => shares.every(across => shares.every(down =>
+    element.contains(document.elementFromPoint(x + across * width, y + down * height))))
+
   const screen = { left: 0, top: 0, right: innerWidth, bottom: innerHeight }
   for (const element of all("button, summary, dd, .stage:not(.hushed), .bedding, .wish-card")) {
     element.scrollIntoView({ block: "center" })
     const box = element.getBoundingClientRect(), shown = common(unclipped(element, box), screen)
     const isCut = Object.keys(shown).some(side => Math.abs(shown[side] - box[side]) > 1)
     if (isCut || box.height < 16) found.push(`${label(element)} can't be seen whole`)
+    if (element.matches("button, .wish-card") && !takesItsPresses(element, box)) {
+      found.push(`${label(element)} doesn't get its own presses`)
+    }
   }
 
   const isPhoneOrMore = Math.min(innerWidth, innerHeight) >= 320 && Math.max(innerWidth, innerHeight) >= 568
