@@ -1,5 +1,9 @@
 .barn { display: flex; flex-direction: column; height: 100dvh; overflow: clip; isolation: isolate; }
 
+/* What keeps a piglet from showing through a button. Nobody hangs out of a heap that's asleep. */
+.barn { --backing: #2f201c; }
+.barn.moonlit { --backing: transparent; }
+
 main {
   display: flex;
   flex: 1;

@@ -20,7 +20,7 @@ with Speaker = WebAudio {}
 claim never uses Progress.record except [Play.save_in]
 
 view Page() {
-  <div class="barn dark" on.keydown={keys.press(event)}>
+  <div class="barn dark" class.moonlit={moods.is_asleep} on.keydown={keys.press(event)}>
     <Backdrop is_dark={moods.is_asleep}/>
     <Masthead/>
     <main key={game.level.id()}>

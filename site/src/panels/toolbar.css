@@ -1,11 +1,14 @@
 .toolbar { display: flex; flex-wrap: wrap; justify-content: center; gap: 0.35rem 0.45rem; }
 
+/* These go over the scene, since a piglet can hang out of it. */
 .tools {
+  position: relative;
+  z-index: 1;
   display: flex;
   align-items: center;
   padding: 0.2rem;
   border-radius: 16px;
-  background: #ffffff10;
+  background: linear-gradient(#ffffff10 0 0), var(--backing);
 }
 
 .for-piglet { background: var(--kerchief); transition: background 0.2s; }
