@@ -94,6 +94,8 @@ pub fn put_in_seven(tab: BrowserTab) {
 
 pub fn choose(tab: BrowserTab, name: Str) { tab.click(css("#card-{name} button")) }
 
+pub fn chosen(tab: BrowserTab) -> Text { tab.texts(css(".cards [aria-pressed=true]")).join(" ") }
+
 pub fn message(tab: BrowserTab) -> Text { tab.texts(css(".message")).join("") }
 
 // Presses Check or Hint, and gives what the page says once Mum has thought.

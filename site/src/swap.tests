@@ -1,6 +1,6 @@
 import test_tabs { BrowserTab, css, open_tab, role, wait }
 import ./player {
-  ask, choose, drag, drawn, drop_at, finish_first_night, message, open_saved, open_trio, pick_up,
+  ask, choose, chosen, drag, drawn, drop_at, finish_first_night, message, open_saved, open_trio, pick_up,
   pin, point_at, saved, tap_piglet, wearing,
 }
 
@@ -18,8 +18,6 @@ fn trio(tab: BrowserTab) -> List<Text> { ["dot", "pip", "biscuit"].map(name => d
 fn is_the_trio(tab: BrowserTab) -> Bool {
   trio(tab) == [dots_bed, pips_bed, biscuits_bed] and tab.count(css(".actor.outside")) == 2
 }
-
-fn chosen(tab: BrowserTab) -> Text { tab.texts(css(".cards [aria-pressed=true]")).join(" ") }
 
 test "Swap is unavailable while the pen is empty, and one clamberer is enough" {
   tab = open_tab("/?heap=night-8")

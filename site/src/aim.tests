@@ -1,0 +1,56 @@
+// Presses that are on a piglet's cell, but may miss its picture.
+import test_tabs { BrowserTab, wait }
+import ./player { choose, chosen, drawn, drop_at, message, open_trio, pin, point_at }
+
+with test_tabs
+
+// This is just inside a corner of the cell that Pip's waist is on, in the trio.
+const beside_pip = (-105.0, 61.6)
+
+fn tap_at(tab: BrowserTab, point: (F64, F64)) {
+  point_at(tab, point.0, point.1)
+  tab.pointer_down()
+  drop_at(tab, point.0, point.1)
+}
+
+test "a tap that misses Pip by a hair chooses him, and one on an empty cell moves Dot" {
+  tab = open_trio()
+  tap_at(tab, beside_pip)
+  expect chosen(tab) == "Pip" and tab.is_disabled("Undo")
+  choose(tab, "dot")
+  tap_at(tab, (100.0, 0.0))
+  expect drawn(tab, "dot") == "lying at 100px 0px, 120°, rolled"
+}
+
+test "a tap that misses Pip by a hair answers Swap" {
+  tab = open_trio()
+  beds = [drawn(tab, "dot"), drawn(tab, "pip")]
+  tab.click("Swap")
+  tap_at(tab, beside_pip)
+  expect [drawn(tab, "pip"), drawn(tab, "dot")] == beds
+}
+
+test "a drag that misses Pip by a hair carries him, unless he's pinned" {
+  tab = open_trio()
+  is_pinned = each(false, true)
+  if is_pinned { pin(tab, ["pip"]) }
+  choose(tab, "dot")
+  point_at(tab, beside_pip.0, beside_pip.1)
+  tab.pointer_down()
+  drop_at(tab, beside_pip.0, 330.0)
+  expect (message(tab) == "Pip is pinned.") == is_pinned
+  expect drawn(tab, "pip")
+    == (if is_pinned { "lying at -150px 87px, 60°, rolled" } else { "outside" })
+}
+
+test "a tap on a curled piglet's sore rump chooses it" {
+  tab = open_trio()
+  tab.click("Swap")
+  choose(tab, "pip")
+  tab.click("Curl")
+  wait(1s)
+  choose(tab, "biscuit")
+  stored = tab.stored(:local, "piglets")
+  tap_at(tab, (-100.0, 0.0))
+  expect chosen(tab) == "Dot" and tab.stored(:local, "piglets") == stored
+}
