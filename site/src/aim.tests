@@ -1,6 +1,11 @@
 // Presses that are on a piglet's cell, but may miss its picture.
-import test_tabs { BrowserTab, wait }
-import ./player { choose, chosen, drawn, drop_at, message, open_trio, pin, point_at }
+import test_tabs { BrowserTab, open_tab, wait }
+import ./player {
+  choose, chosen, drawn, drop_at, message, open_saved, open_trio, pin, point_at, saved,
+}
+import ./rules/hex { Cell }
+import ./rules/pose { Pose }
+import ./scene/geometry { angle, center, unit_at }
 
 with test_tabs
 
@@ -53,4 +58,31 @@ test "a tap on a curled piglet's sore rump chooses it" {
   stored = tab.stored(:local, "piglets")
   tap_at(tab, (-100.0, 0.0))
   expect chosen(tab) == "Dot" and tab.stored(:local, "piglets") == stored
+}
+
+test "a tap in any corner of a lying piglet's cells chooses it, and moves nobody" {
+  set_time_limit(120s)
+  (curled, rolled) = each((false, false), (true, true))
+  tab = open_saved("night-8", [saved("pip", 0, 0, 2, curled: curled, rolled: rolled)])
+  for cell in Pose { facing: 2, is_curled: curled, is_rolled: rolled }.cells() {
+    for direction in hex.directions {
+      choose(tab, "dot")
+      corner = center(cell) + unit_at(angle(direction) + 30.0) * 54.0
+      tap_at(tab, (corner.x, corner.y))
+      expect chosen(tab) == "Pip" and tab.is_disabled("Undo")
+    }
+  }
+}
+
+test "a tap on the straw moves nobody if a piglet lies down there before it ends" {
+  tab = open_trio()
+  other = open_tab("/?heap=night-8")
+  choose(tab, "truffle")
+  point_at(tab, 100.0, 0.0)
+  tab.pointer_down()
+  other.press("e")
+  expect drawn(tab, "dot") == "lying at 0px 0px, 180°, rolled"
+  stored = tab.stored(:local, "piglets")
+  tab.pointer_up()
+  expect tab.stored(:local, "piglets") == stored
 }

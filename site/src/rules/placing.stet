@@ -14,6 +14,9 @@ pub fn landing(heap: Heap, piglet: Piglet, held: Pose, nearby: [Cell]) -> Pose? 
 // A way to lie on this cell that changes the piglet's pose as little as it can. If there's no room,
 // the piglet will clamber there.
 pub fn nestled(heap: Heap, piglet: Piglet, cell: Cell) -> Pose {
+  // A cell that a piglet lies on is never straw, so no tap sends another there.
+  proved require not heap.is_covered(cell)
+
   wanted = (heap.spot(piglet).pose() else Pose {}).at(cell)
   choices = poses_within(heap.pen).filter(pose => pose.covers(cell) and heap.has_room(piglet, pose))
   choices.min_by(pose => differences(pose, wanted)) else wanted
