@@ -1,5 +1,5 @@
 // Presses that are on a piglet's cell, but may miss its picture.
-import test_tabs { BrowserTab, open_tab, wait }
+import test_tabs { BrowserTab, css, open_tab, wait }
 import ./player {
   choose, chosen, drawn, drop_at, message, open_saved, open_trio, pin, point_at, saved,
 }
@@ -85,4 +85,15 @@ test "a tap on the straw moves nobody if a piglet lies down there before it ends
   stored = tab.stored(:local, "piglets")
   tab.pointer_up()
   expect tab.stored(:local, "piglets") == stored
+}
+
+test "a tap in the corner of a stall chooses the piglet that waits there" {
+  tab = open_trio()
+  box = tab.bounding_boxes(css(".stall"))[0]
+  expect tab.bounding_boxes(css(".stall")).size == 2
+  stage = tab.bounding_box(css(".stage"))
+  tab.point_at(css(".scene"), box.x - stage.x + 10.0, box.y - stage.y + box.height - 10.0)
+  tab.pointer_down()
+  tab.pointer_up()
+  expect chosen(tab) == "Truffle"
 }

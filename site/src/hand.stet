@@ -80,8 +80,10 @@ fn take_hold(piglet: Piglet, point: Point) -> Gesture {
   :carry(selected_pose() else Pose {}, grip)
 }
 
-pub fn press_straw(pointer: Int, point: Point) {
+// This is for a press that's on nobody's picture or name.
+pub fn press_ground(pointer: Int, point: Point) {
   cell = cell_at(point)
+  if game.heap.lying_on(cell) is some(piglet) { return press_piglet(pointer, point, piglet) }
   if is_busy_with_another(pointer) or not game.heap.pen.has(cell) { return }
   gesture: Gesture = if game.is_swapping { :call_off(cell) } else { :tap(cell) }
   @press = Press { pointer, gesture, start: point, point }
@@ -123,11 +125,17 @@ pub fn release(pointer: Int) {
   @press = none
   match ended.gesture {
     :carry(_, _) => if ended.is_drag { game.make(:carry(destination)) }
-    :tap(cell) => game.make(:put(placing.nestled(@heap, game.selected, cell)))
+    :tap(cell) => send_to(cell)
     :trace(_) => if destination is not none { game.make(:put(destination)) }
     :pick(piglet) => choose(piglet)
     :call_off(_) => game.call_off_swap()
   }
+}
+
+// A key or another tab may have laid a piglet on the cell since the tap began.
+fn send_to(cell: Cell) {
+  now = @heap
+  if not now.is_covered(cell) { game.make(:put(placing.nestled(now, game.selected, cell))) }
 }
 
 pub fn cancel() { @press = none }

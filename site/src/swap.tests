@@ -1,7 +1,7 @@
 import test_tabs { BrowserTab, css, open_tab, role, wait }
 import ./player {
-  ask, choose, chosen, drag, drawn, drop_at, finish_first_night, message, open_saved, open_trio, pick_up,
-  pin, point_at, saved, tap_piglet, wearing,
+  ask, choose, chosen, drag, drawn, drop_at, finish_first_night, message, open_saved, open_trio,
+  pick_up, pin, point_at, saved, tap_piglet, wearing,
 }
 
 with test_tabs

@@ -140,6 +140,13 @@ pub fn Heap.is_covered(self, cell: Cell) -> Bool {
   @spots.any((_, spot) => spot is :lying(pose) and pose.covers(cell))
 }
 
+pub fn Heap.lying_on(self, cell: Cell) -> Piglet? {
+  claim (result is not none) == @is_covered(cell)
+  claim if result is some(piglet) { @lying(piglet) is some(pose) and pose.covers(cell) }
+
+  Piglet.all.first_where(piglet => @lying(piglet) is some(pose) and pose.covers(cell))
+}
+
 // The edges of this back that have a piglet against them. The fence warms nobody.
 pub fn Heap.warm_edges(self, pose: Pose) -> List<Edge> {
   pose.edges(:back).filter(edge => @is_covered(edge.beyond()))

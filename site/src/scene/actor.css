@@ -8,10 +8,9 @@
 .actor.clambering { opacity: 0.92; }
 .carried { cursor: grabbing; transition: scale 0.2s; }
 
-/* A stall makes a small piglet in the yard easy to pick up. */
-.stall { display: none; fill: transparent; }
-.outside .stall { display: inline; }
-.selected .stall { fill: #ffffff14; }
+.stall { fill: transparent; cursor: grab; }
+.stall.vacant { display: none; }
+.stall.selected { fill: #ffffff14; }
 
 .name {
   font: 700 max(17px, var(--readable)) var(--font-sans);

@@ -19,7 +19,6 @@ pub view Actor(piglet: Piglet, stall: Point, ...g) {
   live pose = in_the_air(piglet).map(it => it.0) else (hand.heap.spot(piglet).pose() else Pose {})
 
   <Placed id="piglet-{piglet.name}" class="actor" piglet={piglet} stall={stall} ...>
-    <rect class="stall" x="-80" y="-31" width="160" height="86" rx="18"/>
     <Body piglet={piglet} pose={@pose} scale={scale_of(piglet)}/>
   </Placed>
 }
@@ -29,6 +28,22 @@ pub view NameTag(piglet: Piglet, stall: Point, ...g) {
   <Placed id="tag-{piglet.name}" class="tag" piglet={piglet} stall={stall} ...>
     <text class="name" class.faded={moods.is_hushed}>{piglet.label}</text>
   </Placed>
+}
+
+// A stall makes a small piglet in the yard easy to pick up. It doesn't glide there with its piglet,
+// since it would take presses on the way.
+pub view Stall(piglet: Piglet, place: Point, ...rect) {
+  <rect
+    class="stall"
+    class.vacant={hand.heap.spot(piglet) is not :outside or in_the_air(piglet) is not none}
+    class.selected={piglet == game.selected}
+    x={place.x - 80.0}
+    y={place.y - 31.0}
+    width="160"
+    height="86"
+    rx="18"
+    ...
+  />
 }
 
 fn scale_of(piglet: Piglet) -> F64 {

@@ -5,7 +5,7 @@ import ../moods
 import ../rules/piglet { Piglet }
 import ../rules/pose { Pose }
 import ../viewport
-import ./actor { Actor, NameTag }
+import ./actor { Actor, NameTag, Stall }
 import ./geometry { Point, cells_path }
 import ./layout { Layout }
 import ./marks { Badges, Marks, Snores }
@@ -35,7 +35,7 @@ pub view Stage() {
     if event.button != 0 { return }
     match under {
       some(piglet) => hand.press_piglet(event.id, point_of(event), piglet)
-      none => hand.press_straw(event.id, point_of(event))
+      none => hand.press_ground(event.id, point_of(event))
     }
   }
 
@@ -54,6 +54,9 @@ pub view Stage() {
     on.pointercancel={hand.lose(event.id)}
   >
     <Pen cells={game.puzzle.answer.pen}/>
+    for i, piglet in game.litter key i {
+      <Stall piglet={piglet} place={@frame.stalls[i]} on.pointerdown={@pressed = piglet}/>
+    }
     for piglet in @back_to_front {
       if footprint_of(piglet) is some(pose) { <Footprint piglet={piglet} pose={pose}/> }
       stall = game.litter.find(piglet) else continue
