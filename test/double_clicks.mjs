@@ -1,11 +1,14 @@
 #!/usr/bin/env node
 // Double-clicks and double-taps on the built site, where things move between the two presses.
 import assert from "node:assert/strict"
+import { setTimeout as sleep } from "node:timers/promises"
 import { withPage } from "./support/chromium.mjs"
 import { middlesOf, openHeap, pose, trio } from "./support/heaps.mjs"
-import { chosen, click, savedHeap } from "./support/player.mjs"
+import { chosen, click, middleOfButton, savedHeap } from "./support/player.mjs"
 
 const byName = piglets => Object.fromEntries(piglets.map(piglet => [piglet.name, piglet]))
+
+const canUndo = () => [...document.querySelectorAll(".tool:enabled")].some(it => it.textContent === "Undo")
 
 function holdGlides() {
   for (const glide of document.getAnimations().filter(it => it instanceof CSSTransition)) {
@@ -15,7 +18,7 @@ function holdGlides() {
 }
 
 await withPage(async page => {
-  const { run, resize, tap } = page
+  const { visit, run, resize, tap } = page
   const middleOfCell = async (q, r) => (await run(middlesOf, [[q, r]]))[0]
 
   // The first click answers Swap, and the second comes before Dot has glided to Pip's place.
@@ -41,4 +44,29 @@ await withPage(async page => {
     assert.equal(await run(chosen), name)
     assert.deepEqual(await run(savedHeap, "night-8"), swapped)
   }
+
+  // Saves a heap, goes to the first night, and presses that heap's button in Nights twice.
+  async function chooseTwice(level, piglets, gap) {
+    await openHeap(page, level, piglets)
+    await visit("/?heap=night-1")
+    await run(click, "Nights")
+    await sleep(300)
+    await tap(await run(middleOfButton, `pick-${level}`), gap)
+    assert.equal(await run(() => location.search), `?heap=${level}`)
+    assert.deepEqual(await run(savedHeap, level), byName(piglets))
+    assert.equal(await run(canUndo), false)
+  }
+
+  for (const gap of [60, 300, 450]) await chooseTwice("night-8", trio, gap)
+  await sleep(1000)
+  await tap(await middleOfCell(1, 0))
+  assert.deepEqual((await run(savedHeap, "night-8")).dot, pose("dot", 1, 0, 2, { rolled: true }))
+
+  // All out is under this night's button.
+  await resize(844, 390, true)
+  await chooseTwice("night-11", [
+    pose("fig", 0, -2, 0),
+    pose("otis", -2, 2, 4, { curled: true }),
+    pose("mabel", 2, -1, 4, { rolled: true }),
+  ], 450)
 })
