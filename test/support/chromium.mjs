@@ -35,11 +35,14 @@ function connect(chromium) {
   })
 }
 
-// `check` is given `visit(address)`, `resize(width, height, hasTouch)`, and `run(f, ...args)`, which
-// calls `f` inside the page. `workDone()` gives the milliseconds that have been spent on a
-// processor: `inAll`, workers included, and `byScripts` that hold up the page. `screenshot()` gives
-// a PNG of the window, in base64. `tap(point, ...gaps)` clicks there, or taps if the screen has
-// touch, and does so again after each gap of so many milliseconds.
+// `check` is given these:
+// - `visit(address)`, `resize(width, height, hasTouch)` and `pressKey(key, code, text)`.
+// - `run(f, ...args)` calls `f` inside the page.
+// - `tap(point, ...gaps)` clicks there, or taps if the screen has touch, and does so again after each
+//   gap of so many milliseconds. `tapAgain(point, gap, held)` adds one more.
+// - `workDone()` gives the milliseconds that have been spent on a processor: `inAll`, workers
+//   included, and `byScripts` that hold up the page.
+// - `screenshot()` gives a PNG of the window, in base64.
 export async function withPage(check) {
   const server = createServer(serveFile).listen(0, "127.0.0.1").unref()
   await once(server, "listening")
@@ -96,14 +99,26 @@ export async function withPage(check) {
     }
 
     // Each event says when it happened, so the gaps are exact however slow the machine is.
+    let clock = 0, clickCount = 0
+    async function tapAgain(point, gap, held = 40) {
+      clickCount++
+      for (const [isDown, wait] of [[true, gap], [false, held]]) {
+        clock += wait
+        await sleep(Math.max(0, clock - Date.now()))
+        await setPressed(isDown, point, clickCount, clock / 1000)
+      }
+
+      await settle()
+    }
+
     async function tap(point, ...gaps) {
-      let time = Date.now()
-      for (const [i, gap] of [0, ...gaps].entries()) {
-        for (const [isDown, wait] of [[true, gap], [false, 40]]) {
-          time += wait
-          await sleep(Math.max(0, time - Date.now()))
-          await setPressed(isDown, point, i + 1, time / 1000)
-        }
+      [clock, clickCount] = [Date.now(), 0]
+      for (const gap of [0, ...gaps]) await tapAgain(point, gap)
+    }
+
+    async function pressKey(key, windowsVirtualKeyCode, text) {
+      for (const type of ["keyDown", "keyUp"]) {
+        await send("Input.dispatchKeyEvent", { type, key, windowsVirtualKeyCode, text }, sessionId)
       }
 
       await settle()
@@ -118,7 +133,7 @@ export async function withPage(check) {
     const screenshot = async () => (await send("Page.captureScreenshot", { optimizeForSpeed: true }, sessionId)).data
 
     await send("Performance.enable", { timeDomain: "threadTicks" }, sessionId)
-    await check({ visit, run, resize, tap, workDone, screenshot })
+    await check({ visit, run, resize, tap, tapAgain, pressKey, workDone, screenshot })
   } finally {
     chromium.kill()
     await stopped
