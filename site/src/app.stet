@@ -12,6 +12,7 @@ import ./rules/play { Play }
 import ./rules/progress { Progress }
 import ./scene/backdrop { Backdrop }
 import ./scene/stage { Stage }
+import ./second_click
 import ./speaker { Speaker, WebAudio }
 
 with Speaker = WebAudio {}
@@ -20,7 +21,12 @@ with Speaker = WebAudio {}
 claim never uses Progress.record except [Play.save_in]
 
 view Page() {
-  <div class="barn dark" class.moonlit={moods.is_asleep} on.keydown={keys.press(event)}>
+  <div
+    class="barn dark"
+    class.moonlit={moods.is_asleep}
+    on.mount={second_click.listen()}
+    on.keydown={keys.press(event)}
+  >
     <Backdrop is_dark={moods.is_asleep}/>
     <Masthead/>
     <main key={game.level.id()}>

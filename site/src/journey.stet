@@ -6,6 +6,7 @@ import ./game
 import ./hand
 import ./rules/generate { LitterSize }
 import ./rules/level { Level, Night }
+import ./second_click
 
 task follow_address {
   restart on router.query("heap")
@@ -28,6 +29,7 @@ fn open(next: Level) {
 }
 
 pub fn go_to(next: Level) {
+  second_click.guard()
   if next != game.level { router.push("?heap={next.id()}") }
 }
 

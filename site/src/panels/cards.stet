@@ -8,6 +8,7 @@ import ../rules/piglet { Piglet }
 import ../rules/wish { Wish }
 import ../scene/badge { BadgeIcon }
 import ../scene/figure { Portrait }
+import ../second_click
 import ../viewport
 import ./words
 
@@ -34,7 +35,12 @@ view Card(piglet: Piglet) {
 
   <li id="card-{piglet.name}" class="wish-card coat-{piglet.name}">
     <Portrait piglet={piglet} mood={moods.mood_of(piglet)}/>
-    <button class="plain" aria-pressed={piglet == game.selected} on.click={hand.choose(piglet)}>
+    <button
+      class="plain"
+      aria-pressed={piglet == game.selected}
+      data-allow-double-press={second_click.allowance}
+      on.click={hand.choose(piglet)}
+    >
       {piglet.label}
     </button>
     if @is_pinned or @is_named {

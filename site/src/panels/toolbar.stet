@@ -3,6 +3,7 @@ import icons { Icon }
 import ../commands { Command }
 import ../game
 import ../keys
+import ../second_click
 
 pub view Toolbar() {
   live is_curled = game.heap.spot(game.selected).pose()?.is_curled else false
@@ -56,6 +57,7 @@ view Tool(command: Command, label: Str, children: view()) {
     class="tool ghost"
     data-tip={@tip}
     data-tip-keys={@letter}
+    data-allow-double-press={second_click.allowance}
     disabled={not commands.is_available(command)}
     on.click={commands.run(command)}
   >
