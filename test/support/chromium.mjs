@@ -37,6 +37,7 @@ function connect(chromium) {
 
 // `check` is given these:
 // - `visit(address)`, `resize(width, height, hasTouch)` and `pressKey(key, code, text)`.
+// - `setFontSize(pixels)` changes the browser's setting.
 // - `run(f, ...args)` calls `f` inside the page.
 // - `tap(point, ...gaps)` clicks there, or taps if the screen has touch, and does so again after each
 //   gap of so many milliseconds. `tapAgain(point, gap, held)` adds one more.
@@ -91,6 +92,8 @@ export async function withPage(check) {
       await settle()
     }
 
+    const setFontSize = standard => send("Page.setFontSizes", { fontSizes: { standard } }, sessionId)
+
     function setPressed(isDown, point, clickCount, timestamp) {
       const touch = { type: isDown ? "touchStart" : "touchEnd", touchPoints: isDown ? [point] : [] }
       const mouse = { type: isDown ? "mousePressed" : "mouseReleased", button: "left", clickCount, ...point }
@@ -133,7 +136,7 @@ export async function withPage(check) {
     const screenshot = async () => (await send("Page.captureScreenshot", { optimizeForSpeed: true }, sessionId)).data
 
     await send("Performance.enable", { timeDomain: "threadTicks" }, sessionId)
-    await check({ visit, run, resize, tap, tapAgain, pressKey, workDone, screenshot })
+    await check({ visit, run, resize, setFontSize, tap, tapAgain, pressKey, workDone, screenshot })
   } finally {
     chromium.kill()
     await stopped

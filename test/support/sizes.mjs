@@ -9,7 +9,7 @@ const sizes = [
 ]
 
 // Lists what's wrong with the open dialog, or else with the page.
-function faults() {
+export function faults() {
   for (const animation of document.getAnimations()) animation.cancel()
   const root = document.querySelector("dialog") ?? document.documentElement, found = []
   const all = selector => [...root.querySelectorAll(selector)].filter(it => it.checkVisibility())
