@@ -3,8 +3,15 @@
 import assert from "node:assert/strict"
 import { withPage } from "./support/chromium.mjs"
 import { openHeap } from "./support/heaps.mjs"
-import { chosen, middleOfButton, savedHeap, waitForMessage } from "./support/player.mjs"
-import { faults } from "./support/sizes.mjs"
+import { chosen, click, middleOfButton, savedHeap, waitForMessage } from "./support/player.mjs"
+import { faults, faultsAtEverySize, sizesFor } from "./support/sizes.mjs"
+
+// The size of each kind of words that's on show.
+function wordSizes() {
+  const kinds = [".tally", "h2", ".message", ".tool", ".wish-card button", ".wish", ".legend"]
+  const shown = kinds.filter(kind => document.querySelector(kind).checkVisibility())
+  return shown.map(kind => [kind, parseFloat(getComputedStyle(document.querySelector(kind)).fontSize)])
+}
 
 await withPage(async page => {
   const { run, resize, setFontSize, tap, pressKey } = page
@@ -20,4 +27,34 @@ await withPage(async page => {
     assert.equal((await run(savedHeap, "night-12"))[laid].is_pinned, true)
     assert.deepEqual(await run(faults), [])
   }
+
+  const found = []
+  async function tryEverySize(what, fontSize) {
+    await setFontSize(fontSize)
+    found.push(...await faultsAtEverySize(page, `${what} with a font of ${fontSize} px`, sizesFor(fontSize)))
+  }
+
+  await openHeap(page, "night-12", [])
+  for (const fontSize of [20, 24]) await tryEverySize("an empty pen", fontSize)
+
+  // No words go missing, and none gives up more than a little of its growth to make room.
+  for (const size of sizesFor(24)) {
+    await resize(...size, false)
+    await setFontSize(16)
+    const usual = await run(wordSizes)
+    await setFontSize(24)
+    const large = Object.fromEntries(await run(wordSizes))
+    for (const [kind, pixels] of usual) {
+      if (!(large[kind] >= 1.3 * pixels)) found.push(`at ${size}, ${kind} goes from ${pixels} px to ${large[kind]}`)
+    }
+  }
+
+  await run(click, ...Array(8).fill("Hint"))
+  await tryEverySize("a sleeping heap", 24)
+  await run(click, "Nights")
+  await tryEverySize("Nights", 24)
+  await run(click, "Close", "How to play")
+  await run(() => { document.querySelector("details").open = true })
+  await tryEverySize("How to play", 24)
+  assert.equal(found.length, 0, found.join("\n"))
 })

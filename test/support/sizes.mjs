@@ -8,6 +8,12 @@ const sizes = [
   [568, 501], [701, 501], [901, 501], [1001, 501], [1100, 501], [1280, 800],
 ]
 
+// With a larger font, the layout may also change at sizes that have grown with it.
+export function sizesFor(fontSize) {
+  const grown = sizes.map(size => size.map(side => Math.ceil(side * fontSize / 16)))
+  return [...sizes, ...grown].filter(([width, height]) => width >= 480 && height >= 360)
+}
+
 // Lists what's wrong with the open dialog, or else with the page.
 export function faults() {
   for (const animation of document.getAnimations()) animation.cancel()
@@ -65,15 +71,16 @@ export function faults() {
     }
   }
 
-  const isPhoneOrMore = Math.min(innerWidth, innerHeight) >= 320 && Math.max(innerWidth, innerHeight) >= 568
+  const rem = parseFloat(getComputedStyle(document.documentElement).fontSize)
+  const isPhoneOrMore = Math.min(innerWidth, innerHeight) >= 20 * rem && Math.max(innerWidth, innerHeight) >= 35.5 * rem
   if (isPhoneOrMore && document.documentElement.scrollHeight > innerHeight) found.push("the page scrolls")
   return found
 }
 
 // Lists the faults at every size, with and without a touch screen.
-export async function faultsAtEverySize({ run, resize }, what) {
+export async function faultsAtEverySize({ run, resize }, what, windows = sizes) {
   const found = []
-  for (const [width, height] of sizes) {
+  for (const [width, height] of windows) {
     for (const hasTouch of [false, true]) {
       await resize(width, height, hasTouch)
       const where = `${what} at ${width} x ${height}${hasTouch ? " with touch" : ""}`
