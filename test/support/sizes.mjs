@@ -11,7 +11,10 @@ const sizes = [
 // With a larger font, the layout may also change at sizes that have grown with it.
 export function sizesFor(fontSize) {
   const grown = sizes.map(size => size.map(side => Math.ceil(side * fontSize / 16)))
-  return [...sizes, ...grown].filter(([width, height]) => width >= 480 && height >= 360)
+
+  // The cards' full-sized words have least room here.
+  const cramped = [520, 620, 760].map(height => [601, Math.ceil(height * fontSize / 16)])
+  return [...sizes, ...grown, ...cramped].filter(([width, height]) => width >= 480 && height >= 360)
 }
 
 // Lists what's wrong with the open dialog, or else with the page.

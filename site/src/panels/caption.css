@@ -23,15 +23,20 @@ h2 { color: #fff3dc; font: 700 2rem/1.2 var(--font-heading); }
 .complaint { padding: 0.3em 0.9em; border-radius: 1em; background: #fffaee; color: #3d2a22; }
 b { color: var(--kerchief); }
 
+/* Words of this size get so little width only if the browser's font is large. */
+@container (width < 31rem) {
+  .message { height: 3.8em; }
+}
+
 @media (max-width: 600px), (max-height: 500px), (orientation: landscape) and (max-width: 900px) {
   .tally { font-size: 0.62rem; }
   h2 { font-size: 1.3rem; }
-  .message { font-size: 0.85rem; }
-}
+  .message { height: max(2.8em, var(--control-height)); font-size: 0.85rem; }
 
-/* The longest advice takes three lines here. */
-@container (width < 22rem) {
-  .message { height: 3.8em; font-size: 0.75rem; }
+  /* The longest advice takes three lines here. */
+  @container (width < 22rem) {
+    .message { height: 3.8em; font-size: 0.75rem; }
+  }
 }
 
 @media (max-height: 500px) {
@@ -39,6 +44,6 @@ b { color: var(--kerchief); }
 }
 
 /* This keeps a long line clear of the lantern. */
-@media (min-width: 1001px) {
+@media (width > 62.5rem) {
   .message { padding-inline: 5.5rem; text-wrap: balance; }
 }

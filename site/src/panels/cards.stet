@@ -12,7 +12,7 @@ import ../second_click
 import ../viewport
 import ./words
 
-const page_scrolls = "(height < 320px), (width < 568px) and (height < 520px)"
+const page_scrolls = "(height < 20rem), (width < 35.5rem) and (height < 32.5rem)"
 
 pub view Cards() {
   task show_selected {

@@ -29,7 +29,7 @@ strong { width: 4.3rem; color: white; text-align: center; }
 .tool:hover:enabled { background: #ffffff26; }
 .tool :global(svg) { width: 1.3rem; height: 1.3rem; }
 
-@media (max-width: 700px), (max-height: 500px), (orientation: landscape) and (max-width: 900px) {
+@media (max-width: 43.75rem), (max-height: 31.25rem), (orientation: landscape) and (max-width: 56.25rem) {
   .toolbar { flex-wrap: nowrap; gap: 0.25rem; }
   .tools, .tool { flex: auto; }
   .tool { width: auto; font-size: 0.62rem; }
@@ -40,7 +40,7 @@ strong { width: 4.3rem; color: white; text-align: center; }
 @container (width < 27.5rem) {
   .toolbar { flex-direction: column; gap: 2px; }
 
-  @media (height < 760px) {
+  @media (height < 47.5rem) {
     .tools { padding: 0; border-radius: 12px; }
     .tool { gap: 0; min-height: 0; padding: 0.15rem 0; line-height: 1.1; }
     .tool :global(svg) { width: 1rem; height: 1rem; }
