@@ -19,9 +19,11 @@ function endAnimations() {
   for (const animation of document.getAnimations()) animation.cancel()
 }
 
+// Mum has no need to think when she starts from an empty pen.
+const finish = ["All out", ...Array(5).fill("Hint")]
+
 // Each way has the buttons that lead to it, and the one whose middle is pressed. If a dialog is over
 // that button, the press is outside the dialog.
-const finish = Array(8).fill("Hint")
 const ways = [
   ...[1, 5, 8, 11].map(night => [["Nights"], `pick-night-${night}`]),
   [["Nights"], "5 strays"],
