@@ -9,7 +9,7 @@ There are twelve nights that teach the game, a daily heap, and endless litters o
     stet prove
     stet release         # writes the site to site/dist
 
-It's written in Stet, whose pages are experimental. It has only been tried in Chromium.
+It's written in Stet, whose pages are experimental. It has only been tried in Chromium. It fits windows from 320 × 240 up at the browser's usual font size of 16 px, and from 480 × 360 up at any font size from 16 to 24 px.
 
 ## How to play
 
@@ -42,7 +42,9 @@ The brief and the tickets left these open:
 
 - A piglet covers three cells, and curls toward its belly. Its back has four edges when it's straight, and five when it's curled.
 - Only piglets are warm. The fence covers nothing.
-- A piglet that's put where it doesn't fit *clambers* there, touching nobody, and lies down when there's room. On top of another, it's drawn smaller, and a little higher or lower if its name would meet the other's name or pin. Names are drawn over everything else.
+- A piglet that's put where it doesn't fit *clambers* there, touching nobody, and lies down when there's room. On top of another, it's drawn smaller, and a little higher or lower if its name would meet the other's name or pin. Names are drawn over everything else in the scene. A piglet that hangs over the fence goes under the buttons and the cards.
+- A press on a piglet's picture or name is that piglet's. Any other press on a cell that a lying piglet covers is that piglet's too, from the moment that it lies there. A tap on the straw does nothing if a piglet lies down on its cell before it ends.
+- After a click or a tap closes a dialog or changes the level, a press that begins within half a second and 20 px of its release does nothing, however long it lasts. That holds for a third press too, unless a click elsewhere has come between. Keys always work.
 - A wish about another piglet waits until both are lying down. A cold back waits until everyone is, unless the fence already leaves it too few edges.
 - A daydream takes the nearest place to its piglet's head that's clear of marks, names, faces and other daydreams. It has a rim in that piglet's color, and a trail of bubbles leads back to it.
 - Snowflakes go on a cold back's bare edges. If it has none, the piglet has to curl, and they go on all four.
@@ -64,6 +66,7 @@ The brief and the tickets left these open:
 - Where one row would crowd the buttons, as on an upright phone, they take two. They show no tips while Swap is asking, since a tip would take the Escape.
 - Names grow as the pen shrinks, to stay at 10 px, until two side by side would no longer fit. In a low, wide window the yard is beside the pen.
 - A window that's under 320 px high, or under both 568 wide and 520 high, scrolls down. There, choosing a piglet doesn't bring its card into view, since that would scroll the pen away.
+- Those sizes are for a font of 16 px, and grow with the browser's setting, so a larger font gets the layout of a smaller window. The words grow too, but for the names in the pen, which go by the pen's size, and the game's title, which stops where its bar is full.
 - Any heap that grants every wish wins. Most puzzles have many.
 
 ## The rules, and how they're kept
@@ -79,6 +82,7 @@ These are proved:
 
 - Piglets that are lying down are inside the pen, and never share a cell.
 - Putting a piglet that isn't pinned somewhere moves nobody else, and it lies down if there's room. Nobody is ever left clambering where there's room, whoever's move made it.
+- The piglet that's found on a cell is lying on it, and one is found whenever the cell is covered. The pose for a tap on the straw is only ever worked out for a cell that isn't. Finding the cell under the pointer, and giving that piglet the press, are only tested.
 - A pinned piglet is always lying down. No move or hint shifts it, or takes its pin out unless you unpin it. Trying to move it leaves the heap and Undo as they were. Pinning moves nobody, and All out leaves just the pinned. That Undo, Redo and another tab's moves don't shift it either is only tested.
 - In a swap of two piglets that aren't pinned, each takes the other's place exactly, nobody else changes, and the same cells are covered. The first stays chosen, and swapping them again gives the heap back. If either is pinned, nothing changes but the message.
 - Asking whom to swap with, and calling it off, change nothing but the message. If you call it off by picking the same piglet, it's proved that nobody moves, and only tested that Undo and Mum are left alone. That a change of the heap from elsewhere calls it off is only tested.
@@ -114,12 +118,16 @@ These are only tested:
 - Hint and Check answer within 8 s of processor time from three hard starts. The page stays alive meanwhile, and they answer even without a worker.
 - A drag, a trace, a pin, a change of level or another tab's move drops a question, and choosing a card doesn't.
 - Drops, taps, traces, keys, Undo and Redo do what they should, and an interrupted drag changes nothing. Each way of moving a pinned piglet says that it's pinned.
+- A press in any corner of a lying piglet's cells is that piglet's, even while the pictures are still gliding, and a tap there moves nobody unless it answers Swap.
+- A second click or tap does nothing after one that chooses a night or a litter, closes either dialog or goes on to the next night. One that's later or further away works, and so do keys.
 - A tap or a card answers Swap's question, and the swap is one step of Undo, makes one noise, is saved and reaches other tabs. Mum thinks on through the question, and a swap stops her.
 - Heaps and their pins come back after a reload, just as they were left, and one tab doesn't wipe out another's moves. A heap that was saved before there were pins opens with none.
 - An address leads to the puzzle that it always has. That's pinned for every night, 70 litters of strays and 34 days. No two of 400 days in a row have the same heap.
 - The pen, the piglets, their marks, the cards, the complaints and the tally show what the rules say.
+- In screenshots, a lying piglet is seen on its own three cells and no others, in all 24 poses and every mood.
+- Wherever a piglet is drawn, each button and card gets its own presses, and no piglet shows through it.
 - Every name can be read in a pile of piglets, and daydreams find room clear of the marks, the pins, the names and each other. On a phone, no pin or star is on a name in a full pen.
-- In 28 sizes of window, from 320 × 240 up, no words overlap, nothing scrolls sideways, and the whole pen, each button and each card can be seen.
+- In 28 sizes of window, from 320 × 240 up, no words overlap, nothing scrolls sideways, and the whole pen, each button and each card can be seen, and those can be pressed. The same goes for fonts of 20 and 24 px, in over 30 sizes from 480 × 360 up.
 - Every night's names are 10 px or more on phones of 375 × 620 and 844 × 390.
 - A cross piglet wriggles toward its sore edge, a content one lies still, and a correct heap breathes and gives off snores.
 - Each noise is played when it should be, and none is started while the sound is off.
@@ -134,11 +142,12 @@ No test judges whether the animations look good, or how the noises sound.
 | game, hand, journey, moods | The state: the heap, the gesture in progress, the level's address, and who's cross |
 | mum, viewport | Working out a hint or a check in the background, and following the window's size |
 | commands, keys | What the buttons and keys do |
+| second_click | Ignoring the second half of a double click that closed a dialog or changed the level |
 | sound, speaker | When there's a noise, and the port that makes it |
 | scene/ | The SVG drawing |
 | panels/ | The cards, the buttons and the dialogs |
 
-The scripts in test/ open the built site in Chromium, for what page tests can't see: animations, Web Audio, workers, lines of text and real time.
+The scripts in test/ open the built site in Chromium, for what page tests can't see: animations, painted pixels, Web Audio, workers, lines of text, font sizes and real time.
 
 A level is only a seed, so a change to rules/generate.stet changes every puzzle, including those that people have saved or shared. The fingerprints in rules/level.tests fail if that happens. The solver takes pens of up to 32 cells, and the largest level has 28.
 
