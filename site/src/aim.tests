@@ -1,7 +1,8 @@
 // Presses that are on a piglet's cell, but may miss its picture.
 import test_tabs { BrowserTab, css, open_tab, wait }
 import ./player {
-  choose, chosen, drawn, drop_at, message, open_saved, open_trio, pin, point_at, saved,
+  biscuits_bed, choose, chosen, dots_bed, drawn, drop_at, message, open_saved, open_trio, pin,
+  pips_bed, press_at, saved, tap_at, trio,
 }
 import ./rules/hex { Cell }
 import ./rules/pose { Pose }
@@ -12,27 +13,20 @@ with test_tabs
 // This is just inside a corner of the cell that Pip's waist is on, in the trio.
 const beside_pip = (-105.0, 61.6)
 
-fn tap_at(tab: BrowserTab, point: (F64, F64)) {
-  point_at(tab, point.0, point.1)
-  tab.pointer_down()
-  drop_at(tab, point.0, point.1)
-}
-
 test "a tap that misses Pip by a hair chooses him, and one on an empty cell moves Dot" {
   tab = open_trio()
-  tap_at(tab, beside_pip)
+  tap_at(tab, beside_pip.0, beside_pip.1)
   expect chosen(tab) == "Pip" and tab.is_disabled("Undo")
   choose(tab, "dot")
-  tap_at(tab, (100.0, 0.0))
+  tap_at(tab, 100.0, 0.0)
   expect drawn(tab, "dot") == "lying at 100px 0px, 120°, rolled"
 }
 
 test "a tap that misses Pip by a hair answers Swap" {
   tab = open_trio()
-  beds = [drawn(tab, "dot"), drawn(tab, "pip")]
   tab.click("Swap")
-  tap_at(tab, beside_pip)
-  expect [drawn(tab, "pip"), drawn(tab, "dot")] == beds
+  tap_at(tab, beside_pip.0, beside_pip.1)
+  expect trio(tab) == [pips_bed, dots_bed, biscuits_bed]
 }
 
 test "a drag that misses Pip by a hair carries him, unless he's pinned" {
@@ -40,12 +34,10 @@ test "a drag that misses Pip by a hair carries him, unless he's pinned" {
   is_pinned = each(false, true)
   if is_pinned { pin(tab, ["pip"]) }
   choose(tab, "dot")
-  point_at(tab, beside_pip.0, beside_pip.1)
-  tab.pointer_down()
+  press_at(tab, beside_pip.0, beside_pip.1)
   drop_at(tab, beside_pip.0, 330.0)
   expect (message(tab) == "Pip is pinned.") == is_pinned
-  expect drawn(tab, "pip")
-    == (if is_pinned { "lying at -150px 87px, 60°, rolled" } else { "outside" })
+  expect drawn(tab, "pip") == (if is_pinned { pips_bed } else { "outside" })
 }
 
 test "a tap on a curled piglet's sore rump chooses it" {
@@ -56,7 +48,7 @@ test "a tap on a curled piglet's sore rump chooses it" {
   wait(1s)
   choose(tab, "biscuit")
   stored = tab.stored(:local, "piglets")
-  tap_at(tab, (-100.0, 0.0))
+  tap_at(tab, -100.0, 0.0)
   expect chosen(tab) == "Dot" and tab.stored(:local, "piglets") == stored
 }
 
@@ -68,7 +60,7 @@ test "a tap in any corner of a lying piglet's cells chooses it, and moves nobody
     for direction in hex.directions {
       choose(tab, "dot")
       corner = center(cell) + unit_at(angle(direction) + 30.0) * 54.0
-      tap_at(tab, (corner.x, corner.y))
+      tap_at(tab, corner.x, corner.y)
       expect chosen(tab) == "Pip" and tab.is_disabled("Undo")
     }
   }
@@ -78,8 +70,7 @@ test "a tap on the straw moves nobody if a piglet lies down there before it ends
   tab = open_trio()
   other = open_tab("/?heap=night-8")
   choose(tab, "truffle")
-  point_at(tab, 100.0, 0.0)
-  tab.pointer_down()
+  press_at(tab, 100.0, 0.0)
   other.press("e")
   expect drawn(tab, "dot") == "lying at 0px 0px, 180°, rolled"
   stored = tab.stored(:local, "piglets")

@@ -1,6 +1,7 @@
 import test_tabs { css, open_tab, wait }
 import ./player {
-  ask, choose, drawn, lay, message, open_trio, open_two_mistakes, pick_up, point_at, wearing,
+  ask, biscuits_bed, choose, chosen, drawn, lay, message, open_trio, open_two_mistakes, pick_up,
+  pips_bed, point_at, wearing,
 }
 
 with test_tabs
@@ -25,12 +26,11 @@ test "hints after a check move just the piglet that it named" {
   choose(tab, "mabel")
   expect ask(tab, "Check") == "Try moving Dot." and tab.is_disabled("Undo")
   expect wearing(tab, "star") == ["dot"] and tab.count(css(".exclamation")) == 2
-  expect tab.texts(css(".cards [aria-pressed=true]")) == ["Mabel"]
-  others = [drawn(tab, "pip"), drawn(tab, "biscuit")]
+  expect chosen(tab) == "Mabel"
   for _ in 0..3 {
     expect tab.count(css(".snore")) == 0
     _ = ask(tab, "Hint")
-    expect [drawn(tab, "pip"), drawn(tab, "biscuit")] == others
+    expect [drawn(tab, "pip"), drawn(tab, "biscuit")] == [pips_bed, biscuits_bed]
   }
 
   expect tab.count(css(".snore")) == 5 and tab.is_disabled("Check")

@@ -1,6 +1,6 @@
 import random
 import test_tabs { BrowserTab, css, open_blank_tab, open_tab }
-import ./player { drawn, finish_first_night }
+import ./player { choose, drawn, finish_first_night }
 
 with test_tabs
 
@@ -36,7 +36,7 @@ test "a move in a tab that was left open keeps what another tab did to that heap
   set_time_limit(120s)
   (forgotten, other) = (open_tab("/?heap=night-5"), open_tab("/?heap=night-5"))
   for _ in 0..2 { other.click("Hint") }
-  forgotten.click(css("#card-otis button"))
+  choose(forgotten, "otis")
   forgotten.click("Put in")
   other.reload()
   expect other.texts(css(".tag.lying")) == ["Fig", "Otis", "Biscuit"]

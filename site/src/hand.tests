@@ -1,5 +1,5 @@
 import test_tabs { css, open_tab, wait }
-import ./player { drag, drawn, drop_at, point_at }
+import ./player { drag, drawn, drop_at, pick_up, point_at, press_at, tap_at, tap_piglet }
 import ./rules/generate
 import ./rules/level { Level }
 
@@ -25,31 +25,26 @@ test "a piglet that doesn't fit clambers until it's curled" {
 
 test "tapping a piglet chooses it without moving it, and tapping the straw sends it there" {
   tab = open_tab("/")
-  tab.click(css("#tag-otis .name"))
+  tap_piglet(tab, "otis")
   expect drawn(tab, "otis") == "outside" and tab.is_disabled("Undo")
-  point_at(tab, 50.0, 87.0)
-  tab.pointer_down()
-  tab.pointer_up()
+  tap_at(tab, 50.0, 87.0)
   expect drawn(tab, "otis") == "lying at -50px 87px, 0°"
 }
 
 test "a tap that slips, but stays on its cell, is still a tap" {
   tab = open_tab("/")
-  point_at(tab, 30.0, 87.0)
-  tab.pointer_down()
+  press_at(tab, 30.0, 87.0)
   drop_at(tab, 70.0, 87.0)
   expect drawn(tab, "truffle") == "lying at -50px 87px, 0°"
 }
 
 test "tracing three cells lays the chosen piglet along them, and tracing two does nothing" {
   tab = open_tab("/")
-  point_at(tab, 50.0, 87.0)
-  tab.pointer_down()
+  press_at(tab, 50.0, 87.0)
   drop_at(tab, -50.0, 87.0)
   expect drawn(tab, "truffle") == "outside"
 
-  point_at(tab, 50.0, 87.0)
-  tab.pointer_down()
+  press_at(tab, 50.0, 87.0)
   point_at(tab, -50.0, 87.0)
   drop_at(tab, -100.0, 0.0)
   expect drawn(tab, "truffle") == "lying at -50px 87px, -120°, curled"
@@ -57,16 +52,14 @@ test "tracing three cells lays the chosen piglet along them, and tracing two doe
 
 test "a quick trace lays the piglet from tail to snout, though it skips the middle cell" {
   tab = open_tab("/")
-  point_at(tab, 50.0, 87.0)
-  tab.pointer_down()
+  press_at(tab, 50.0, 87.0)
   drop_at(tab, -150.0, 87.0)
   expect drawn(tab, "truffle") == "lying at -50px 87px, 180°"
 }
 
 test "a trace that's taken back to its first cell does nothing" {
   tab = open_tab("/")
-  point_at(tab, 50.0, 87.0)
-  tab.pointer_down()
+  press_at(tab, 50.0, 87.0)
   point_at(tab, -50.0, 87.0)
   drop_at(tab, 50.0, 87.0)
   expect drawn(tab, "truffle") == "outside"
@@ -78,8 +71,7 @@ test "every flick does what its footprint shows, and one along three cells is a 
   pen = generate.generate(Level.night(1).recipe()).answer.pen
   for first in pen {
     for last in pen.filter(cell => cell != first) {
-      point_at(tab, center(first).x, center(first).y)
-      tab.pointer_down()
+      press_at(tab, center(first).x, center(first).y)
       point_at(tab, center(last).x, center(last).y)
       has_footprint = tab.count(css(".footprint")) == 1
       drop_at(tab, center(last).x, center(last).y)
@@ -120,7 +112,7 @@ test "a second finger doesn't disturb the first one's drag" {
 
 test "a touch that the browser calls off, such as a palm's, doesn't end another's drag" {
   tab = open_tab("/")
-  player.pick_up(tab, "otis")
+  pick_up(tab, "otis")
   point_at(tab, 0.0, 0.0)
   tab.finger_down(css(".stage"), -132.0, 203.0)
   tab.cancel_touch()
@@ -135,8 +127,7 @@ test "wherever a stray touch starts, and however it ends, a drag or a trace goes
   on_otis = (32.0, 203.0)
   on_straw = (-150.0, 87.0)
   (start, end) = each((on_truffle, -50.0), (on_straw, 50.0))
-  point_at(tab, start.0, start.1)
-  tab.pointer_down()
+  press_at(tab, start.0, start.1)
   point_at(tab, -50.0, 87.0)
   for (x, y) in [on_otis, on_straw] {
     for is_canceled in [false, true] {
@@ -158,8 +149,7 @@ test "a clambering piglet lies down when the one under it is picked up" {
   tab.click("Curl")
   tab.click("Roll over")
   expect drawn(tab, "truffle") == "clambering at -50px 87px, -60°, curled, rolled"
-  point_at(tab, 70.0, 100.0)
-  tab.pointer_down()
+  press_at(tab, 70.0, 100.0)
   drop_at(tab, 70.0, 240.0)
   expect drawn(tab, "truffle") == "lying at -50px 87px, -60°, curled, rolled"
 }
@@ -169,8 +159,7 @@ test "a piglet that's dropped where it was finds that a clamberer has taken its 
   drag(tab, "otis", -50.0, 87.0)
   drag(tab, "truffle", -50.0, 87.0)
   for button in ["Left", "Curl", "Roll over"] { tab.click(button) }
-  point_at(tab, 70.0, 100.0)
-  tab.pointer_down()
+  press_at(tab, 70.0, 100.0)
   point_at(tab, 70.0, 240.0)
   drop_at(tab, 70.0, 100.0)
   expect drawn(tab, "otis") == "clambering at -50px 87px, 0°"

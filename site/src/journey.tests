@@ -1,5 +1,5 @@
 import test_tabs { BrowserTab, css, open_blank_tab, open_tab }
-import ./player { drawn, finish_first_night }
+import ./player { drawn, finish_first_night, pick_up, point_at }
 
 with test_tabs
 
@@ -68,8 +68,8 @@ test "going Back in the middle of a drag drops nothing into the other pen" {
   tab = open_tab("/")
   tab.click("Nights")
   tab.click(css("#pick-night-5"))
-  player.pick_up(tab, "fig")
-  player.point_at(tab, 0.0, 0.0)
+  pick_up(tab, "fig")
+  point_at(tab, 0.0, 0.0)
   tab.back()
   tab.pointer_up()
   expect drawn(tab, "truffle") == "outside" and drawn(tab, "otis") == "outside"

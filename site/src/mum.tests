@@ -1,7 +1,7 @@
 // A search takes 10 ms here, and the clock only moves while a test waits. test/thinking.mjs has
 // her think in earnest.
 import test_tabs { BrowserTab, css, open_tab, wait }
-import ./player { drawn, pick_up, point_at }
+import ./player { choose, chosen, drawn, message, pick_up, point_at, press_at }
 
 with test_tabs
 
@@ -9,14 +9,15 @@ const mistake = "lying at -50px -87px, 0°, curled"
 
 // Otis has his back to the fence, so Mum has to search.
 fn ask_about_otis(tab: BrowserTab) {
-  tab.click(css("#card-otis button"))
+  choose(tab, "otis")
   tab.click("Put in")
   wait(1s)
   tab.click("Hint")
 }
 
 fn word_from_mum(tab: BrowserTab) -> Text? {
-  tab.texts(css(".message")).first_where(message => message.starts_with("Mum"))
+  words = message(tab)
+  if words.starts_with("Mum") { words } else { none }
 }
 
 test "while she thinks, Hint does nothing, and a card that's chosen stays chosen" {
@@ -24,11 +25,11 @@ test "while she thinks, Hint does nothing, and a card that's chosen stays chosen
   ask_about_otis(tab)
   tab.click("Hint")
   tab.press("h")
-  tab.click(css("#card-fig button"))
-  expect tab.texts(css(".cards [aria-pressed=true]")) == ["Fig"] and word_from_mum(tab) is none
+  choose(tab, "fig")
+  expect chosen(tab) == "Fig" and word_from_mum(tab) is none
   wait(1s)
   expect word_from_mum(tab) == "Mum nudges Otis into a good spot."
-  expect tab.texts(css(".cards [aria-pressed=true]")) == ["Fig"]
+  expect chosen(tab) == "Fig"
   expect tab.count(css(".actor.lying")) == 1 and drawn(tab, "otis") != mistake
   tab.click("Undo")
   expect drawn(tab, "otis") == mistake
@@ -49,12 +50,7 @@ test "a hint waits for a press to end, and after a quarter of a second the page 
 test "a drag or a trace drops the hint and its message, even if it's called off" {
   tab = open_tab("/?heap=night-5")
   ask_about_otis(tab)
-  if each(true, false) {
-    pick_up(tab, "fig")
-  } else {
-    point_at(tab, 250.0, 87.0)
-    tab.pointer_down()
-  }
+  if each(true, false) { pick_up(tab, "fig") } else { press_at(tab, 250.0, 87.0) }
 
   wait(1s)
   expect word_from_mum(tab) == "Mum is thinking…"

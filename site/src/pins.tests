@@ -1,12 +1,10 @@
 import test_tabs { BrowserTab, css, open_tab, wait }
 import ./player {
-  ask, choose, drag, drawn, drop_at, finish_first_night, message, open_trio, pick_up, pin, point_at,
-  wearing,
+  ask, choose, dots_bed, drag, drawn, drop_at, finish_first_night, message, open_trio, pick_up, pin,
+  pips_bed, point_at, press_at, tap_at, wearing,
 }
 
 with test_tabs
-
-const pips_bed = "lying at -150px 87px, 60°, rolled"
 
 fn is_pinned(tab: BrowserTab, name: Str) -> Bool {
   choose(tab, name)
@@ -22,7 +20,7 @@ test "Check and Hint work round a pinned piglet" {
   for _ in 0..4 {
     expect tab.count(css(".snore")) == 0
     _ = ask(tab, "Hint")
-    expect drawn(tab, "dot") == "lying at 0px 0px, 120°, rolled"
+    expect drawn(tab, "dot") == dots_bed
   }
 
   expect tab.count(css(".snore")) == 5 and is_pinned(tab, "dot")
@@ -70,11 +68,11 @@ test "no drag, tap, trace or key moves a pinned piglet, and each says why" {
     expect message(tab) != "Pip is pinned."
     match way {
       "drag" => drag(tab, "pip", 0.0, 330.0)
-      "tap" | "trace" => {
-        point_at(tab, -50.0, -87.0)
-        tab.pointer_down()
-        if way == "trace" { point_at(tab, -100.0, 0.0) }
-        if way == "trace" { drop_at(tab, -50.0, 87.0) } else { tab.pointer_up() }
+      "tap" => tap_at(tab, -50.0, -87.0)
+      "trace" => {
+        press_at(tab, -50.0, -87.0)
+        point_at(tab, -100.0, 0.0)
+        drop_at(tab, -50.0, 87.0)
       }
       else => tab.press(way)
     }
@@ -121,7 +119,7 @@ test "a pin drops what Mum is thinking about, and a key that's refused doesn't" 
   tab.press(each("k", "h"))
   tab.press("p")
   wait(1m)
-  expect tab.count(css(".advice")) == 0 and drawn(tab, "dot") == "lying at 0px 0px, 120°, rolled"
+  expect tab.count(css(".advice")) == 0 and drawn(tab, "dot") == dots_bed
   for key in ["k", "q"] { tab.press(key) }
   wait(1s)
   expect message(tab) == "Try moving Pip and Biscuit."
@@ -152,7 +150,7 @@ test "keys still work when a pin has made the focused button unavailable" {
   tab = open_trio()
   for _ in 0..2 { tab.click("Roll over") }
   for key in ["p", "r"] { tab.press(key) }
-  expect message(tab) == "Dot is pinned." and drawn(tab, "dot") == "lying at 0px 0px, 120°, rolled"
+  expect message(tab) == "Dot is pinned." and drawn(tab, "dot") == dots_bed
   tab.press("p")
   expect tab.is_enabled("Roll over")
 }

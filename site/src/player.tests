@@ -14,6 +14,11 @@ const glide = 300ms
 
 pub fn point_at(tab: BrowserTab, x: F64, y: F64) { tab.point_at(css(".stage"), x, y) }
 
+pub fn press_at(tab: BrowserTab, x: F64, y: F64) {
+  point_at(tab, x, y)
+  tab.pointer_down()
+}
+
 pub fn pick_up(tab: BrowserTab, name: Str) {
   tab.hover(css("#tag-{name} .name"))
   tab.pointer_down()
@@ -21,6 +26,12 @@ pub fn pick_up(tab: BrowserTab, name: Str) {
 
 pub fn drop_at(tab: BrowserTab, x: F64, y: F64) {
   point_at(tab, x, y)
+  tab.pointer_up()
+  wait(glide)
+}
+
+pub fn tap_at(tab: BrowserTab, x: F64, y: F64) {
+  press_at(tab, x, y)
   tab.pointer_up()
   wait(glide)
 }
@@ -64,21 +75,20 @@ pub fn styled(tab: BrowserTab, selector: Str, start: Str) -> Text {
 // The first place that each of these piglets finds for itself happens to be right.
 pub fn finish_first_night(tab: BrowserTab) {
   for name in ["truffle", "otis"] {
-    tab.click(css("#card-{name} button"))
+    choose(tab, name)
     tab.click("Put in")
   }
 }
 
 // Chooses a piglet, takes it out if it's in the pen, and traces it from tail to snout.
 pub fn lay(tab: BrowserTab, name: Str, trail: [(F64, F64)]) {
-  tab.click(css("#card-{name} button"))
+  choose(tab, name)
   if tab.is_visible("Take out") {
     tab.click("Take out")
     wait(glide)
   }
 
-  point_at(tab, trail[0].0, trail[0].1)
-  tab.pointer_down()
+  press_at(tab, trail[0].0, trail[0].1)
   point_at(tab, trail[1].0, trail[1].1)
   drop_at(tab, trail[2].0, trail[2].1)
 }
@@ -137,12 +147,26 @@ pub fn open_saved(level: Str, piglets: [Text]) -> BrowserTab {
 }
 
 // Nobody in this start on the eighth night complains, but it can't be finished.
-pub fn open_trio() -> BrowserTab {
-  open_saved("night-8", [
+pub fn open_trio(others: [Text] = []) -> BrowserTab {
+  three: List<Text> = [
     saved("dot", 0, 0, 2, rolled: true),
     saved("pip", -2, 1, 1, rolled: true),
     saved("biscuit", 1, 1, 2),
-  ])
+  ]
+  open_saved("night-8", three + others)
+}
+
+// These are the trio's places, as `drawn` gives them.
+pub const dots_bed = "lying at 0px 0px, 120°, rolled"
+pub const pips_bed = "lying at -150px 87px, 60°, rolled"
+pub const biscuits_bed = "lying at 150px 87px, 120°"
+
+pub fn trio(tab: BrowserTab) -> List<Text> {
+  ["dot", "pip", "biscuit"].map(name => drawn(tab, name))
+}
+
+pub fn is_the_trio(tab: BrowserTab) -> Bool {
+  trio(tab) == [dots_bed, pips_bed, biscuits_bed] and tab.count(css(".actor.outside")) == 2
 }
 
 // Everyone is lying down on the twelfth night, and Clover and Dot are wrong.

@@ -31,7 +31,7 @@ fn heard() -> List<Noise> { Speaker.play.calls.map(call => call.args.noise) }
 
 test "a move squeals if it breaks another wish, or else grunts" with Speaker = FakeSpeaker {} {
   tab = open_tab("/?heap=night-5")
-  tab.click(css("#card-otis button"))
+  choose(tab, "otis")
   expect heard().is_empty()
 
   // Otis puts his back to the fence, rolls away from it, and rolls back.
@@ -39,14 +39,14 @@ test "a move squeals if it breaks another wish, or else grunts" with Speaker = F
   expect heard() == [:squeal, :grunt, :squeal]
 
   // Biscuit brings complaints of her own. When she leaves, Otis's is no news.
-  tab.click(css("#card-biscuit button"))
+  choose(tab, "biscuit")
   for button in ["Put in", "Take out"] { tab.click(button) }
   expect heard()[3..] == [:squeal, :grunt] and tab.count(css(".wish.broken")) == 1
 }
 
 test "pins and Mum's advice make no noise" with Speaker = FakeSpeaker {} {
   tab = open_tab("/?heap=night-5")
-  tab.click(css("#card-otis button"))
+  choose(tab, "otis")
   for button in ["Put in", "Pin"] { tab.click(button) }
   for button in ["Check", "Hint"] { expect ask(tab, button) == "Try unpinning Otis." }
   tab.press("e")
@@ -104,7 +104,7 @@ test "nothing is heard while the sound is off" with Speaker = FakeSpeaker {} {
   finish_first_night(tab)
   wait(1m)
   tab.visit("/?heap=night-5")
-  tab.click(css("#card-otis button"))
+  choose(tab, "otis")
   tab.click("Put in")
   expect heard().is_empty() and tab.count(css(".wish.broken")) == 1
   tab.click("Sound")

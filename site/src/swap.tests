@@ -1,23 +1,13 @@
 import test_tabs { BrowserTab, css, open_tab, role, wait }
 import ./player {
-  ask, choose, chosen, drag, drawn, drop_at, finish_first_night, message, open_saved, open_trio,
-  pick_up, pin, point_at, saved, tap_piglet, wearing,
+  ask, biscuits_bed, choose, chosen, dots_bed, drag, drawn, drop_at, finish_first_night,
+  is_the_trio, message, open_saved, open_trio, pick_up, pin, pips_bed, point_at, press_at, saved,
+  tap_at, tap_piglet, trio, wearing,
 }
 
 with test_tabs
 
 const asking = "Swap Dot with whom?"
-
-// These are the trio's places.
-const dots_bed = "lying at 0px 0px, 120°, rolled"
-const pips_bed = "lying at -150px 87px, 60°, rolled"
-const biscuits_bed = "lying at 150px 87px, 120°"
-
-fn trio(tab: BrowserTab) -> List<Text> { ["dot", "pip", "biscuit"].map(name => drawn(tab, name)) }
-
-fn is_the_trio(tab: BrowserTab) -> Bool {
-  trio(tab) == [dots_bed, pips_bed, biscuits_bed] and tab.count(css(".actor.outside")) == 2
-}
 
 test "Swap is unavailable while the pen is empty, and one clamberer is enough" {
   tab = open_tab("/?heap=night-8")
@@ -85,12 +75,7 @@ test "a swap by the keyboard alone clears Mum's stars, and can finish the night"
 }
 
 test "a swap leaves a clamberer clambering, or has it lie down in the other's place" {
-  tab = open_saved("night-8", [
-    saved("dot", 0, 0, 2, rolled: true),
-    saved("pip", -2, 1, 1, rolled: true),
-    saved("biscuit", 1, 1, 2),
-    saved("truffle", -2, 1, 1, rolled: true),
-  ])
+  tab = open_trio(others: [saved("truffle", -2, 1, 1, rolled: true)])
   on_top = "clambering at -150px 87px, 60°, rolled"
   for (one, other, pip, truffle) in [
     ("pip", "biscuit", biscuits_bed, on_top),
@@ -111,10 +96,10 @@ fn call_off(tab: BrowserTab, way: Str) {
     "Swap" => tab.click(way)
     "s" | "escape" => tab.press(way)
     "dot" => tap_piglet(tab, "dot")
+    "straw" => tap_at(tab, -50.0, -87.0)
     else => {
-      point_at(tab, -50.0, -87.0)
-      tab.pointer_down()
-      drop_at(tab, if way == "straw" { -50.0 } else { -25.0 }, -87.0)
+      press_at(tab, -50.0, -87.0)
+      drop_at(tab, -25.0, -87.0)
     }
   }
 }
@@ -151,8 +136,7 @@ test "a drag or a trace calls the question off, and does its usual job" {
   drag(tab, "biscuit", 0.0, 330.0)
   expect trio(tab) == [dots_bed, pips_bed, "outside"] and chosen(tab) == "Biscuit"
   tab.press("s")
-  point_at(tab, -50.0, -87.0)
-  tab.pointer_down()
+  press_at(tab, -50.0, -87.0)
   expect message(tab) == "Swap Biscuit with whom?"
   point_at(tab, -100.0, 0.0)
   expect not message(tab).starts_with("Swap")
@@ -167,10 +151,7 @@ test "another tab's move calls the question off, even in the middle of a tap" {
   tab.press("s")
   pressed = each("nothing", "pip", "straw")
   if pressed == "pip" { pick_up(tab, "pip") }
-  if pressed == "straw" {
-    point_at(tab, -50.0, -87.0)
-    tab.pointer_down()
-  }
+  if pressed == "straw" { press_at(tab, -50.0, -87.0) }
 
   expect message(tab) == asking
   choose(other, "biscuit")
@@ -310,8 +291,7 @@ test "a snoring heap keeps still for a trace that calls the question off" {
   expect tab.count(css(".hushed")) == 1 and chosen(tab) == "Mabel"
   tab.click("Swap")
   wait(1s)
-  point_at(tab, 0.0, 173.0)
-  tab.pointer_down()
+  press_at(tab, 0.0, 173.0)
   point_at(tab, 50.0, 87.0)
   expect not message(tab).starts_with("Swap") and tab.count(css(".hushed")) == 0
   drop_at(tab, 100.0, 0.0)

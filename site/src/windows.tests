@@ -1,7 +1,8 @@
 // The largest litter in small windows. test/windows.mjs tries many more sizes.
 import test_tabs { BrowserTab, css, open_tab, wait }
 import ./player {
-  ask, choose, drawn, drop_at, message, open_two_mistakes, point_at, tap_piglet, wearing,
+  ask, choose, chosen, drawn, drop_at, message, open_two_mistakes, point_at, press_at, tap_piglet,
+  wearing,
 }
 
 with test_tabs
@@ -32,15 +33,14 @@ test "a tiny window scrolls down to the pen, the buttons and the cards, and a tr
     expect shows_whole(tab, target, width, height)
   }
 
-  point_at(tab, -100.0, 0.0)
-  tab.pointer_down()
+  press_at(tab, -100.0, 0.0)
   point_at(tab, 0.0, 0.0)
   drop_at(tab, 50.0, 87.0)
   expect drawn(tab, "biscuit") == "lying at 0px 0px, 60°, curled"
 
   // The page mustn't run off to a card while the player is busy in the pen.
-  tab.click(css("#tag-truffle .name"))
-  expect tab.texts(css(".cards [aria-pressed=true]")) == ["Truffle"]
+  tap_piglet(tab, "truffle")
+  expect chosen(tab) == "Truffle"
   expect shows_whole(tab, css(".stage"), width, height)
 }
 

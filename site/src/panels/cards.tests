@@ -1,5 +1,5 @@
 import test_tabs { css, open_tab }
-import ../player { choose, drag, open_trio }
+import ../player { choose, chosen, drag, open_trio }
 
 with test_tabs
 
@@ -19,9 +19,9 @@ test "the first night's card, tally and message follow the game to its end" {
 
 test "a card chooses its piglet" {
   tab = open_tab("/")
-  tab.click(css("#card-otis button"))
+  choose(tab, "otis")
   expect tab.texts(css(".for-piglet strong")) == ["Otis"]
-  expect tab.texts(css(".cards [aria-pressed=true]")) == ["Otis"]
+  expect chosen(tab) == "Otis"
 }
 
 test "the lines that name the chosen piglet are marked on the other cards" {

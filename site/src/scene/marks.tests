@@ -4,7 +4,7 @@
 //     y = 0     -100     0   100   200
 //     y = 87        -50    50   150   250
 import test_tabs { BrowserTab, css, open_tab }
-import ../player { lay, pick_up, point_at, styled }
+import ../player { choose, lay, pick_up, point_at, put_in_seven, styled }
 
 with test_tabs
 
@@ -44,7 +44,7 @@ test "a rival wriggles at the very edge that's touched, until that's mended" {
   expect tab.attribute(css(".felt-by-biscuit .chafed"), "transform") == "translate(175.0 -43.3)"
   expect tab.count(css("#piglet-biscuit .sore-head:not(.sore-rump)")) == 1
   expect styled(tab, "#piglet-biscuit .fidget", "--shove-x: ") == "2px; --shove-y: 3px;"
-  tab.click(css("#card-biscuit button"))
+  choose(tab, "biscuit")
   expect tab.texts(css(".complaint")) == ["Biscuit: “Otis is touching me!”"]
   tab.click("Undo")
   expect tab.count(css(".chafed, .cross, .complaint, .wish.broken")) == 0
@@ -91,7 +91,7 @@ test "nobody complains about a piglet that's in the air" {
 
 test "Fig's daydreams of a pillow and of a friend have different shapes" {
   tab = open_tab("/?heap=night-12")
-  player.put_in_seven(tab)
+  put_in_seven(tab)
   expect tab.count(css(".felt-by-fig .daydream:has(circle.bubble) .coat-mabel.awake")) == 1
   expect tab.count(css(".felt-by-fig .daydream:has(path.bubble) .coat-clover.content")) == 1
 }

@@ -1,5 +1,5 @@
 import test_tabs { BoundingBox, BrowserTab, css, open_tab }
-import ../player { choose, drag, drawn, open_trio, pick_up, point_at }
+import ../player { choose, drag, drawn, drop_at, lay, open_trio, pick_up, point_at, press_at }
 import ../rules/hex { Cell }
 
 with test_tabs
@@ -85,9 +85,8 @@ test "nothing is outlined on a clamberer, or in a heap that snores" {
 test "a piglet that's picked up by its head is carried by its head" {
   tab = open_tab("/")
   drag(tab, "otis", -50.0, 87.0)
-  point_at(tab, 50.0, 87.0)
-  tab.pointer_down()
-  player.drop_at(tab, 0.0, 0.0)
+  press_at(tab, 50.0, 87.0)
+  drop_at(tab, 0.0, 0.0)
   expect drawn(tab, "otis") == "clambering at -100px 0px, 0°"
 }
 
@@ -108,7 +107,7 @@ test "a curled piglet is drawn on the cells that it covers, whichever side it li
   (east, west) = (Cell { r: 1 }, Cell { q: -1 })
   (rump, head) = each((east, west), (west, east))
   trail = [rump, Cell { q: -1, r: 1 }, head].map(geometry.center)
-  player.lay(tab, "otis", trail.map(point => (point.x, point.y)))
+  lay(tab, "otis", trail.map(point => (point.x, point.y)))
   expect cell_under(tab, "#piglet-otis .nose") == head
   expect cell_under(tab, "#piglet-otis .crease") == rump
 }
