@@ -1,7 +1,8 @@
 import ./generate { LitterSize, Recipe, generate }
-import ./pose { Pose, poses_within }
+import ./pose { poses_within }
 import ./question { Question }
 import ./samples { muddle, pin_some }
+import ./slow_solver { can_be_finished }
 
 type SmallLitter = Int where 3 <= it <= 4
 
@@ -10,18 +11,6 @@ fn can_stay(staying: [Piglet], puzzle: Puzzle, heap: Heap) -> Bool {
   var start = heap.emptied()
   for piglet in staying { start.put(piglet, heap.lying(piglet)) }
   can_be_finished(puzzle, start, poses_within(heap.pen))
-}
-
-fn can_be_finished(puzzle: Puzzle, heap: Heap, poses: [Pose]) -> Bool {
-  if not puzzle.broken_wishes(heap).is_empty() { return false }
-  piglet = heap.litter().first_where(it => heap.lying(it) is none) else return true
-  var next = copy heap
-  for pose in poses.filter(pose => heap.has_room(piglet, pose)) {
-    next.put(piglet, pose)
-    if can_be_finished(puzzle, next, poses) { return true }
-  }
-
-  false
 }
 
 fn groups_of(piglets: [Piglet]) -> List<List<Piglet>> {

@@ -1,22 +1,10 @@
 import random
 import ./generate { LitterSize, Recipe }
+import ./slow_solver { can_be_finished }
 
 type SmallLitter = Int where 2 <= it <= 4
 type SpareCells = Int where 0 <= it <= 4
 type WishesEach = Int where 0 <= it <= 4
-
-// A plain version, which tries every pose. It's proved that no latecomer mends a broken wish.
-fn can_be_finished(puzzle: Puzzle, heap: Heap, poses: [Pose]) -> Bool {
-  if not puzzle.broken_wishes(heap).is_empty() { return false }
-  piglet = heap.litter().first_where(it => heap.lying(it) is none) else return true
-  var next = copy heap
-  for pose in poses.filter(pose => heap.has_room(piglet, pose)) {
-    next.put(piglet, pose)
-    if can_be_finished(puzzle, next, poses) { return true }
-  }
-
-  false
-}
 
 test "a small heap is finished just when trying every pose would finish it" (
   seed: Int,
