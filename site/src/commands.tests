@@ -52,13 +52,10 @@ test "all twelve nights can be played through, and strays come after them" {
   expect tab.texts(css("h2")) == ["A litter of 8"]
 }
 
-test "Mum's words don't come back with the heap that she left, and a fragment keeps Undo" {
+test "Mum's words don't come back with the heap that she left" {
   tab = open_tab("/?heap=night-7")
   tab.click("Hint")
   expect tab.has_text(css(".message"), "Mum nudges")
   for button in ["Left", "Right"] { tab.click(button) }
   expect not tab.has_text(css(".message"), "Mum nudges")
-  tab.visit("/?heap=night-7#x")
-  for _ in 0..3 { tab.click("Undo") }
-  expect tab.count(css(".actor.outside")) == 5 and tab.is_disabled("Undo")
 }

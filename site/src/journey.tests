@@ -87,19 +87,13 @@ test "asking for strays again brings another litter" {
   expect litters.size == 3
 }
 
-test "adding a fragment to the address keeps Undo" {
-  tab = open_tab("/?heap=night-7")
-  tab.click("Put in")
-  tab.visit("/?heap=night-7#x")
-  expect tab.is_enabled("Undo")
-}
-
 // All that's on the screen, after the line that has the address.
 fn shown(tab: BrowserTab) -> Text { tab.screen().lines()[1..].join("\n") }
 
-test "no way of adding, changing or removing a fragment changes anything on the page" {
-  tab = open_tab(each("/", "/?heap=strays-3-1"))
-  for key in ["i", "n", "i", "ctrl+z"] { tab.press(key) }
+test "no way of adding, changing or removing a fragment changes the page, or loses Undo" {
+  set_time_limit(120s)
+  tab = open_tab(each("/", "/?heap=night-7", "/?heap=strays-3-1"))
+  for key in ["h", "q", "e", "n", "i", "ctrl+z"] { tab.press(key) }
   (address, before) = (tab.address(), shown(tab))
   for fragment in ["x", "heap=night-2", ""] {
     tab.visit("{address}#{fragment}")
@@ -110,4 +104,7 @@ test "no way of adding, changing or removing a fragment changes anything on the 
     if is_back { tab.back() } else { tab.forward() }
     expect shown(tab) == before
   }
+
+  for _ in 0..3 { tab.click("Undo") }
+  expect tab.count(css(".actor:not(.outside)")) == 0 and tab.is_disabled("Undo")
 }
