@@ -3,12 +3,8 @@
 import assert from "node:assert/strict"
 import { setTimeout as sleep } from "node:timers/promises"
 import { withPage } from "./support/chromium.mjs"
-import { middlesOf, openHeap, pose, trio } from "./support/heaps.mjs"
-import { chosen, click, middleOfButton, savedHeap } from "./support/player.mjs"
-
-const byName = piglets => Object.fromEntries(piglets.map(piglet => [piglet.name, piglet]))
-
-const canUndo = () => [...document.querySelectorAll(".tool:enabled")].some(it => it.textContent === "Undo")
+import { byName, middleOfCell, openHeap, pose, trio } from "./support/heaps.mjs"
+import { canUndo, chosen, click, middleOfButton, savedHeap } from "./support/player.mjs"
 
 function holdGlides() {
   for (const glide of document.getAnimations().filter(it => it instanceof CSSTransition)) {
@@ -19,14 +15,13 @@ function holdGlides() {
 
 await withPage(async page => {
   const { visit, run, resize, tap } = page
-  const middleOfCell = async (q, r) => (await run(middlesOf, [[q, r]]))[0]
 
   // The first click answers Swap, and the second comes before Dot has glided to Pip's place.
   await resize(1280, 800, false)
   for (const gap of [60, 100, 140]) {
     await openHeap(page, "night-8", trio)
     await run(click, "Swap")
-    await tap(await middleOfCell(-2, 0), gap)
+    await tap(await middleOfCell(page, -2, 0), gap)
     assert.deepEqual((await run(savedHeap, "night-8")).dot, pose("dot", -2, 1, 1, { rolled: true }))
     await run(click, "Undo")
     assert.deepEqual(await run(savedHeap, "night-8"), byName(trio))
@@ -40,31 +35,32 @@ await withPage(async page => {
     const swapped = await run(savedHeap, "night-8")
 
     // This is in a corner of the cell that Dot's waist was on.
-    await tap(await middleOfCell(-0.31, -0.3))
+    await tap(await middleOfCell(page, -0.31, -0.3))
     assert.equal(await run(chosen), name)
     assert.deepEqual(await run(savedHeap, "night-8"), swapped)
   }
 
-  // Saves a heap, goes to the first night, and presses that heap's button in Nights twice.
-  async function chooseTwice(level, piglets, gap) {
+  // Saves a heap, goes to the first night, and presses that heap's button in Nights again after each gap.
+  async function chooseAgain(level, piglets, ...gaps) {
     await openHeap(page, level, piglets)
     await visit("/?heap=night-1")
     await run(click, "Nights")
     await sleep(300)
-    await tap(await run(middleOfButton, `pick-${level}`), gap)
+    await tap(await run(middleOfButton, `pick-${level}`), ...gaps)
     assert.equal(await run(() => location.search), `?heap=${level}`)
     assert.deepEqual(await run(savedHeap, level), byName(piglets))
     assert.equal(await run(canUndo), false)
   }
 
-  for (const gap of [60, 300, 450]) await chooseTwice("night-8", trio, gap)
+  await chooseAgain("night-8", trio, 100, 100)
+  for (const gap of [60, 300, 450]) await chooseAgain("night-8", trio, gap)
   await sleep(1000)
-  await tap(await middleOfCell(1, 0))
+  await tap(await middleOfCell(page, 1, 0))
   assert.deepEqual((await run(savedHeap, "night-8")).dot, pose("dot", 1, 0, 2, { rolled: true }))
 
   // All out is under this night's button.
   await resize(844, 390, true)
-  await chooseTwice("night-11", [
+  await chooseAgain("night-11", [
     pose("fig", 0, -2, 0),
     pose("otis", -2, 2, 4, { curled: true }),
     pose("mabel", 2, -1, 4, { rolled: true }),

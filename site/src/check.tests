@@ -1,8 +1,5 @@
 import test_tabs { css, open_tab, wait }
-import ./player {
-  ask, biscuits_bed, choose, chosen, drawn, lay, message, open_trio, open_two_mistakes, pick_up,
-  pips_bed, point_at, wearing,
-}
+import ./player { ask, biscuits_bed, choose, chosen, drawn, lay, message, open_trio, open_two_mistakes, pick_up, pips_bed, point_at, wearing }
 
 with test_tabs
 

@@ -1,3 +1,4 @@
+import json
 import test_tabs { BrowserTab, css, open_blank_tab, open_tab }
 import ./player { drawn, finish_first_night, pick_up, point_at }
 
@@ -12,6 +13,24 @@ test "a finished night leads to the next, which starts afresh" {
   expect tab.is_disabled("Undo")
   tab.back()
   expect tab.texts(css("h2")) == ["Two’s company"]
+}
+
+test "a daily heap or a litter of strays leads to another litter of the same size" {
+  (level, piglets) = each(("day-2027-01-08", 5), ("strays-3-7", 3))
+  tab = open_tab("/?heap={level}")
+  for _ in 0..piglets { tab.click("Hint") }
+  tab.click("Another litter")
+  expect tab.texts(css("h2")) == ["A litter of {piglets}"]
+  expect tab.count(css(".actor.outside")) == piglets
+}
+
+test "an address with no level leads to the first unfinished night, or else to the last" {
+  (unfinished, wanted) = each((0, 12), (5, 5))
+  finished = List.filled_by(12, i => i + 1).filter(it => it != unfinished).map(it => "night-{it}")
+  tab = open_blank_tab()
+  tab.store(:local, "piglets", json.fill(`{"finished":?,"heaps":[]}`, finished))
+  tab.visit("/")
+  expect tab.address() == "/?heap=night-{wanted}"
 }
 
 test "choosing the night that's being played leaves it as it is" {

@@ -55,3 +55,11 @@ test "keys also move a piglet up, turn it left, redo a move and ask for a hint" 
   tab.press("h")
   expect tab.is_visible("Mum nudges Truffle into a good spot.")
 }
+
+test "a piglet in the yard can't be turned, and any arrow key puts it in" {
+  tab = open_tab("/")
+  tab.press("q")
+  expect drawn(tab, "truffle") == "outside" and tab.is_disabled("Undo")
+  tab.press(each("left", "right", "up", "down"))
+  expect drawn(tab, "truffle") == "lying at -50px -87px, 0°, curled"
+}

@@ -1,7 +1,7 @@
 import test_tabs { BrowserTab, css, open_tab, wait }
 import ./player {
-  ask, choose, dots_bed, drag, drawn, drop_at, finish_first_night, message, open_trio, pick_up, pin,
-  pips_bed, point_at, press_at, tap_at, wearing,
+  ask, choose, chosen, dots_bed, drag, drawn, drop_at, finish_first_night, message, open_trio,
+  pick_up, pin, pips_bed, point_at, press_at, tap_at, wearing,
 }
 
 with test_tabs
@@ -153,4 +153,19 @@ test "keys still work when a pin has made the focused button unavailable" {
   expect message(tab) == "Dot is pinned." and drawn(tab, "dot") == dots_bed
   tab.press("p")
   expect tab.is_enabled("Roll over")
+}
+
+test "saying that a piglet is pinned leaves Mum's stars, and her words come back after it" {
+  tab = open_trio()
+  tab.click("Pin")
+  expect ask(tab, "Check") == "Try moving Pip and Biscuit."
+  expect wearing(tab, "star") == ["biscuit", "pip"]
+  for key in ["q", "s"] {
+    tab.press(key)
+    expect message(tab) == "Dot is pinned." and wearing(tab, "star") == ["biscuit", "pip"]
+  }
+
+  tab.press("n")
+  expect chosen(tab) == "Pip" and message(tab) == "Try moving Pip and Biscuit."
+  expect wearing(tab, "star") == ["biscuit", "pip"]
 }

@@ -297,3 +297,22 @@ test "a snoring heap keeps still for a trace that calls the question off" {
   drop_at(tab, 100.0, 0.0)
   expect drawn(tab, "mabel").starts_with("lying at 50px 87px, -60°")
 }
+
+test "the bare ground, Sound and the dialogs leave the question" {
+  set_time_limit(120s)
+  tab = open_trio()
+  tab.resize(1280, 800)
+  tab.click("Swap")
+  tap_at(tab, -200.0, 173.0)
+  expect message(tab) == asking
+  tab.click("Sound")
+  expect message(tab) == asking
+  for dialog in ["Nights", "How to play"] {
+    for button in [dialog, "Close"] { tab.click(button) }
+    expect message(tab) == asking
+  }
+
+  wait(1s)
+  choose(tab, "pip")
+  expect trio(tab) == [pips_bed, dots_bed, biscuits_bed] and chosen(tab) == "Dot"
+}

@@ -1,9 +1,6 @@
 // The largest litter in small windows. test/windows.mjs tries many more sizes.
 import test_tabs { BrowserTab, css, open_tab, wait }
-import ./player {
-  ask, choose, chosen, drawn, drop_at, message, open_two_mistakes, point_at, press_at, tap_piglet,
-  wearing,
-}
+import ./player { ask, choose, chosen, drawn, drop_at, message, open_two_mistakes, point_at, press_at, tap_piglet, wearing }
 
 with test_tabs
 

@@ -41,6 +41,7 @@ function connect(chromium) {
 // - `run(f, ...args)` calls `f` inside the page.
 // - `tap(point, ...gaps)` clicks there, or taps if the screen has touch, and does so again after each
 //   gap of so many milliseconds. `tapAgain(point, gap, held)` adds one more.
+// - `rightClick(point)` clicks there with the mouse's other button.
 // - `workDone()` gives the milliseconds that have been spent on a processor: `inAll`, workers
 //   included, and `byScripts` that hold up the page.
 // - `screenshot()` gives a PNG of the window, in base64.
@@ -119,6 +120,14 @@ export async function withPage(check) {
       for (const gap of [0, ...gaps]) await tapAgain(point, gap)
     }
 
+    async function rightClick(point) {
+      for (const type of ["mousePressed", "mouseReleased"]) {
+        await send("Input.dispatchMouseEvent", { type, button: "right", clickCount: 1, ...point }, sessionId)
+      }
+
+      await settle()
+    }
+
     async function pressKey(key, windowsVirtualKeyCode, text) {
       for (const type of ["keyDown", "keyUp"]) {
         await send("Input.dispatchKeyEvent", { type, key, windowsVirtualKeyCode, text }, sessionId)
@@ -136,7 +145,7 @@ export async function withPage(check) {
     const screenshot = async () => (await send("Page.captureScreenshot", { optimizeForSpeed: true }, sessionId)).data
 
     await send("Performance.enable", { timeDomain: "threadTicks" }, sessionId)
-    await check({ visit, run, resize, setFontSize, tap, tapAgain, pressKey, workDone, screenshot })
+    await check({ visit, run, resize, setFontSize, tap, tapAgain, rightClick, pressKey, workDone, screenshot })
   } finally {
     chromium.kill()
     await stopped

@@ -13,6 +13,9 @@ export const trio = [
   pose("biscuit", 1, 1, 2),
 ]
 
+// A heap in the form that `savedHeap` gives.
+export const byName = piglets => Object.fromEntries(piglets.map(piglet => [piglet.name, piglet]))
+
 const steps = [[1, 0], [0, 1], [-1, 1], [-1, 0], [0, -1], [1, -1]]
 
 // The head, the waist and the rump.
@@ -34,6 +37,8 @@ export function middlesOf(cells) {
     .map(([q, r]) => new DOMPoint(100 * q + 50 * r, 86.6 * r).matrixTransform(toWindow))
     .map(({ x, y }) => ({ x, y }))
 }
+
+export const middleOfCell = async ({ run }, q, r) => (await run(middlesOf, [[q, r]]))[0]
 
 // The cells that have straw on them. This runs inside the page.
 export function cellsOfPen() {

@@ -21,6 +21,8 @@ export const message = () => document.querySelector(".message").textContent
 
 export const chosen = () => document.querySelector(".cards [aria-pressed=true]").textContent
 
+export const canUndo = () => [...document.querySelectorAll(".tool:enabled")].some(it => it.textContent === "Undo")
+
 // The piglets that are saved for a level, by name.
 export function savedHeap(level) {
   const { piglets } = JSON.parse(localStorage.piglets).heaps.find(it => it.level === level)
