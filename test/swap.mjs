@@ -42,10 +42,10 @@ await withPage(async ({ visit, run, resize }) => {
   assert.doesNotMatch(await run(message), /^(Mum|Try|So far|Swap)/)
   assert.deepEqual(await run(savedHeaps), [{ level, piglets: [{ ...fig, name: "otis" }] }])
 
-  // The question has least room beside the button that a sleeping heap brings.
+  // The prompt has least room beside the button that a sleeping heap brings.
   await visit("/?heap=night-12")
   await run(click, ...Array(8).fill("Hint"), "Biscuit", "Swap")
   assert.equal(await run(message), "Swap Biscuit with whom?Another litter")
-  const found = await faultsAtEverySize({ run, resize }, "Swap's question")
+  const found = await faultsAtEverySize({ run, resize }, "Swap's prompt")
   assert.equal(found.length, 0, found.join("\n"))
 })

@@ -1,6 +1,9 @@
 // Presses that are on a piglet's cell, but may miss its picture.
 import test_tabs { BrowserTab, css, open_tab, wait }
-import ./player { biscuits_bed, choose, chosen, dots_bed, drawn, drop_at, message, open_saved, open_trio, pin, pips_bed, press_at, saved, tap_at, trio }
+import ./player {
+  biscuits_bed, choose, chosen, dots_bed, drawn, drop_at, message, open_saved, open_trio, pin,
+  pips_bed, press_at, saved, tap_at, trio,
+}
 import ./rules/hex { Cell }
 import ./rules/pose { Pose }
 import ./scene/geometry { angle, center, unit_at }

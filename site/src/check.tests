@@ -1,5 +1,8 @@
 import test_tabs { css, open_tab, wait }
-import ./player { ask, biscuits_bed, choose, chosen, drawn, lay, message, open_trio, open_two_mistakes, pick_up, pips_bed, point_at, wearing }
+import ./player {
+  ask, biscuits_bed, choose, chosen, drawn, lay, message, open_trio, open_two_mistakes, pick_up,
+  pips_bed, point_at, wearing,
+}
 
 with test_tabs
 
@@ -18,7 +21,7 @@ test "Check tells a good first move from a silent dead end, and is no step of Un
   expect tab.count(css(".advice, .star")) == 0
 }
 
-test "hints after a check move just the piglet that it named" {
+test "hints after a check move just the piglet that it starred" {
   tab = open_trio()
   choose(tab, "mabel")
   expect ask(tab, "Check") == "Try moving Dot." and tab.is_disabled("Undo")

@@ -14,7 +14,7 @@ pub type Command =
   | pin
   | undo
   | redo
-  | start_over
+  | all_out
   | check
   | hint
   | next_piglet
@@ -37,7 +37,7 @@ pub fn is_available(command: Command) -> Bool {
     :pin => hand.heap.lying(game.selected) is not none
     :undo => game.can_undo
     :redo => game.can_redo
-    :start_over => game.heap != game.heap.only_pinned()
+    :all_out => game.heap != game.heap.only_pinned()
     :check => not moods.is_asleep and game.litter.any(piglet => game.heap.lying(piglet) is not none)
     :hint => not moods.is_asleep
   }
@@ -59,7 +59,7 @@ pub fn run(command: Command) {
     :pin => game.make(:toggle_pin)
     :undo => game.undo_move()
     :redo => game.redo_move()
-    :start_over => game.make(:all_out)
+    :all_out => game.make(:all_out)
     :check => game.ask(:check)
     :hint => game.ask(:hint)
     :next_piglet => select_next()

@@ -13,7 +13,7 @@ const tap_reach = 14.0
 const drop_reach = 85.0
 
 // Each gesture is about the selected piglet. `grip` leads from its waist to the pointer. A tap
-// becomes a trace once it's dragged off its cell. The last two answer Swap's question, unless they
+// becomes a trace once it's dragged off its cell. The last two answer Swap's prompt, unless they
 // become a carry or a trace.
 type Gesture =
   | carry(held: Pose, grip: Point)
@@ -144,7 +144,7 @@ pub fn lose(pointer: Int) {
   if not is_busy_with_another(pointer) { cancel() }
 }
 
-// Swapping a piglet with itself changes nothing, so that only ends the question.
+// Swapping a piglet with itself changes nothing, so that only ends the prompt.
 pub fn choose(piglet: Piglet) {
   cancel()
   if game.is_swapping { game.make(:swap(piglet)) } else { game.select(piglet) }

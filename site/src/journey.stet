@@ -12,8 +12,8 @@ task follow_address {
   restart on router.query("heap")
 
   id = router.query("heap")
-  if Level.from_id(id else "") is some(named) {
-    open(named)
+  if Level.from_id(id else "") is some(linked) {
+    open(linked)
   } else {
     if id is not none {
       toasts.show("That link doesn’t lead to a heap, so here’s another.")

@@ -9,7 +9,7 @@ import ./scene/figure { Mood }
 pub live complaints = game.puzzle.broken_wishes(hand.heap)
 pub live is_asleep = game.puzzle.is_solved_by(hand.heap)
 
-// A sleeping heap is out of reach, and shows snores in place of names, except while Swap is asking,
+// A sleeping heap is out of reach, and shows snores in place of names, except during Swap's prompt,
 // and until a press that began then has ended.
 pub live is_hushed = @is_asleep and not game.is_swapping and not hand.is_pressing
 

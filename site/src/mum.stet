@@ -12,7 +12,7 @@ pub var is_taking_a_while = false
 // Her advice is about the whole heap, so it may not be true while a piglet is lifted out.
 pub live advice: Advice? = if hand.heap == game.heap { game.advice } else { none }
 
-pub live named: List<Piglet> = @advice?.named else []
+pub live starred: List<Piglet> = @advice?.starred else []
 
 task think {
   restart on game.question

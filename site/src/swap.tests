@@ -7,25 +7,25 @@ import ./player {
 
 with test_tabs
 
-const asking = "Swap Dot with whom?"
+const prompt = "Swap Dot with whom?"
 
 test "Swap is unavailable while the pen is empty, and one clamberer is enough" {
   tab = open_tab("/?heap=night-8")
   tab.press("s")
-  expect tab.is_disabled("Swap") and message(tab) != asking
+  expect tab.is_disabled("Swap") and message(tab) != prompt
   tab.click("Put in")
   for _ in 0..2 { tab.click("Left") }
   choose(tab, "pip")
   expect tab.count(css(".actor.clambering")) == 1 and tab.is_enabled("Swap")
 }
 
-test "a tap answers the question, and the swap is saved, shared and undone like a move" {
+test "a tap answers the prompt, and the swap is saved, shared and undone like a move" {
   set_time_limit(120s)
   tab = open_trio()
   other = open_tab("/?heap=night-8")
   choose(tab, "dot")
   tab.click("Swap")
-  expect message(tab) == asking
+  expect message(tab) == prompt
   tap_piglet(tab, "pip")
   swapped: List<Text> = [pips_bed, dots_bed, biscuits_bed]
   expect trio(tab) == swapped and chosen(tab) == "Dot" and message(tab).contains("My back is cold!")
@@ -65,7 +65,7 @@ test "a swap by the keyboard alone clears Mum's stars, and can finish the night"
   expect ask(tab, "Check") == "Try moving Dot and Mabel."
   tab.press_in(css("#card-dot button"), "enter")
   tab.press("s")
-  expect message(tab) == asking and wearing(tab, "star") == ["dot", "mabel"]
+  expect message(tab) == prompt and wearing(tab, "star") == ["dot", "mabel"]
   for _ in 0..4 { tab.press("tab") }
   expect tab.is_focused(css("#card-mabel button"))
   tab.press(each("enter", "space"))
@@ -106,19 +106,19 @@ fn call_off(tab: BrowserTab, way: Str) {
 
 const ways_to_call_off: List<Text> = ["Swap", "s", "escape", "dot", "straw", "shaky"]
 
-test "calling the question off brings Mum's advice back, and does nothing else" {
+test "calling the prompt off brings Mum's advice back, and does nothing else" {
   set_time_limit(120s)
   tab = open_trio()
   expect ask(tab, "Check") == "Try moving Dot."
   for way in ways_to_call_off {
     tab.click("Swap")
-    expect message(tab) == asking
+    expect message(tab) == prompt
     call_off(tab, way)
     expect message(tab) == "Try moving Dot." and is_the_trio(tab) and tab.is_disabled("Undo")
   }
 }
 
-test "no way of calling the question off drops what Mum is thinking about" {
+test "no way of calling the prompt off drops what Mum is thinking about" {
   set_time_limit(120s)
   tab = open_trio()
   for way in ways_to_call_off {
@@ -129,7 +129,7 @@ test "no way of calling the question off drops what Mum is thinking about" {
   }
 }
 
-test "a drag or a trace calls the question off, and does its usual job" {
+test "a drag or a trace calls the prompt off, and does its usual job" {
   set_time_limit(120s)
   tab = open_trio()
   for key in ["n", "s"] { tab.press(key) }
@@ -144,7 +144,7 @@ test "a drag or a trace calls the question off, and does its usual job" {
   expect drawn(tab, "biscuit").contains(" at -100px 0px, 60°, curled")
 }
 
-test "another tab's move calls the question off, even in the middle of a tap" {
+test "another tab's move calls the prompt off, even in the middle of a tap" {
   set_time_limit(120s)
   tab = open_trio()
   other = open_tab("/?heap=night-8")
@@ -153,36 +153,36 @@ test "another tab's move calls the question off, even in the middle of a tap" {
   if pressed == "pip" { pick_up(tab, "pip") }
   if pressed == "straw" { press_at(tab, -50.0, -87.0) }
 
-  expect message(tab) == asking
+  expect message(tab) == prompt
   choose(other, "biscuit")
   other.click("Take out")
-  expect message(tab) != asking
+  expect message(tab) != prompt
   if pressed == "nothing" { tap_piglet(tab, "pip") } else { tab.pointer_up() }
   expect trio(tab) == [dots_bed, pips_bed, "outside"]
   expect chosen(tab) == (if pressed == "straw" { "Dot" } else { "Pip" })
 }
 
-test "a touch that's interrupted leaves the question, and a finger can answer it" {
+test "a touch that's interrupted leaves the prompt, and a finger can answer it" {
   tab = open_trio()
   tab.press("s")
   tab.finger_down(css(".stage"), -150.0, 87.0)
   tab.cancel_touch()
-  expect message(tab) == asking and is_the_trio(tab)
+  expect message(tab) == prompt and is_the_trio(tab)
   tab.finger_down(css(".stage"), -150.0, 87.0)
   tab.finger_move(css(".stage"), -145.0, 87.0)
   tab.finger_up()
   expect trio(tab) == [pips_bed, dots_bed, biscuits_bed] and chosen(tab) == "Dot"
 }
 
-test "another button calls the question off, and does its usual job" {
+test "another button calls the prompt off, and does its usual job" {
   tab = open_trio()
   tab.click("Swap")
   expect ask(tab, "Check") == "Try moving Dot."
   for button in ["Swap", "Take out"] { tab.click(button) }
-  expect message(tab) != asking and drawn(tab, "dot") == "outside"
+  expect message(tab) != prompt and drawn(tab, "dot") == "outside"
 }
 
-test "Escape calls the question off, even when the pointer has rested on a button" {
+test "Escape calls the prompt off, even when the pointer has rested on a button" {
   tab = open_trio()
   tab.hover("Swap")
   wait(1s)
@@ -190,32 +190,32 @@ test "Escape calls the question off, even when the pointer has rested on a butto
   tab.click("Swap")
   tab.hover("Check")
   wait(1s)
-  expect message(tab) == asking
+  expect message(tab) == prompt
   tab.press("escape")
-  expect message(tab) != asking
+  expect message(tab) != prompt
 }
 
-test "another key calls the question off and does its job, even if it has none to do" {
+test "another key calls the prompt off and does its job, even if it has none to do" {
   tab = open_trio()
   for key in ["s", "ctrl+z"] { tab.press(key) }
-  expect message(tab) != asking and is_the_trio(tab)
+  expect message(tab) != prompt and is_the_trio(tab)
   for key in ["s", "n"] { tab.press(key) }
   expect not message(tab).starts_with("Swap") and chosen(tab) == "Pip" and is_the_trio(tab)
   for key in ["s", "i"] { tab.press(key) }
   expect not message(tab).starts_with("Swap") and drawn(tab, "pip") == "outside"
 }
 
-test "Mum goes on thinking through the question, and her advice waits behind it" {
+test "Mum goes on thinking through the prompt, and her advice waits behind it" {
   tab = open_trio()
   for key in ["k", "s"] { tab.press(key) }
   wait(each(0s, 1s))
-  expect message(tab) == asking
+  expect message(tab) == prompt
   tab.press(each("escape", "k"))
   wait(1s)
   expect message(tab) == "Try moving Dot."
 }
 
-test "a hint that lands calls the question off, and picking the same piglet is no new choice" {
+test "a hint that lands calls the prompt off, and picking the same piglet is no new choice" {
   tab = open_trio()
   choose(tab, "pip")
   for key in ["h", "s"] { tab.press(key) }
@@ -233,10 +233,10 @@ test "a swap drops what Mum is thinking about" {
   expect tab.count(css(".advice")) == 0 and trio(tab) == [pips_bed, dots_bed, biscuits_bed]
 }
 
-test "the question doesn't outlast a reload or the level" {
+test "the prompt doesn't outlast a reload or the level" {
   tab = open_trio()
   tab.press("s")
-  expect message(tab) == asking
+  expect message(tab) == prompt
   if each(true, false) {
     tab.reload()
   } else {
@@ -259,7 +259,7 @@ test "a pinned piglet is never swapped, and the page says why" {
   choose(tab, "dot")
   for _ in 0..2 {
     tab.press("s")
-    expect message(tab) == asking
+    expect message(tab) == prompt
     choose(tab, "pip")
     expect message(tab) == "Pip is pinned." and chosen(tab) == "Dot"
   }
@@ -267,7 +267,7 @@ test "a pinned piglet is never swapped, and the page says why" {
   expect is_the_trio(tab) and tab.stored(:local, "piglets") == stored
 }
 
-test "a snoring heap shows its names while the page asks, and a tap can answer" {
+test "a snoring heap shows its names during the prompt, and a tap can answer" {
   tab = open_tab("/")
   finish_first_night(tab)
   wait(3s)
@@ -284,7 +284,7 @@ test "a snoring heap shows its names while the page asks, and a tap can answer" 
   expect [drawn(tab, "otis"), drawn(tab, "truffle")] == beds
 }
 
-test "a snoring heap keeps still for a trace that calls the question off" {
+test "a snoring heap keeps still for a trace that calls the prompt off" {
   set_time_limit(120s)
   tab = open_trio()
   for _ in 0..3 { _ = ask(tab, "Hint") }
@@ -298,18 +298,18 @@ test "a snoring heap keeps still for a trace that calls the question off" {
   expect drawn(tab, "mabel").starts_with("lying at 50px 87px, -60°")
 }
 
-test "the bare ground, Sound and the dialogs leave the question" {
+test "the bare ground, Sound and the dialogs leave the prompt" {
   set_time_limit(120s)
   tab = open_trio()
   tab.resize(1280, 800)
   tab.click("Swap")
   tap_at(tab, -200.0, 173.0)
-  expect message(tab) == asking
+  expect message(tab) == prompt
   tab.click("Sound")
-  expect message(tab) == asking
+  expect message(tab) == prompt
   for dialog in ["Nights", "How to play"] {
     for button in [dialog, "Close"] { tab.click(button) }
-    expect message(tab) == asking
+    expect message(tab) == prompt
   }
 
   wait(1s)

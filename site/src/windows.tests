@@ -1,6 +1,9 @@
 // The largest litter in small windows. test/windows.mjs tries many more sizes.
 import test_tabs { BrowserTab, css, open_tab, wait }
-import ./player { ask, choose, chosen, drawn, drop_at, message, open_two_mistakes, point_at, press_at, tap_piglet, wearing }
+import ./player {
+  ask, choose, chosen, drawn, drop_at, message, open_two_mistakes, point_at, press_at, tap_piglet,
+  wearing,
+}
 
 with test_tabs
 
@@ -83,7 +86,7 @@ test "a phone shows Mum's answer with all the rest, and no pin or star is on a n
   }
 }
 
-test "a phone shows Swap's question with all the rest, and a tap answers it, asleep or not" {
+test "a phone shows Swap's prompt with all the rest, and a tap answers it, asleep or not" {
   set_time_limit(120s)
   (width, height) = each((375, 620), (844, 390))
   is_asleep = each(false, true)
@@ -99,7 +102,7 @@ test "a phone shows Swap's question with all the rest, and a tap answers it, asl
   tab.click("Swap")
   wait(1s)
   expect message(tab).starts_with("Swap Dot with whom?")
-  for selector in [".question", ".stage", ".toolbar", "#card-dot"] {
+  for selector in [".prompt", ".stage", ".toolbar", "#card-dot"] {
     expect shows_whole(tab, css(selector), width, height)
   }
 

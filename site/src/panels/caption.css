@@ -18,7 +18,7 @@ h2 { color: #fff3dc; font: 700 2rem/1.2 var(--font-heading); }
 
 .goodnight { color: #dfe4ff; font: italic 1.15em var(--font-heading); }
 
-.advice, .question { color: #ffe39a; font-weight: 600; }
+.advice, .prompt { color: #ffe39a; font-weight: 600; }
 
 .complaint { padding: 0.3em 0.9em; border-radius: 1em; background: #fffaee; color: #3d2a22; }
 b { color: var(--kerchief); }
@@ -33,7 +33,7 @@ b { color: var(--kerchief); }
   h2 { font-size: 1.3rem; }
   .message { height: max(2.8em, var(--control-height)); font-size: 0.85rem; }
 
-  /* The longest advice takes three lines here. */
+  /* The longest tip takes three lines here. */
   @container (width < 22rem) {
     .message { height: 3.8em; font-size: 0.75rem; }
   }

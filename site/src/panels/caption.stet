@@ -24,7 +24,7 @@ pub view Caption() {
     <h2>{game.level.title()}</h2>
     <p class="message" role="status">
       if game.is_swapping {
-        <strong class="question">"Swap {game.selected.label} with whom?"</strong>
+        <strong class="prompt">"Swap {game.selected.label} with whom?"</strong>
       } else if game.refused is some(piglet) {
         <span>"{piglet.label} is pinned."</span>
       } else if moods.is_asleep {
@@ -43,7 +43,7 @@ pub view Caption() {
           "“{words.complaint(wish, hand.heap)}”"
         </span>
       } else {
-        {level.advice(game.level)}
+        {level.tip(game.level)}
       }
       if moods.is_asleep {
         <button class="primary" on.click={journey.go_on()}>

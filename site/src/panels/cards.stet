@@ -31,7 +31,7 @@ pub view Cards() {
 view Card(piglet: Piglet) {
   live wishes = game.puzzle.wishes.filter(wish => wish.owner == piglet)
   live is_pinned = game.heap.pins.has(piglet)
-  live is_named = mum.named.has(piglet)
+  live is_starred = mum.starred.has(piglet)
 
   <li id="card-{piglet.name}" class="wish-card coat-{piglet.name}">
     <Portrait piglet={piglet} mood={moods.mood_of(piglet)}/>
@@ -43,8 +43,8 @@ view Card(piglet: Piglet) {
     >
       {piglet.label}
     </button>
-    if @is_pinned or @is_named {
-      <BadgeIcon piglet={piglet} is_pinned={@is_pinned} is_named={@is_named}/>
+    if @is_pinned or @is_starred {
+      <BadgeIcon piglet={piglet} is_pinned={@is_pinned} is_starred={@is_starred}/>
     }
     <ul>
       for i, wish in @wishes key i { <WishLine wish={wish}/> }

@@ -59,13 +59,13 @@ pub view Help(on.close) {
     </p>
     <h3>"Checking your start"</h3>
     <p class="explained">
-      <BadgeIcon piglet={:dot} is_pinned={false} is_named={true}/>
+      <BadgeIcon piglet={:dot} is_pinned={false} is_starred={true}/>
       "Check asks Mum whether the piglets that are lying down can all stay as they are. "
       "If they can’t, she stars the fewest that have to move. She moves nobody until you ask for a Hint."
     </p>
     <h3>"Pinning what’s right"</h3>
     <p class="explained">
-      <BadgeIcon piglet={:dot} is_pinned={true} is_named={false}/>
+      <BadgeIcon piglet={:dot} is_pinned={true} is_starred={false}/>
       "Pin holds the chosen piglet where it lies. Nothing moves it until you unpin it, not even Hint or All out. "
       "If your pins rule out every correct heap, Mum stars the fewest that have to come out."
     </p>

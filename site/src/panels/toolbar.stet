@@ -35,7 +35,7 @@ pub view Toolbar() {
       <Tool command={:swap} label="Swap"><Icon name={icons.shuffle}/></Tool>
       <Tool command={:undo} label="Undo"><Icon name={icons.undo_2}/></Tool>
       <Tool command={:redo} label="Redo"><Icon name={icons.redo_2}/></Tool>
-      <Tool command={:start_over} label="All out"><Icon name={icons.door_open}/></Tool>
+      <Tool command={:all_out} label="All out"><Icon name={icons.door_open}/></Tool>
       <Tool command={:check} label="Check"><Icon name={icons.search_check}/></Tool>
       <Tool command={:hint} label="Hint"><Icon name={icons.lightbulb}/></Tool>
     </div>
@@ -50,12 +50,12 @@ view Tool(command: Command, label: Str, children: view()) {
     none
   }
 
-  // A tip would take the Escape that's meant to call a swap off.
-  live tip: Text? = if game.is_swapping { none } else { @binding?.label }
+  // A tooltip would take the Escape that's meant to call a swap off.
+  live tooltip: Text? = if game.is_swapping { none } else { @binding?.label }
 
   <button
     class="tool ghost"
-    data-tip={@tip}
+    data-tip={@tooltip}
     data-tip-keys={@letter}
     data-allow-double-press={second_click.allowance}
     disabled={not commands.is_available(command)}

@@ -31,7 +31,7 @@ pub fn complaint(wish: Wish, heap: Heap) -> Text {
 
 // The names go in the order of the litter's cards.
 pub fn advice(given: Advice, litter: [Piglet]) -> Text {
-  names = listed(litter.filter(piglet => given.named.has(piglet)))
+  names = listed(litter.filter(piglet => given.starred.has(piglet)))
   match given.remedy {
     :carry_on => "So far, so good."
     :move => "Try moving {names}."

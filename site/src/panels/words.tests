@@ -33,9 +33,10 @@ test clover_says {
 
 test "Mum names piglets in the order of their cards" {
   litter: List<Piglet> = [:dot, :pip, :truffle, :mabel]
-  one = Advice { remedy: :move, named: [:dot], plan: empty_pen() }
+  one = Advice { remedy: :move, starred: [:dot], plan: empty_pen() }
   expect advice(one, litter) == "Try moving Dot."
-  expect advice(Advice { ..one, named: [:truffle, :pip] }, litter) == "Try moving Pip and Truffle."
-  three = Advice { ..one, remedy: :unpin, named: [:mabel, :dot, :pip] }
+  expect advice(Advice { ..one, starred: [:truffle, :pip] }, litter)
+    == "Try moving Pip and Truffle."
+  three = Advice { ..one, remedy: :unpin, starred: [:mabel, :dot, :pip] }
   expect advice(three, litter) == "Try unpinning Dot, Pip and Mabel."
 }

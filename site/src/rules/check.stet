@@ -8,29 +8,29 @@ import ./puzzle { Puzzle }
 pub type Remedy = carry_on | move | unpin
 
 // `plan` is a correct heap that bears her out.
-pub data Advice { remedy: Remedy, named: List<Piglet>, plan: Heap }
+pub data Advice { remedy: Remedy, starred: List<Piglet>, plan: Heap }
 
 // What her answers mean. That no heap does better holds unless the solver misses it.
 pub spec fn is_true_of(advice: Advice, puzzle: Puzzle, heap: Heap) -> Bool {
   puzzle.is_solved_by(advice.plan) and match advice.remedy {
-    :carry_on => advice.plan.keeps(heap) and advice.named.is_empty()
-    :move => advice.plan.keeps_pinned(heap) and names_the_fewest(advice, puzzle, heap)
-    :unpin => names_the_fewest(advice, puzzle, heap.only_pinned().without_pins())
+    :carry_on => advice.plan.keeps(heap) and advice.starred.is_empty()
+    :move => advice.plan.keeps_pinned(heap) and stars_the_fewest(advice, puzzle, heap)
+    :unpin => stars_the_fewest(advice, puzzle, heap.only_pinned().without_pins())
   }
 }
 
-// She names someone, and just those of `start` that her plan moves. No heap that keeps its pinned
+// She stars someone, and just those of `start` that her plan moves. No heap that keeps its pinned
 // piglets moves fewer.
-spec fn names_the_fewest(advice: Advice, puzzle: Puzzle, start: Heap) -> Bool {
+spec fn stars_the_fewest(advice: Advice, puzzle: Puzzle, start: Heap) -> Bool {
   opaque
 
-  not advice.named.is_empty()
+  not advice.starred.is_empty()
     and every piglet: Piglet {
-      advice.named.has(piglet) == is_moved(piglet, start, advice.plan)
+      advice.starred.has(piglet) == is_moved(piglet, start, advice.plan)
     }
     and every other: Heap {
       if other.keeps_pinned(start)
-          and Piglet.all.count(it => is_moved(it, start, other)) < advice.named.size {
+          and Piglet.all.count(it => is_moved(it, start, other)) < advice.starred.size {
         is_ruled_out(puzzle, other)
       }
     }
@@ -40,7 +40,7 @@ spec fn is_moved(piglet: Piglet, start: Heap, later: Heap) -> Bool {
   start.lying(piglet) is not none and later.lying(piglet) != start.lying(piglet)
 }
 
-// Finds a correct heap that keeps as many of the pinned piglets as any can, and names the rest.
+// Finds a correct heap that keeps as many of the pinned piglets as any can, and stars the rest.
 pub fn check_pins(puzzle: Puzzle, heap: Heap, last_plan: Heap) -> Advice {
   proved require heap.has_pen_and_litter_of(puzzle.answer) and puzzle.is_solved_by(last_plan)
   claim puzzle.is_solved_by(result.plan)
@@ -72,13 +72,13 @@ fn advise(remedy: Remedy, puzzle: Puzzle, start: Heap, plan: Heap) -> Advice {
   proved require plan.keeps_pinned(start) and keeps_the_most(plan, puzzle, start)
   claim identical(result.plan, plan)
   claim if plan.keeps(start) {
-    result.remedy == :carry_on and result.named.is_empty()
+    result.remedy == :carry_on and result.starred.is_empty()
   } else {
-    result.remedy == remedy and names_the_fewest(result, puzzle, start)
+    result.remedy == remedy and stars_the_fewest(result, puzzle, start)
   }
 
-  named = Piglet.all.filter(it => start.lying(it) is some(pose) and plan.lying(it) != pose)
-  prove named.size == Piglet.all.count(it => is_moved(it, start, plan))
+  starred = Piglet.all.filter(it => start.lying(it) is some(pose) and plan.lying(it) != pose)
+  prove starred.size == Piglet.all.count(it => is_moved(it, start, plan))
   prove every other: Heap {
     if other.keeps_pinned(start) {
       kept(other, start) + Piglet.all.count(it => is_moved(it, start, other)) == kept(start, start)
@@ -87,7 +87,7 @@ fn advise(remedy: Remedy, puzzle: Puzzle, start: Heap, plan: Heap) -> Advice {
     each_is_kept_or_moved(start, other, Piglet.all)
   }
 
-  Advice { remedy: if named.is_empty() { :carry_on } else { remedy }, named, plan }
+  Advice { remedy: if starred.is_empty() { :carry_on } else { remedy }, starred, plan }
 }
 
 proof fn each_is_kept_or_moved(start: Heap, later: Heap, among: [Piglet]) {

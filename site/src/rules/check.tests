@@ -19,7 +19,7 @@ fn groups_of(piglets: [Piglet]) -> List<List<Piglet>> {
   rest + rest.map(group => group + [first])
 }
 
-test "Mum gives the first answer that applies, and names the fewest" (
+test "Mum gives the first answer that applies, and stars the fewest" (
   seed: Int,
   piglets: SmallLitter,
 ) {
@@ -34,7 +34,7 @@ test "Mum gives the first answer that applies, and names the fewest" (
   pinned = lying.filter(it => heap.pins.has(it))
   advice = check(puzzle, heap, puzzle.answer)
   if can_stay(lying, puzzle, heap) {
-    expect advice.remedy == :carry_on and advice.named.is_empty()
+    expect advice.remedy == :carry_on and advice.starred.is_empty()
     return
   }
 
@@ -42,9 +42,9 @@ test "Mum gives the first answer that applies, and names the fewest" (
   expect advice.remedy == (if are_pins_good { :move } else { :unpin })
   counted = if are_pins_good { lying } else { pinned }
   suspects = counted.filter(it => not are_pins_good or not pinned.has(it))
-  expect advice.named.all(it => suspects.has(it))
-  expect can_stay(counted.filter(it => not advice.named.has(it)), puzzle, heap)
-  for fewer in groups_of(suspects).filter(group => group.size == advice.named.size - 1) {
+  expect advice.starred.all(it => suspects.has(it))
+  expect can_stay(counted.filter(it => not advice.starred.has(it)), puzzle, heap)
+  for fewer in groups_of(suspects).filter(group => group.size == advice.starred.size - 1) {
     expect not can_stay(counted.filter(it => not fewer.has(it)), puzzle, heap)
   }
 }
@@ -61,7 +61,7 @@ test "she says the same again, and hints finish the heap unless she says to unpi
   if advice.remedy == :unpin {
     answer = Question(:hint, puzzle, heap, advice.plan).answer()
     expect answer.given is none and answer.advice == advice
-    for piglet in advice.named { heap.toggle_pin(piglet) }
+    for piglet in advice.starred { heap.toggle_pin(piglet) }
     advice = check(puzzle, heap, puzzle.answer)
     expect advice.remedy == :move
   }

@@ -71,7 +71,7 @@ pub fn Level.title(self) -> Text {
   }
 }
 
-pub table advice(level: Level) -> Str {
+pub table tip(level: Level) -> Str {
   :night(1) => "Drag each piglet into the straw. Turn and curl it until it fits."
   :night(2) => "A pillow is a head against a belly. Roll a piglet over to swap its belly and back."
   :night(3) => "Rivals mustn’t share a single edge. Put someone between them."

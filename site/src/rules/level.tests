@@ -6,7 +6,7 @@ fn wants_on(night: Night) -> List<Want> {
   generate.generate(night_recipe(night)).wishes.map(wish => wish.want)
 }
 
-test "each lesson has the kind of wish that its advice explains" {
+test "each lesson has the kind of wish that its tip explains" {
   expect wants_on(1).all(want => want is :about(:friend, _)) and wants_on(1).size == 1
   expect wants_on(2).any(want => want is :about(:pillow, _))
   expect wants_on(3).any(want => want is :about(:rival, _))

@@ -26,7 +26,7 @@ pub type Play {
   pub readonly tucked_in: Piglet? = none,
   // The piglet that the player tried to move, and is being told is pinned.
   pub readonly refused: Piglet? = none,
-  // Whether the player is being asked whom to swap the selected piglet with.
+  // Whether Swap's prompt, "Swap Dot with whom?", is showing for the selected piglet.
   pub readonly is_swapping: Bool = false,
   // What the player is waiting to hear, and whether they've chosen a piglet since they asked.
   pub readonly question: Question? = none,

@@ -126,7 +126,7 @@ test "undo, redo and reopening a level bring back the very heaps that were left"
       is_waiting = false
     }
 
-    // Any choice or move ends Swap's question, as does a change from anywhere.
+    // Any choice or move ends Swap's prompt, as does a change from anywhere.
     is_players_own =
       step is :select(_) | :put(_) | :carry(_) | :swap(_) | :take_out | :pin | :all_out
     if play.heap != before or is_players_own or step is :call_off_swap | :open(_) {

@@ -19,7 +19,7 @@ pub data Wish { owner: Piglet, want: Want }
 pub type Verdict = waiting | granted | broken
 
 pub fn Bond.holds(self, mine: Pose, theirs: Pose) -> Bool {
-  claim result == is_kept(self, mine, theirs)
+  claim result == is_honored(self, mine, theirs)
 
   match self {
     :friend => mine.touches(theirs)
@@ -76,11 +76,11 @@ spec fn is_true(wish: Wish, heap: Heap) -> Bool {
   mine = heap.lying(wish.owner) else return false
   match wish.want {
     :warmth(wanted) => heap.warmth(mine) == wanted
-    :about(bond, other) => heap.lying(other) is some(theirs) and is_kept(bond, mine, theirs)
+    :about(bond, other) => heap.lying(other) is some(theirs) and is_honored(bond, mine, theirs)
   }
 }
 
-spec fn is_kept(bond: Bond, mine: Pose, theirs: Pose) -> Bool {
+spec fn is_honored(bond: Bond, mine: Pose, theirs: Pose) -> Bool {
   opaque
 
   match bond {
@@ -145,7 +145,7 @@ proof fn latecomers_only_add_warmth(pose: Pose, now: Heap, later: Heap) {
   }
 }
 
-// A contact keeps a fond bond, and breaks any other.
+// A contact honors a fond bond, and breaks any other.
 pub proof fn a_contact_decides_its_bond(bond: Bond, mine: Pose, theirs: Pose, edge: Edge) {
   require is_contact(bond, mine, theirs, edge)
   claim bond.holds(mine, theirs) == bond.is_fond

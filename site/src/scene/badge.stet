@@ -1,4 +1,4 @@
-// What a piglet wears, in the pen and on its card, if it's pinned or Mum has named it.
+// What a piglet wears, in the pen and on its card, if it's pinned or Mum has starred it.
 import ../rules/piglet { Piglet }
 import ./geometry { Point, unit_at }
 
@@ -14,9 +14,9 @@ fn star() -> Text {
   "M{corners.map(corner => corner.svg()).join(" L")}Z"
 }
 
-pub view Badge(piglet: Piglet, is_pinned: Bool, is_named: Bool, place: Point = Point {}) {
+pub view Badge(piglet: Piglet, is_pinned: Bool, is_starred: Bool, place: Point = Point {}) {
   <g class="wearing coat-{piglet.name}" transform="translate({place.svg()})">
-    if is_named { <path class="star" d={star()}/> } else { <circle class="disk" r="21"/> }
+    if is_starred { <path class="star" d={star()}/> } else { <circle class="disk" r="21"/> }
     if is_pinned {
       <path class="pin" d={pin} transform="rotate(30)"/>
     } else {
@@ -26,18 +26,18 @@ pub view Badge(piglet: Piglet, is_pinned: Bool, is_named: Bool, place: Point = P
 }
 
 // A badge that stands by itself, outside the scene.
-pub view BadgeIcon(piglet: Piglet, is_pinned: Bool, is_named: Bool) {
+pub view BadgeIcon(piglet: Piglet, is_pinned: Bool, is_starred: Bool) {
   <svg
     class="badge-icon"
     viewBox="-31 -31 62 62"
     role="img"
-    aria-label={meaning(is_pinned, is_named)}
+    aria-label={meaning(is_pinned, is_starred)}
   >
-    <Badge piglet={piglet} is_pinned={is_pinned} is_named={is_named}/>
+    <Badge piglet={piglet} is_pinned={is_pinned} is_starred={is_starred}/>
   </svg>
 }
 
-table meaning(is_pinned: Bool, is_named: Bool) -> Str {
+table meaning(is_pinned: Bool, is_starred: Bool) -> Str {
   true  | false => "Pinned"
   true  | true  => "Pinned, and Mum says to unpin"
   false | _     => "Mum says to move"

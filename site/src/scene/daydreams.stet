@@ -31,10 +31,10 @@ fn Patch.is_clear_of(self, others: [Patch]) -> Bool {
 const dream_reach = 25.0
 const face_reach = 25.0
 
-// `named` are those that Mum has named.
-pub fn daydreams(puzzle: Puzzle, heap: Heap, named: [Piglet] = []) -> List<Daydream> {
+// The `starred` and the pinned wear badges.
+pub fn daydreams(puzzle: Puzzle, heap: Heap, starred: [Piglet] = []) -> List<Daydream> {
   marks = puzzle.wishes.flat_map(wish => feelings(wish, heap).map(it => patch_of(wish, it)))
-    + badges(heap, named)
+    + badges(heap, starred)
   var taken = marks + names_and_faces(heap), dreams = List<Daydream>()
   for wish in puzzle.broken_wishes(heap) {
     if not (wish.want is :about(bond, _) and bond.is_fond) { continue }
@@ -76,8 +76,8 @@ fn patch_of(wish: Wish, feeling: Feeling) -> Patch {
   }
 }
 
-fn badges(heap: Heap, named: [Piglet]) -> List<Patch> {
-  wearers = heap.litter().filter(piglet => heap.pins.has(piglet) or named.has(piglet))
+fn badges(heap: Heap, starred: [Piglet]) -> List<Patch> {
+  wearers = heap.litter().filter(piglet => heap.pins.has(piglet) or starred.has(piglet))
   wearers.filter_map(piglet => square(center(try heap.lying(piglet)?.rump()), badge.reach + 2.0))
 }
 

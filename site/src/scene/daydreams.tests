@@ -49,7 +49,7 @@ test "there's room for every daydream within three cells of its piglet" (
   puzzle = generate(Recipe { seed, piglets, spare_cells: 2, wishes_each: 3 })
   for mix in 0..5 {
     heap = muddle(puzzle, mix)
-    for dream in daydreams(puzzle, heap) + daydreams(puzzle, heap, named: Piglet.all) {
+    for dream in daydreams(puzzle, heap) + daydreams(puzzle, heap, starred: Piglet.all) {
       pose = heap.lying(dream.wish.owner) else panic("it isn't lying down")
       expect 50.0 <= dream.place.distance_to(center(pose.head())) <= 300.0
     }

@@ -20,7 +20,7 @@ const flame =
 const snowflake = "M0 -10 V10 M-8.7 -5 L8.7 5 M-8.7 5 L8.7 -5"
 const pillow = "M-23 -22 Q0 -13 23 -22 Q16 0 23 22 Q0 13 -23 22 Q-16 0 -23 -22Z"
 
-live dreams = daydreams(game.puzzle, hand.heap, named: mum.named)
+live dreams = daydreams(game.puzzle, hand.heap, starred: mum.starred)
 
 pub view Marks() {
   <g class="marks">
@@ -39,9 +39,14 @@ pub view Marks() {
 pub view Badges() {
   for piglet in game.litter {
     pose = hand.heap.lying(piglet) else continue
-    (is_pinned, is_named) = (hand.heap.pins.has(piglet), mum.named.has(piglet))
-    if is_pinned or is_named {
-      <Badge piglet={piglet} is_pinned={is_pinned} is_named={is_named} place={center(pose.rump())}/>
+    (is_pinned, is_starred) = (hand.heap.pins.has(piglet), mum.starred.has(piglet))
+    if is_pinned or is_starred {
+      <Badge
+        piglet={piglet}
+        is_pinned={is_pinned}
+        is_starred={is_starred}
+        place={center(pose.rump())}
+      />
     }
   }
 }
