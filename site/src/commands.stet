@@ -3,12 +3,12 @@ import ./game
 import ./hand
 import ./moods
 import ./rules/placing { Arrow }
+import ./rules/pose { Pose }
+
+pub type Reshaping = turn_left | turn_right | curl | roll
 
 pub type Command =
-  | turn_left
-  | turn_right
-  | curl
-  | roll
+  | reshape(Reshaping)
   | in_or_out
   | swap
   | pin
@@ -23,15 +23,14 @@ pub type Command =
 
 pub live is_selected_outside = game.heap.spot(game.selected) is :outside
 
-pub fn is_stopped_by_pin(command: Command) -> Bool {
-  game.is_selected_pinned
-    and command is :turn_left | :turn_right | :curl | :roll | :in_or_out | :swap | :slide(_)
+fn moves_selected(command: Command) -> Bool {
+  command is :reshape(_) | :in_or_out | :swap | :slide(_)
 }
 
 pub fn is_available(command: Command) -> Bool {
-  if is_stopped_by_pin(command) { return false }
+  if game.is_selected_pinned and moves_selected(command) { return false }
   match command {
-    :turn_left | :turn_right | :curl | :roll => not @is_selected_outside or hand.carried is not none
+    :reshape(_) => not @is_selected_outside or hand.carried is not none
     :in_or_out | :next_piglet | :slide(_) | :let_go => true
     :swap => game.litter.any(piglet => game.heap.spot(piglet) is not :outside)
     :pin => hand.heap.lying(game.selected) is not none
@@ -43,19 +42,21 @@ pub fn is_available(command: Command) -> Bool {
   }
 }
 
+// A key can ask for a command that's unavailable, which then only interrupts.
 pub fn run(command: Command) {
-  if command is not :swap { game.call_off_swap() }
+  was_swapping = game.is_swapping
+  game.interrupt(if moves_selected(command) { :moving_command } else { :other_command })
+  if not is_available(command) { return }
+
+  // Mum takes one question at a time.
   if command is :check | :hint and game.question is not none { return }
 
   // A piglet can be reshaped in the air, but anything else puts it back first.
-  if command is not (:turn_left | :turn_right | :curl | :roll) { hand.cancel() }
+  if command is not :reshape(_) { hand.cancel() }
   match command {
-    :turn_left => hand.reshape(pose => pose.turn(-1))
-    :turn_right => hand.reshape(pose => pose.turn(1))
-    :curl => hand.reshape(pose => pose.curl())
-    :roll => hand.reshape(pose => pose.roll())
+    :reshape(reshaping) => hand.reshape(pose => reshaped(pose, reshaping))
     :in_or_out => if @is_selected_outside { send_in() } else { game.make(:put(none)) }
-    :swap => if game.is_swapping { game.call_off_swap() } else { game.begin_swap() }
+    :swap => if not was_swapping { game.begin_swap() }
     :pin => game.make(:toggle_pin)
     :undo => game.undo_move()
     :redo => game.redo_move()
@@ -65,6 +66,15 @@ pub fn run(command: Command) {
     :next_piglet => select_next()
     :slide(arrow) => slide(arrow)
     :let_go => {}
+  }
+}
+
+fn reshaped(pose: Pose, reshaping: Reshaping) -> Pose {
+  match reshaping {
+    :turn_left => pose.turn(-1)
+    :turn_right => pose.turn(1)
+    :curl => pose.curl()
+    :roll => pose.roll()
   }
 }
 

@@ -3,7 +3,7 @@ import storage
 import ./rules/heap { Heap }
 import ./rules/level { Level }
 import ./rules/piglet { Piglet }
-import ./rules/play { Move, Play }
+import ./rules/play { Input, Move, Play }
 import ./rules/progress { Progress }
 import ./rules/question { Answer, Request }
 import ./sound
@@ -39,18 +39,14 @@ pub fn make(move: Move) {
   respond_to_change(before)
 }
 
-pub fn refuse_move() { @play.refuse_move(@selected) }
+pub fn interrupt(input: Input) { @play.interrupt(input) }
 
 pub fn begin_swap() { @play.begin_swap() }
-
-pub fn call_off_swap() { @play.call_off_swap() }
 
 pub fn ask(request: Request) {
   if request == :hint { sound.get_ready() }
   @play.ask(request)
 }
-
-pub fn drop_question() { @play.drop_question() }
 
 pub fn take_answer(answer: Answer) {
   // News of another tab's move may still be on its way.

@@ -1,5 +1,6 @@
-// What the pointer is doing. A gesture changes the game only as it ends, so one that's interrupted
-// leaves everything as it was.
+// What the pointer is doing. A gesture moves nobody until it ends, so one that's canceled leaves
+// the heap as it was. On its way it may choose a piglet, and a drag interrupts the game (see
+// `Input` in rules/play.stet).
 import ./game
 import ./rules/heap { Heap }
 import ./rules/hex { Cell }
@@ -12,17 +13,17 @@ import ./scene/geometry { Point, cell_at, center }
 const tap_reach = 14.0
 const drop_reach = 85.0
 
-// Each gesture is about the selected piglet. `grip` leads from its waist to the pointer. A tap
-// becomes a trace once it's dragged off its cell. The last two answer Swap's prompt, unless they
-// become a carry or a trace.
 type Gesture =
+  // These three move the selected piglet. `grip` leads from its waist to the pointer.
   | carry(held: Pose, grip: Point)
-  | tap(Cell)
+  | tap
   | trace(trail: List<Cell>)
-  | pick(Piglet)
-  | call_off(Cell)
+  // A press during Swap's prompt picks the other piglet, or on the straw picks nobody.
+  | pick(Piglet?)
 
 data Press { pointer: Int, gesture: Gesture, start: Point, point: Point, is_drag: Bool = false }
+
+fn Press.first_cell(self) -> Cell { cell_at(@start) }
 
 var press: Press? = none
 
@@ -85,37 +86,46 @@ pub fn press_ground(pointer: Int, point: Point) {
   cell = cell_at(point)
   if game.heap.lying_on(cell) is some(piglet) { return press_piglet(pointer, point, piglet) }
   if is_busy_with_another(pointer) or not game.heap.pen.has(cell) { return }
-  gesture: Gesture = if game.is_swapping { :call_off(cell) } else { :tap(cell) }
+  gesture: Gesture = if game.is_swapping { :pick(none) } else { :tap }
   @press = Press { pointer, gesture, start: point, point }
 }
 
 fn is_busy_with_another(pointer: Int) -> Bool { @press is some(press) and press.pointer != pointer }
 
+// A pick that has only slipped within its cell is still a pick.
+fn is_dragging() -> Bool {
+  @press is some(press) and press.is_drag and press.gesture is not :pick(_)
+}
+
 pub fn move_to(pointer: Int, point: Point) {
-  if edit @press is some(press) and press.pointer == pointer {
-    if point.distance_to(press.start) > tap_reach { press.is_drag = true }
-    if press.gesture is :pick(piglet) and press.is_drag {
-      press.gesture = take_hold(piglet, press.start)
-    }
+  was_dragging = is_dragging()
+  if edit @press is some(press) and press.pointer == pointer { advance(edit press, point) }
 
-    if press.gesture is :tap(cell) | :call_off(cell) and press.is_drag and cell_at(point) != cell {
-      press.gesture = :trace([cell])
-    }
+  // A drag interrupts the game as it begins, and again if another tab pins its piglet on the way.
+  if is_dragging() and (not was_dragging or game.is_selected_pinned) { game.interrupt(:drag) }
+}
 
-    // A quick finger can cross several cells between two events.
-    if edit press.gesture is :trace(trail) {
-      for cell in geometry.cells_along(press.point, point) {
-        if game.heap.pen.has(cell) { placing.extend_trail(edit trail, cell) }
+// A drag turns the pick of a piglet into a carry, and a press that leaves its straw into a trace.
+fn advance(edit press: Press, point: Point) {
+  if point.distance_to(press.start) > tap_reach { press.is_drag = true }
+  if press.is_drag {
+    match press.gesture {
+      :pick(some(piglet)) => press.gesture = take_hold(piglet, press.start)
+      :tap | :pick(none) => if cell_at(point) != press.first_cell() {
+        press.gesture = :trace([press.first_cell()])
       }
+      :carry(_, _) | :trace(_) => {}
     }
-
-    press.point = point
   }
 
-  if @press?.is_drag != true or @press?.gesture is some(:call_off(_)) { return }
-  if game.is_swapping { game.call_off_swap() }
-  if game.question is not none { game.drop_question() }
-  if game.is_selected_pinned and game.refused != game.selected { game.refuse_move() }
+  // A quick finger can cross several cells between two events.
+  if edit press.gesture is :trace(trail) {
+    for cell in geometry.cells_along(press.point, point) {
+      if game.heap.pen.has(cell) { placing.extend_trail(edit trail, cell) }
+    }
+  }
+
+  press.point = point
 }
 
 pub fn release(pointer: Int) {
@@ -125,10 +135,10 @@ pub fn release(pointer: Int) {
   @press = none
   match ended.gesture {
     :carry(_, _) => if ended.is_drag { game.make(:carry(destination)) }
-    :tap(cell) => send_to(cell)
+    :tap => send_to(ended.first_cell())
     :trace(_) => if destination is not none { game.make(:put(destination)) }
-    :pick(piglet) => choose(piglet)
-    :call_off(_) => game.call_off_swap()
+    :pick(some(piglet)) => choose(piglet)
+    :pick(none) => game.interrupt(:pick_nobody)
   }
 }
 

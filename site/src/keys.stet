@@ -1,7 +1,6 @@
 // The keyboard. One list feeds both the keys and the help dialog.
 import widgets/shortcuts
 import ./commands { Command }
-import ./game
 
 pub live bindings: List<shortcuts.Command<Command>> = [
   binding(:next_piglet, "n", "Next piglet"),
@@ -10,10 +9,10 @@ pub live bindings: List<shortcuts.Command<Command>> = [
   binding(:slide(:right), "right", "Move right"),
   binding(:slide(:up), "up", "Move up"),
   binding(:slide(:down), "down", "Move down"),
-  binding(:turn_left, "q", "Turn left"),
-  binding(:turn_right, "e", "Turn right"),
-  binding(:curl, "c", "Curl or uncurl"),
-  binding(:roll, "r", "Roll over"),
+  binding(:reshape(:turn_left), "q", "Turn left"),
+  binding(:reshape(:turn_right), "e", "Turn right"),
+  binding(:reshape(:curl), "c", "Curl or uncurl"),
+  binding(:reshape(:roll), "r", "Roll over"),
   binding(:swap, "s", "Swap with another piglet"),
   binding(:pin, "p", "Pin or unpin"),
   binding(:undo, "mod+z", "Undo"),
@@ -30,9 +29,7 @@ fn binding(id: Command, keys: shortcuts.Keys, label: Str) -> shortcuts.Command<C
 }
 
 pub fn press(event: KeyEvent) {
-  command = @listener.press(event, @bindings) else return
-  if commands.is_stopped_by_pin(command) { game.refuse_move() }
-  if commands.is_available(command) { commands.run(command) } else { game.call_off_swap() }
+  if @listener.press(event, @bindings) is some(command) { commands.run(command) }
 }
 
 pub fn binding_of(command: Command) -> shortcuts.Command<Command>? {

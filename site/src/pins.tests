@@ -135,7 +135,7 @@ test "a piglet in the air can't be pinned, and is put back if another tab pins i
   expect tab.is_disabled("Pin") and drawn(tab, "pip").starts_with("carried")
   pin(other, ["pip"])
   expect drawn(tab, "pip") == pips_bed
-  tab.pointer_up()
+  if each(true, false) { tab.pointer_up() } else { point_at(tab, 50.0, 330.0) }
   expect drawn(tab, "pip") == pips_bed and message(tab) == "Pip is pinned."
 }
 

@@ -15,12 +15,12 @@ pub view Toolbar() {
       aria-label="Move {game.selected.label}"
     >
       <strong>{game.selected.label}</strong>
-      <Tool command={:turn_left} label="Left"><Icon name={icons.rotate_ccw}/></Tool>
-      <Tool command={:turn_right} label="Right"><Icon name={icons.rotate_cw}/></Tool>
-      <Tool command={:curl} label={if @is_curled { "Uncurl" } else { "Curl" }}>
+      <Tool command={:reshape(:turn_left)} label="Left"><Icon name={icons.rotate_ccw}/></Tool>
+      <Tool command={:reshape(:turn_right)} label="Right"><Icon name={icons.rotate_cw}/></Tool>
+      <Tool command={:reshape(:curl)} label={if @is_curled { "Uncurl" } else { "Curl" }}>
         <Icon name={if @is_curled { icons.move_horizontal } else { icons.spline }}/>
       </Tool>
-      <Tool command={:roll} label="Roll over"><Icon name={icons.arrow_up_down}/></Tool>
+      <Tool command={:reshape(:roll)} label="Roll over"><Icon name={icons.arrow_up_down}/></Tool>
       <Tool
         command={:in_or_out}
         label={if commands.is_selected_outside { "Put in" } else { "Take out" }}

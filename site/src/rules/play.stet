@@ -16,6 +16,23 @@ import ./solve
 // a clambering piglet may take its place meanwhile.
 pub type Move = put(Pose?) | carry(Pose?) | swap(Piglet) | toggle_pin | all_out
 
+// The player's input, as far as it matters before any move comes of it. With `Play.interrupt`, this
+// is the whole rule for Swap's prompt and for "Dot is pinned.":
+//
+// - The prompt ends at any of these, and at any choice, move or change of the heap.
+// - "Dot is pinned." comes when an input or a move would shift Dot. It lasts until the next choice,
+//   prompt, question, answer or change of the heap.
+//
+// A trace counts as a `drag`. A command is one of the game's keys or a button under the pen, and a
+// `moving_command` would move the selected piglet. During the prompt, a tap on the straw is
+// `pick_nobody`.
+pub table Input  | would_move: Bool | drops_question: Bool {
+  drag           | true             | true
+  moving_command | true             | false
+  other_command  | false            | false
+  pick_nobody    | false            | false
+}
+
 pub type Play {
   pub readonly level: Level,
   pub readonly puzzle: Puzzle,
@@ -96,7 +113,7 @@ pub fn Play.select(edit self, piglet: Piglet) {
   @is_swapping = false
 }
 
-// Asking, and calling it off, change nothing but the message.
+// The prompt changes nothing but the message.
 pub fn Play.begin_swap(edit self) {
   require not @heap.pins.has(@selected)
   claim identical(self, Play { ..old self, is_swapping: true, refused: none })
@@ -105,14 +122,23 @@ pub fn Play.begin_swap(edit self) {
   @refused = none
 }
 
-pub fn Play.call_off_swap(edit self) {
-  claim identical(self, Play { ..old self, is_swapping: false })
+// Calls Swap off, and changes nothing else but the message and Mum's question.
+pub fn Play.interrupt(edit self, input: Input) {
+  spec is_stopped_by_pin = input is :drag | :moving_command and old @heap.pins.has(old @selected)
+  claim identical(self, Play {
+    ..old self,
+    is_swapping: false,
+    refused: if is_stopped_by_pin { some(old @selected) } else { old @refused },
+    question: if input is :drag { none } else { old @question },
+  })
 
   @is_swapping = false
+  if input.drops_question { @question = none }
+  if input.would_move and @heap.pins.has(@selected) { @refuse_move(@selected) }
 }
 
 // Answers an attempt to move a pinned piglet.
-pub fn Play.refuse_move(edit self, piglet: Piglet) {
+fn Play.refuse_move(edit self, piglet: Piglet) {
   require @heap.pins.has(piglet)
 
   @refused = piglet
@@ -208,8 +234,6 @@ pub fn Play.ask(edit self, request: Request) {
   @has_chosen = false
   @refused = none
 }
-
-pub fn Play.drop_question(edit self) { @question = none }
 
 // A hint is one step that can be undone, and advice is none.
 pub fn Play.take_answer(edit self, answer: Answer) {

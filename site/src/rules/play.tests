@@ -42,7 +42,7 @@ test "undo, redo and reopening a level bring back the very heaps that were left"
         play.begin_swap()
         is_swapping = true
       }
-      :call_off_swap => play.call_off_swap()
+      :call_off_swap => play.interrupt(:other_command)
       :swap(number) => {
         (one, other) = (play.selected, before.litter()[Int(number) % before.spots.size])
         play.make(:swap(other))
