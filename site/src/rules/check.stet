@@ -1,8 +1,8 @@
 // Mum's opinion of the piglets that are lying down. It comes from the plan that a hint would
 // follow.
 import ./heap { Heap }
-import ./hint { choose_plan, is_ruled_out, keeps_the_most, kept }
 import ./piglet { Piglet }
+import ./planning { choose_plan, is_ruled_out, keeps_the_most, kept }
 import ./puzzle { Puzzle }
 
 pub type Remedy = carry_on | move | unpin
