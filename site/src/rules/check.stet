@@ -40,32 +40,35 @@ spec fn is_moved(piglet: Piglet, start: Heap, later: Heap) -> Bool {
   start.lying(piglet) is not none and later.lying(piglet) != start.lying(piglet)
 }
 
-// Finds a correct heap that keeps as many of the pinned piglets as any can, and stars the rest.
-pub fn check_pins(puzzle: Puzzle, heap: Heap, last_plan: Heap) -> Advice {
+// If the pins can stay, `plan` is a correct heap that keeps them.
+pub type PinCheck = can_stay(plan: Heap) | must_come_out(Advice)
+
+// This comes before a check or a hint, since each needs a plan that keeps the pinned piglets.
+pub fn check_pins(puzzle: Puzzle, heap: Heap, last_plan: Heap) -> PinCheck {
   proved require heap.has_pen_and_litter_of(puzzle.answer) and puzzle.is_solved_by(last_plan)
-  claim puzzle.is_solved_by(result.plan)
-  claim if result.remedy == :unpin {
-    is_true_of(result, puzzle, heap)
-  } else {
-    result.plan.keeps_pinned(heap)
+  claim match result {
+    :can_stay(plan) => puzzle.is_solved_by(plan) and plan.keeps_pinned(heap)
+    :must_come_out(advice) => advice.remedy == :unpin and is_true_of(advice, puzzle, heap)
   }
 
-  claim if last_plan.keeps_pinned(heap) {
-    result.remedy == :carry_on and identical(result.plan, last_plan)
-  }
+  claim if last_plan.keeps_pinned(heap) { result is :can_stay(plan) and identical(plan, last_plan) }
 
   pinned = heap.only_pinned().without_pins()
   prove every other: Heap { other.keeps(pinned) == other.keeps_pinned(heap) }
-  advise(:unpin, puzzle, pinned, choose_plan(puzzle, pinned, last_plan))
+  best = choose_plan(puzzle, pinned, last_plan)
+  if best.keeps(pinned) {
+    :can_stay(best)
+  } else {
+    :must_come_out(advise(:unpin, puzzle, pinned, best))
+  }
 }
 
 pub fn check(puzzle: Puzzle, heap: Heap, last_plan: Heap) -> Advice {
   proved require heap.has_pen_and_litter_of(puzzle.answer) and puzzle.is_solved_by(last_plan)
+  proved require last_plan.keeps_pinned(heap)
   claim is_true_of(result, puzzle, heap)
 
-  about_pins = check_pins(puzzle, heap, last_plan)
-  if about_pins.remedy == :unpin { return about_pins }
-  advise(:move, puzzle, heap, choose_plan(puzzle, heap, about_pins.plan))
+  advise(:move, puzzle, heap, choose_plan(puzzle, heap, last_plan))
 }
 
 fn advise(remedy: Remedy, puzzle: Puzzle, start: Heap, plan: Heap) -> Advice {

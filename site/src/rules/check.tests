@@ -13,6 +13,10 @@ fn can_stay(staying: [Piglet], puzzle: Puzzle, heap: Heap) -> Bool {
   can_be_finished(puzzle, start, poses_within(heap.pen))
 }
 
+fn advice_on(puzzle: Puzzle, heap: Heap, last_plan: Heap) -> Advice {
+  Question(:check, puzzle, heap, last_plan).answer().advice() else panic("a check got no advice")
+}
+
 fn groups_of(piglets: [Piglet]) -> List<List<Piglet>> {
   first = piglets.first() else return [[]]
   rest = groups_of(piglets[1..])
@@ -32,7 +36,7 @@ test "Mum gives the first answer that applies, and stars the fewest" (
   heap = pin_some(heap, seed)
   lying = heap.litter().filter(it => heap.lying(it) is not none)
   pinned = lying.filter(it => heap.pins.has(it))
-  advice = check(puzzle, heap, puzzle.answer)
+  advice = advice_on(puzzle, heap, puzzle.answer)
   if can_stay(lying, puzzle, heap) {
     expect advice.remedy == :carry_on and advice.starred.is_empty()
     return
@@ -56,20 +60,19 @@ test "she says the same again, and hints finish the heap unless she says to unpi
   set_time_limit(120s)
   puzzle = generate(Recipe { seed, piglets, spare_cells: 2, wishes_each: 3 })
   var heap = pin_some(muddle(puzzle, seed), seed)
-  var advice = check(puzzle, heap, puzzle.answer)
-  expect check(puzzle, heap, advice.plan) == advice
+  var advice = advice_on(puzzle, heap, puzzle.answer)
+  expect advice_on(puzzle, heap, advice.plan) == advice
   if advice.remedy == :unpin {
-    answer = Question(:hint, puzzle, heap, advice.plan).answer()
-    expect answer.given is none and answer.advice == advice
+    expect Question(:hint, puzzle, heap, advice.plan).answer().outcome == :advice(advice)
     for piglet in advice.starred { heap.toggle_pin(piglet) }
-    advice = check(puzzle, heap, puzzle.answer)
+    advice = advice_on(puzzle, heap, puzzle.answer)
     expect advice.remedy == :move
   }
 
   start = copy heap
   var plan = advice.plan
   for step in 0..piglets {
-    given = Question(:hint, puzzle, heap, plan).answer().given else break
+    :hint(given, _) = Question(:hint, puzzle, heap, plan).answer().outcome else break
     if step == 0 { expect given.plan == advice.plan }
     (heap, plan) = (given.heap, given.plan)
     expect heap.pins == start.pins and start.pins.all(it => heap.lying(it) == start.lying(it))

@@ -79,7 +79,7 @@ pub fn Play.new(level: Level, progress: Progress) -> Play {
   Play { level, plan: puzzle.answer, puzzle, selected: heap.litter()[0], heap }
 }
 
-pub fn Play.advice(self) -> Advice? { @last_answer?.advice }
+pub fn Play.advice(self) -> Advice? { @last_answer?.advice() }
 
 // Whatever was said or asked about the old heap goes with it.
 fn Play.change_heap(edit self, take heap: Heap) {
@@ -248,20 +248,20 @@ pub fn Play.take_answer(edit self, answer: Answer) {
   claim @heap.keeps_pinned(old @heap)
 
   // What's claimed of hints is what the player gets.
-  claim if is_awaited and answer.given is some(given) {
+  claim if is_awaited and answer.outcome is :hint(given, _) {
     identical(@heap, given.heap) and identical(@plan, given.plan)
   }
 
-  claim if is_awaited and answer.advice is none {
+  claim if is_awaited and answer.outcome is not :advice(_) {
     (@heap == old @heap) == asked.puzzle.is_solved_by(asked.heap)
   }
 
   // Advice moves nobody, chooses nobody and leaves Undo alone. The next hint starts from its plan.
-  claim if is_awaited and answer.advice is some(advice) {
+  claim if is_awaited and answer.outcome is :advice(advice) {
     identical(@heap, old @heap)
       and @selected == old @selected
       and identical(@history, old @history)
-      and identical(@advice(), answer.advice)
+      and identical(@advice(), some(advice))
       and identical(@plan, advice.plan)
   }
 
@@ -276,22 +276,25 @@ pub fn Play.take_answer(edit self, answer: Answer) {
   prove asked.heap.has_pen_and_litter_of(@heap)
   prove asked.puzzle.answer.has_pen_and_litter_of(@puzzle.answer)
   @question = none
-  if answer.advice is some(advice) {
-    @plan = advice.plan
-    @last_answer = answer
-    @refused = none
-    return
+  match answer.outcome {
+    :advice(advice) => {
+      prove asked.puzzle.answer == @puzzle.answer and asked.puzzle.wishes == @puzzle.wishes
+      @plan = advice.plan
+      @last_answer = answer
+      @refused = none
+    }
+    :hint(given, _) => {
+      prove given.heap.spots.get(given.moved) != @heap.spots.get(given.moved)
+      prove given.heap.keeps_pinned(asked.heap)
+      prove if given.heap.keeps(asked.heap) { given.heap.keeps(@heap) }
+      @history.record(@heap)
+      @change_heap(given.heap)
+      @plan = given.plan
+      @tucked_in = given.moved
+      if not @has_chosen { @selected = given.moved }
+    }
+    :already_solved => {}
   }
-
-  given = answer.given else return
-  prove given.heap.spots.get(given.moved) != @heap.spots.get(given.moved)
-  prove given.heap.keeps_pinned(asked.heap)
-  prove if given.heap.keeps(asked.heap) { given.heap.keeps(@heap) }
-  @history.record(@heap)
-  @change_heap(given.heap)
-  @plan = given.plan
-  @tucked_in = given.moved
-  if not @has_chosen { @selected = given.moved }
 }
 
 // No claim can see the heaps inside a History, so these two check the one that comes out. Each

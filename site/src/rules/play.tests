@@ -1,4 +1,5 @@
 import json
+import ./hint { Hint }
 import ./pose { poses_at }
 
 // The numbers pick a piglet, or a pose with its waist in the pen, as every gesture's has.
@@ -20,6 +21,10 @@ type Step =
   | redo
   | open(Bool)
   | move_in_another_tab(u8)
+
+fn hint_in(answer: Answer) -> Hint? {
+  if answer.outcome is :hint(given, _) { given } else { none }
+}
 
 fn pose_number(heap: Heap, number: u8) -> Pose {
   poses = heap.pen.flat_map(poses_at)
@@ -63,7 +68,7 @@ test "undo, redo and reopening a level bring back the very heaps that were left"
         is_waiting = step is :ask
         if step is not :ask {
           play.take_answer(answer)
-          if answer.advice is not none { advice = answer.advice }
+          if answer.advice() is not none { advice = answer.advice() }
         }
 
         if answer.question.request == :check { expect play.heap == before }
@@ -74,9 +79,9 @@ test "undo, redo and reopening a level bring back the very heaps that were left"
           and answer.question.request == :hint
           and (answer.question.heap, answer.question.plan) == (before, play.plan)
         play.take_answer(answer)
-        expect play.heap == (if is_wanted { answer.given?.heap else before } else { before })
+        expect play.heap == (if is_wanted { hint_in(answer)?.heap else before } else { before })
         if is_wanted {
-          if answer.advice is not none { advice = answer.advice }
+          if answer.advice() is not none { advice = answer.advice() }
           is_waiting = false
         }
       }
@@ -117,7 +122,7 @@ test "undo, redo and reopening a level bring back the very heaps that were left"
     // and her advice.
     if play.heap != before {
       nudged = if step is :check | :hint | :answer_late(_) {
-        answers.last()?.given?.moved
+        hint_in(answers[answers.size - 1])?.moved
       } else {
         none
       }

@@ -15,31 +15,31 @@ pub type Question {
 }
   claim @heap.has_pen_and_litter_of(@puzzle.answer) and @puzzle.is_solved_by(@plan)
 
-pub type Answer {
-  pub readonly question: Question,
-  pub readonly given: Hint? = none,
-  pub readonly advice: Advice? = none,
-  start: Heap,
+pub type Outcome =
+  // A check always gets this, and a hint gets it if a pin has to come out. It moves nobody.
+  | advice(Advice)
+  // `last_plan` is the question's plan, or if that moves a pinned piglet, one that doesn't.
+  | hint(given: Hint, last_plan: Heap)
+  // There's no hint left to give.
+  | already_solved
+
+pub type Answer { pub readonly question: Question, pub readonly outcome: Outcome }
+  claim is_right_for(@outcome, @question)
+
+spec fn is_right_for(outcome: Outcome, asked: Question) -> Bool {
+  match outcome {
+    :advice(advice) => is_true_of(advice, asked.puzzle, asked.heap)
+      and (asked.request == :check or advice.remedy == :unpin)
+    :hint(given, last_plan) => asked.request == :hint
+      and (not asked.plan.keeps_pinned(asked.heap) or identical(last_plan, asked.plan))
+      and asked.puzzle.is_solved_by(last_plan)
+      and last_plan.keeps_pinned(asked.heap)
+      and identical(some(given), hint(asked.puzzle, asked.heap, last_plan))
+    :already_solved => asked.request == :hint and asked.puzzle.is_solved_by(asked.heap)
+  }
 }
-  claim if @advice is some(advice) { is_true_of(advice, @question.puzzle, @question.heap) }
-  // A check gets advice, and moves nobody.
-  claim if @question.request == :check { @advice is not none and @given is none }
-  // A hint gets advice only if it's to unpin someone, and then it moves nobody either.
-  claim if @question.request == :hint and @advice is some(advice) {
-    advice.remedy == :unpin and @given is none
-  }
-  // Otherwise it starts from the last plan, or if that moves a pinned piglet, from one that
-  // doesn't.
-  claim if @question.plan.keeps_pinned(@question.heap) { identical(@start, @question.plan) }
-  claim if @advice is none {
-    @question.puzzle.is_solved_by(@start) and @start.keeps_pinned(@question.heap)
-  }
-  claim if @advice is none {
-    identical(@given, hint(@question.puzzle, @question.heap, @start))
-  }
-  claim if @advice is none {
-    (@given is none) == @question.puzzle.is_solved_by(@question.heap)
-  }
+
+pub fn Answer.advice(self) -> Advice? { if @outcome is :advice(advice) { advice } else { none } }
 
 pub fn Question.new(request: Request, puzzle: Puzzle, heap: Heap, plan: Heap) -> Question {
   proved require heap.has_pen_and_litter_of(puzzle.answer) and puzzle.is_solved_by(plan)
@@ -52,14 +52,17 @@ pub fn Question.needs_search(self) -> Bool { not @plan.keeps(@heap) }
 
 pub fn Question.answer(self) -> Answer {
   // So once a hint has come, the next ones do too.
-  claim if @request == :hint and @plan.keeps_pinned(@heap) { result.advice is none }
+  claim if @request == :hint and @plan.keeps_pinned(@heap) { result.outcome is not :advice(_) }
 
-  if @request == :check {
-    return Answer { question: self, start: @plan, advice: check(@puzzle, @heap, @plan) }
+  outcome: Outcome = match (check_pins(@puzzle, @heap, @plan), @request) {
+    (:must_come_out(advice), _) => :advice(advice)
+    (:can_stay(plan), :check) => :advice(check(@puzzle, @heap, plan))
+    (:can_stay(plan), :hint) => if hint(@puzzle, @heap, plan) is some(given) {
+      :hint(given, plan)
+    } else {
+      :already_solved
+    }
   }
 
-  about_pins = check_pins(@puzzle, @heap, @plan)
-  start = about_pins.plan
-  if about_pins.remedy == :unpin { return Answer { question: self, start, advice: about_pins } }
-  Answer { question: self, start, given: hint(@puzzle, @heap, start) }
+  Answer { question: self, outcome }
 }
