@@ -23,27 +23,25 @@ h2 { color: #fff3dc; font: 700 2rem/1.2 var(--font-heading); }
 .complaint { padding: 0.3em 0.9em; border-radius: 1em; background: #fffaee; color: #3d2a22; }
 b { color: var(--kerchief); }
 
-/* Words of this size get so little width only if the browser's font is large. */
-@container (width < 31rem) {
+@variant narrow-caption {
   .message { height: 3.8em; }
 }
 
-@media (max-width: 600px), (max-height: 500px), (orientation: landscape) and (max-width: 900px) {
+@variant small-words {
   .tally { font-size: 0.62rem; }
   h2 { font-size: 1.3rem; }
   .message { height: max(2.8em, var(--control-height)); font-size: 0.85rem; }
 
-  /* The longest tip takes three lines here. */
-  @container (width < 22rem) {
+  @variant tiny-caption {
     .message { height: 3.8em; font-size: 0.75rem; }
   }
 }
 
-@media (max-height: 500px) {
+@variant untitled {
   h2 { display: none; }
 }
 
 /* This keeps a long line clear of the lantern. */
-@media (width > 62.5rem) {
+@variant lantern-room {
   .message { padding-inline: 5.5rem; text-wrap: balance; }
 }

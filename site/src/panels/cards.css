@@ -61,19 +61,18 @@ small { color: inherit; font-size: inherit; white-space: nowrap; }
 .broken .verdict { background: #c22f28; }
 .broken { color: #a51f1a; }
 
-/* A large litter gets two columns, where there's room. */
-@media (orientation: landscape) and (min-width: 68.75rem) and (min-height: 20rem) {
+@variant two-columns {
   .cards:has(> :nth-child(6)) { grid-template-columns: 1fr 1fr; width: 29rem; }
   .cards:has(> :nth-child(6)) .wish-card { align-items: center; }
   .cards:has(> :nth-child(6)) :global(.portrait) { grid-row: 1; width: 2.6rem; height: 2.6rem; }
   .cards:has(> :nth-child(6)) ul { grid-column: span 2; align-self: start; }
 }
 
-@media (max-width: 56.25rem), (max-height: 31.25rem) {
+@variant compact {
   .cards { width: clamp(15rem, 33vw, 17.5rem); }
 }
 
-@media (orientation: portrait), (width < 35.5rem), (height < 20rem) {
+@variant stacked {
   .cards { grid-template-columns: repeat(auto-fit, minmax(min(15rem, 45%), 1fr)); width: auto; }
 
   /* The fade shows that there are more cards below. */
@@ -84,19 +83,19 @@ small { color: inherit; font-size: inherit; white-space: nowrap; }
   }
 }
 
-@media (max-width: 37.5rem), (max-height: 31.25rem), (orientation: landscape) and (max-width: 56.25rem) {
+@variant small-cards {
   .wish-card { align-items: center; gap: 0 0.3rem; padding: 0.25rem 0.45rem 0.4rem; }
   .wish-card :global(.portrait) { grid-row: 1; width: 1.7rem; height: 1.7rem; }
   .wish-card ul { grid-column: span 2; align-self: start; }
 }
 
-@media (max-width: 600px), (max-height: 500px), (orientation: landscape) and (max-width: 900px) {
+/* This is apart from small-cards, since a larger font shrinks a card but must not shrink its words. */
+@variant small-words {
   button { font-size: 1rem; }
   .wish, .easygoing { font-size: 0.75rem; }
 }
 
-/* Where the pen leaves little height, a card is a low strip, with its wishes beside its name. */
-@media (width < 35.5rem) and (32.5rem <= height < 47.5rem) {
+@variant strip-cards {
   .cards { grid-template-columns: 1fr; }
   .wish-card { grid-template: auto / auto 4.5rem 1fr; padding-block: 0.15rem 0.3rem; }
   .wish-card ul { grid-column: auto; align-self: center; }
@@ -104,6 +103,6 @@ small { color: inherit; font-size: inherit; white-space: nowrap; }
 }
 
 /* Here the page scrolls, and the list doesn't. */
-@media (height < 20rem), (width < 35.5rem) and (height < 32.5rem) {
+@variant scrolling {
   .cards:has(> :nth-child(5)) { padding-bottom: 0.5rem; mask-image: none; }
 }

@@ -12,14 +12,12 @@ import ../second_click
 import ../viewport
 import ./words
 
-const page_scrolls = "(height < 20rem), (width < 35.5rem) and (height < 32.5rem)"
-
 pub view Cards() {
   task show_selected {
     restart on game.selected, viewport.size
 
     // Scrolling the page would take the pen out from under the pointer.
-    if Window.matches_media(page_scrolls) { return }
+    if viewport.is_scrolling() { return }
     Window.scroll_into_view("card-{game.selected.name}")
   }
 

@@ -7,6 +7,6 @@ h1 { flex: 1; margin: 0 0.3rem; color: #fff3dc; font-size: min(1.35rem, 4.4vw); 
 button { position: relative; z-index: 1; background: linear-gradient(#ffffff1a 0 0), var(--backing); color: #fff3dc; }
 button:not(:hover) { border-color: transparent; background: var(--backing); box-shadow: none; }
 
-@media (max-width: 37.5rem) and (height < 47.5rem), (max-height: 31.25rem) {
+@variant slim-masthead {
   header { min-height: 2.75rem; padding-block: 0; }
 }

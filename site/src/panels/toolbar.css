@@ -29,18 +29,18 @@ strong { width: 4.3rem; color: white; text-align: center; }
 .tool:hover:enabled { background: #ffffff26; }
 .tool :global(svg) { width: 1.3rem; height: 1.3rem; }
 
-@media (max-width: 43.75rem), (max-height: 31.25rem), (orientation: landscape) and (max-width: 56.25rem) {
+@variant small-toolbar {
   .toolbar { flex-wrap: nowrap; gap: 0.25rem; }
   .tools, .tool { flex: auto; }
   .tool { width: auto; font-size: 0.62rem; }
   strong { display: none; }
 }
 
-/* Where one row would crowd the buttons there are two, which are low if the pen needs the height. */
-@container (width < 27.5rem) {
+/* The two rows are low if the pen needs the height. */
+@variant two-row-toolbar {
   .toolbar { flex-direction: column; gap: 2px; }
 
-  @media (height < 47.5rem) {
+  @variant short {
     .tools { padding: 0; border-radius: 12px; }
     .tool { gap: 0; min-height: 0; padding: 0.15rem 0; line-height: 1.1; }
     .tool :global(svg) { width: 1rem; height: 1rem; }

@@ -26,7 +26,7 @@
 .outside .name { translate: 0 41px; font-size: max(14.5px, var(--readable)); stroke-width: 6; }
 
 /* A name that has grown is set tighter, to leave the marks beside it in view. */
-@container (width < 600px) or (height < 420px) {
+@variant small-scene {
   .tag:not(.outside) .name { font-stretch: condensed; letter-spacing: min(0px, (17px - var(--readable)) / 6); }
 }
 

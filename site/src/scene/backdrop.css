@@ -35,6 +35,6 @@ div { position: fixed; inset: 0; transition: opacity 2.5s; }
 
 @keyframes flicker { to { transform: scale(0.9, 1.1) skewX(4deg); } }
 
-@media (max-width: 62.5rem), (height < 20rem) {
+@variant no-lantern {
   .lantern { display: none; }
 }

@@ -9,7 +9,7 @@ import ../rules/samples { muddle, pin_some }
 fn expect_clear(tab: BrowserTab) {
   (dreams, others) = (
     tab.bounding_boxes(css(".daydream")),
-    tab.bounding_boxes(css(".mark, .heart, .name, .stage .wearing")),
+    tab.bounding_boxes(css(".snug, .chafed, .hot, .cold, .heart, .name, .stage .wearing")),
   )
   for i, dream in dreams {
     expect not (others + dreams[..i]).any(box => box.overlaps(dream))
@@ -20,7 +20,7 @@ test "no zigzag or heart crosses Fig's daydreams on the twelfth night" with test
   tab = open_tab("/?heap=night-12")
   tab.resize(1280, 800)
   put_in_seven(tab)
-  expect tab.count(css(".felt-by-fig .daydream")) == 2
+  expect tab.count(css("[data-felt-by=fig] .daydream")) == 2
   expect_clear(tab)
 }
 

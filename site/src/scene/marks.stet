@@ -72,7 +72,7 @@ view NamedParts(part: Part) {
 view WishMarks(wish: Wish) {
   live felt = feelings(wish, hand.heap)
 
-  <g class="felt-by-{wish.owner.name}">
+  <g data-felt-by={wish.owner.name}>
     if wish.want is :about(bond, other) and bond.is_fond {
       // One heart is enough, however long the contact is.
       if @felt.get(@felt.size / 2) is some(feeling) {
@@ -92,7 +92,7 @@ view WishMarks(wish: Wish) {
 }
 
 view Mark(feeling: Feeling, place: Point) {
-  <g class="mark {feeling.sensation.name}" transform="translate({place.svg()})">
+  <g class={feeling.sensation.name} transform="translate({place.svg()})">
     match feeling.sensation {
       :chafed => <g transform="rotate({angle(feeling.edge.direction)})"><Cased path={zigzag}/></g>
       :cold => <Cased path={snowflake}/>

@@ -19,12 +19,13 @@ test "nobody complains in an empty pen, and three in a row snore" {
     "Fig Touch Otis Head on Biscuit’s belly",
     "Otis Exactly 4 back edges warm Avoid Fig’s snout",
   ]
-  expect tab.count(css(".wish.waiting")) == 6 and tab.count(css(".cross, .mark, .daydream")) == 0
+  expect tab.count(css(".wish.waiting")) == 6
+    and tab.count(css(".cross, .snug, .chafed, .hot, .cold, .daydream")) == 0
   lay_northwest(tab, "otis", 200.0)
   expect tab.texts(css("#card-otis .waiting small")) == ["(now 0)"]
     and tab.count(css(".cross")) == 0
   lay_northwest(tab, "fig", 100.0)
-  expect tab.count(css(".felt-by-otis .ember")) == 4 and tab.count(css(".heart")) == 1
+  expect tab.count(css("[data-felt-by=otis] .ember")) == 4 and tab.count(css(".heart")) == 1
   expect tab.texts(css(".tally")) == ["Night 5 of 12 · 3 of 6 wishes granted"]
   expect tab.count(css(".snore")) == 0
 
@@ -41,7 +42,8 @@ test "a rival wriggles at the very edge that's touched, until that's mended" {
   lay(tab, "biscuit", [(-50.0, -87.0), (50.0, -87.0), (150.0, -87.0)])
   lay(tab, "otis", [(50.0, 87.0), (150.0, 87.0), (200.0, 0.0)])
   expect tab.texts(css(".wish.broken")).has("Don’t touch Otis")
-  expect tab.attribute(css(".felt-by-biscuit .chafed"), "transform") == "translate(175.0 -43.3)"
+  expect tab.attribute(css("[data-felt-by=biscuit] .chafed"), "transform")
+    == "translate(175.0 -43.3)"
   expect tab.count(css("#piglet-biscuit .sore-head:not(.sore-rump)")) == 1
   expect styled(tab, "#piglet-biscuit .fidget", "--shove-x: ") == "2px; --shove-y: 3px;"
   choose(tab, "biscuit")
@@ -53,7 +55,7 @@ test "a rival wriggles at the very edge that's touched, until that's mended" {
 test "a back against the fence is cold" {
   tab = open_tab("/?heap=night-5")
   lay(tab, "otis", [(-50.0, -87.0), (50.0, -87.0), (150.0, -87.0)])
-  expect tab.count(css(".felt-by-otis .cold")) == 4 and tab.count(css(".cold .core")) == 4
+  expect tab.count(css("[data-felt-by=otis] .cold")) == 4 and tab.count(css(".cold .core")) == 4
   expect tab.texts(css(".complaint")) == ["Otis: “My back is cold!”"]
 }
 
@@ -62,8 +64,8 @@ test "a back is no pillow, and gets too hot" {
   lay(tab, "fig", [(-50.0, -87.0), (50.0, -87.0), (100.0, 0.0)])
   lay(tab, "biscuit", [(-50.0, 87.0), (50.0, 87.0), (150.0, 87.0)])
   expect tab.texts(css(".wish.broken")) == ["Nobody on my back (now 2)", "Head on Biscuit’s belly"]
-  expect tab.count(css(".felt-by-biscuit .hot")) == 2 and tab.count(css(".hot .flame")) == 2
-  expect tab.count(css(".felt-by-fig .daydream .coat-biscuit")) == 1
+  expect tab.count(css("[data-felt-by=biscuit] .hot")) == 2 and tab.count(css(".hot .flame")) == 2
+  expect tab.count(css("[data-felt-by=fig] .daydream .coat-biscuit")) == 1
   expect tab.texts(css(".complaint")) == ["Biscuit: “My back is too hot!”"]
 }
 
@@ -92,6 +94,6 @@ test "nobody complains about a piglet that's in the air" {
 test "Fig's daydreams of a pillow and of a friend have different shapes" {
   tab = open_tab("/?heap=night-12")
   put_in_seven(tab)
-  expect tab.count(css(".felt-by-fig .daydream:has(circle.bubble) .coat-mabel.awake")) == 1
-  expect tab.count(css(".felt-by-fig .daydream:has(path.bubble) .coat-clover.content")) == 1
+  expect tab.count(css("[data-felt-by=fig] .daydream:has(circle.bubble) .coat-mabel.awake")) == 1
+  expect tab.count(css("[data-felt-by=fig] .daydream:has(path.bubble) .coat-clover.content")) == 1
 }
