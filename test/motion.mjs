@@ -3,7 +3,7 @@
 import assert from "node:assert/strict"
 import { withPage } from "./support/chromium.mjs"
 import { openHeap, pose } from "./support/heaps.mjs"
-import { click, saveHeap } from "./support/player.mjs"
+import { click } from "./support/player.mjs"
 
 // The farthest that an element's own animations move it, in the scene's units. Their clocks are set
 // by hand, so this doesn't depend on the machine's speed, and from a minute in, so they must repeat.
@@ -41,14 +41,14 @@ function listen() {
 
 const still = { shove: "0 0", turns: false, swells: false }
 
-await withPage(async ({ visit, run }) => {
+await withPage(async page => {
+  const { visit, run } = page
+
   // Otis touches his rival Biscuit at one edge, which is to the southeast of her head.
-  await visit("/?heap=night-1")
-  await run(saveHeap, "night-5", [
-    { name: "biscuit", q: 1, r: -1, facing: 0, is_curled: false, is_rolled: false },
-    { name: "otis", q: 1, r: 1, facing: 5, is_curled: true, is_rolled: true },
+  await openHeap(page, "night-5", [
+    pose("biscuit", 1, -1, 0),
+    pose("otis", 1, 1, 5, { curled: true, rolled: true }),
   ])
-  await visit("/?heap=night-5")
   const biscuit = part => run(motionOf, `#piglet-biscuit ${part}`)
   assert.deepEqual(await biscuit(".fidget"), { ...still, shove: "2 3", turns: true })
   assert.equal((await biscuit(".head")).turns, true)
@@ -57,7 +57,7 @@ await withPage(async ({ visit, run }) => {
   for (const part of [".fidget", ".head", ".leg"]) assert.deepEqual(await biscuit(part), still)
 
   // The fence leaves Dot's back cold, and she's curled.
-  await openHeap({ visit, run }, "night-8", [pose("dot", -2, 0, 1, { curled: true, rolled: true })])
+  await openHeap(page, "night-8", [pose("dot", -2, 0, 1, { curled: true, rolled: true })])
   assert.deepEqual(await run(motionOf, "#piglet-dot .hind"), { ...still, turns: true })
 
   // A correct heap breathes, and its snores drift up.

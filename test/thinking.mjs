@@ -3,14 +3,10 @@
 import assert from "node:assert/strict"
 import { setTimeout as sleep } from "node:timers/promises"
 import { withPage } from "./support/chromium.mjs"
-import { click, saveHeap, waitForMessage } from "./support/player.mjs"
+import { openHeap, slowStart } from "./support/heaps.mjs"
+import { chosen, click, message, savedHeaps, waitForMessage } from "./support/player.mjs"
 
-// This is the hardest start that's known, and takes her several seconds.
-const level = "strays-8-500577"
-const fig = { name: "fig", q: -2, r: 0, facing: 2, is_curled: false, is_rolled: false, is_pinned: false }
-
-const textOf = selector => document.querySelector(selector).textContent
-const savedHeaps = () => JSON.parse(localStorage.piglets).heaps
+const { level, piglets } = slowStart
 
 const waysToLackWorkers = [
   () => { delete window.Worker },
@@ -25,27 +21,26 @@ const waysToLackWorkers = [
   },
 ]
 
-await withPage(async ({ visit, run }) => {
-  await visit("/?heap=night-1")
-  await run(saveHeap, level, [fig])
-  await visit(`/?heap=${level}`)
+await withPage(async page => {
+  const { visit, run } = page
+  await openHeap(page, level, piglets)
 
   // The page answers meanwhile, and three presses bring one hint.
   await run(click, "Hint", "Hint", "Hint", "Pip")
-  assert.equal(await run(textOf, ".cards [aria-pressed=true]"), "Pip")
-  assert.doesNotMatch(await run(textOf, ".message"), /^Mum nudges/)
+  assert.equal(await run(chosen), "Pip")
+  assert.doesNotMatch(await run(message), /^Mum nudges/)
   await run(waitForMessage, "Mum is thinking…")
   await run(waitForMessage, "Mum nudges Fig into a good spot.")
   await run(click, "Undo")
-  assert.deepEqual(await run(savedHeaps), [{ level, piglets: [fig] }])
+  assert.deepEqual(await run(savedHeaps), [slowStart])
 
   // Her message goes with a move, or with a change of level.
   for (const buttons of [["Take out", "Undo"], ["Nights", "1Two’s company2 piglets"]]) {
     await run(click, "Fig", "Hint")
     await run(waitForMessage, "Mum is thinking…")
     await run(click, ...buttons)
-    assert.doesNotMatch(await run(textOf, ".message"), /^Mum/)
-    assert.deepEqual(await run(savedHeaps), [{ level, piglets: [fig] }])
+    assert.doesNotMatch(await run(message), /^Mum/)
+    assert.deepEqual(await run(savedHeaps), [slowStart])
   }
 
   // A check takes her as long, and Hint does nothing meanwhile.
@@ -55,7 +50,7 @@ await withPage(async ({ visit, run }) => {
   const began = Date.now()
   await run(waitForMessage, "Try moving Fig.")
   const taken = Date.now() - began
-  assert.deepEqual(await run(savedHeaps), [{ level, piglets: [fig] }])
+  assert.deepEqual(await run(savedHeaps), [slowStart])
 
   // A pin drops the check, so its answer doesn't come in twice the time that it needs.
   await visit(`/?heap=${level}`)
@@ -63,13 +58,12 @@ await withPage(async ({ visit, run }) => {
   await run(waitForMessage, "Mum is thinking…")
   await run(click, "Pin")
   await sleep(2 * taken)
-  assert.doesNotMatch(await run(textOf, ".message"), /^(Mum|Try)/)
+  assert.doesNotMatch(await run(message), /^(Mum|Try)/)
   await run(click, "Check")
   await run(waitForMessage, "Try unpinning Fig.")
 
   for (const lackWorkers of waysToLackWorkers) {
-    await run(saveHeap, "night-5", [])
-    await visit("/?heap=night-5")
+    await openHeap(page, "night-5", [])
     await run(lackWorkers)
     await run(click, "Otis", "Put in", "Check")
     await run(waitForMessage, "Try moving Otis.")

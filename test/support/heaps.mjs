@@ -1,9 +1,8 @@
 // Heaps for the scripts to start from. A cell is [q, r].
-import { saveHeap } from "./player.mjs"
 
 // A piglet as it's saved.
-export function pose(name, q, r, facing, { curled = false, rolled = false } = {}) {
-  return { name, q, r, facing, is_curled: curled, is_rolled: rolled, is_pinned: false }
+export function pose(name, q, r, facing, { curled = false, rolled = false, pinned = false } = {}) {
+  return { name, q, r, facing, is_curled: curled, is_rolled: rolled, is_pinned: pinned }
 }
 
 // Nobody in this start on the eighth night complains.
@@ -12,6 +11,9 @@ export const trio = [
   pose("pip", -2, 1, 1, { rolled: true }),
   pose("biscuit", 1, 1, 2),
 ]
+
+// This is the hardest start that's known, and takes Mum several seconds.
+export const slowStart = { level: "strays-8-500577", piglets: [pose("fig", -2, 0, 2)] }
 
 // A heap in the form that `savedHeap` gives.
 export const byName = piglets => Object.fromEntries(piglets.map(piglet => [piglet.name, piglet]))
@@ -24,6 +26,12 @@ export function cellsOf({ q, r, facing, is_curled, is_rolled }) {
   return [toward(facing), [q, r], toward(facing + (is_curled ? (is_rolled ? 4 : 2) : 3))]
 }
 
+// This runs inside the page.
+function saveHeap(level, piglets) {
+  localStorage.piglets = JSON.stringify({ finished: [], heaps: [{ level, piglets }] })
+}
+
+// Opens a level with this heap, and nothing else saved.
 export async function openHeap({ visit, run }, level, piglets) {
   await visit(`/?heap=${level}`)
   await run(saveHeap, level, piglets)

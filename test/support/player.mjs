@@ -7,10 +7,6 @@ export async function click(...labels) {
   }
 }
 
-export function saveHeap(level, piglets) {
-  localStorage.piglets = JSON.stringify({ finished: [], heaps: [{ level, piglets }] })
-}
-
 export async function waitForMessage(...starts) {
   while (!starts.some(start => document.querySelector(".message").textContent.startsWith(start))) {
     await new Promise(resolve => setTimeout(resolve, 10))
@@ -22,6 +18,8 @@ export const message = () => document.querySelector(".message").textContent
 export const chosen = () => document.querySelector(".cards [aria-pressed=true]").textContent
 
 export const canUndo = () => [...document.querySelectorAll(".tool:enabled")].some(it => it.textContent === "Undo")
+
+export const savedHeaps = () => JSON.parse(localStorage.piglets).heaps
 
 // The piglets that are saved for a level, by name.
 export function savedHeap(level) {
