@@ -1,9 +1,10 @@
 #!/usr/bin/env node
 // Tries each click that closes a dialog or changes the level, with a second one after it.
 import assert from "node:assert/strict"
+import { setTimeout as sleep } from "node:timers/promises"
 import { withPage } from "./support/chromium.mjs"
-import { openHeap, trio } from "./support/heaps.mjs"
-import { chosen, click, middleOfButton } from "./support/player.mjs"
+import { byName, middleOfCell, openHeap, pose, trio } from "./support/heaps.mjs"
+import { canUndo, chosen, click, middleOfButton, savedHeap } from "./support/player.mjs"
 
 // All that a press could change.
 const state = () => JSON.stringify([
@@ -31,9 +32,41 @@ const ways = [
   [finish, "Next night"],
 ]
 
+// A heap that's chosen in Nights opens as it was left, whatever is under its button.
+async function checkHeapsOpenUntouched(page) {
+  const { visit, run, resize, tap } = page
+
+  // Saves a heap, goes to the first night, and presses that heap's button again after each gap.
+  async function chooseAgain(level, piglets, ...gaps) {
+    await openHeap(page, level, piglets)
+    await visit("/?heap=night-1")
+    await run(click, "Nights")
+    await sleep(300)
+    await tap(await run(middleOfButton, `pick-${level}`), ...gaps)
+    assert.equal(await run(() => location.search), `?heap=${level}`)
+    assert.deepEqual(await run(savedHeap, level), byName(piglets))
+    assert.equal(await run(canUndo), false)
+  }
+
+  await resize(1280, 800, false)
+  for (const gaps of [[100, 100], [60], [300], [450]]) await chooseAgain("night-8", trio, ...gaps)
+  await sleep(1000)
+  await tap(await middleOfCell(page, 1, 0))
+  assert.deepEqual((await run(savedHeap, "night-8")).dot, pose("dot", 1, 0, 2, { rolled: true }))
+
+  // All out is under this night's button.
+  await resize(844, 390, true)
+  await chooseAgain("night-11", [
+    pose("fig", 0, -2, 0),
+    pose("otis", -2, 2, 4, { curled: true }),
+    pose("mabel", 2, -1, 4, { rolled: true }),
+  ], 450)
+}
+
 await withPage(async page => {
   const { run, resize, tap, tapAgain, pressKey } = page
   const found = []
+  await checkHeapsOpenUntouched(page)
 
   async function aimAt(button, ...earlier) {
     await openHeap(page, "night-8", trio)

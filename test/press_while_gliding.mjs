@@ -1,10 +1,9 @@
 #!/usr/bin/env node
-// Double-clicks and double-taps on the built site, where things move between the two presses.
+// Checks on the built site that a press goes by where piglets lie, while their pictures still glide.
 import assert from "node:assert/strict"
-import { setTimeout as sleep } from "node:timers/promises"
 import { withPage } from "./support/chromium.mjs"
 import { byName, middleOfCell, openHeap, pose, trio } from "./support/heaps.mjs"
-import { canUndo, chosen, click, middleOfButton, savedHeap } from "./support/player.mjs"
+import { chosen, click, savedHeap } from "./support/player.mjs"
 
 function holdGlides() {
   for (const glide of document.getAnimations().filter(it => it instanceof CSSTransition)) {
@@ -14,7 +13,7 @@ function holdGlides() {
 }
 
 await withPage(async page => {
-  const { visit, run, resize, tap } = page
+  const { run, resize, tap } = page
 
   // The first click answers Swap, and the second comes before Dot has glided to Pip's place.
   await resize(1280, 800, false)
@@ -39,30 +38,4 @@ await withPage(async page => {
     assert.equal(await run(chosen), name)
     assert.deepEqual(await run(savedHeap, "night-8"), swapped)
   }
-
-  // Saves a heap, goes to the first night, and presses that heap's button in Nights again after each gap.
-  async function chooseAgain(level, piglets, ...gaps) {
-    await openHeap(page, level, piglets)
-    await visit("/?heap=night-1")
-    await run(click, "Nights")
-    await sleep(300)
-    await tap(await run(middleOfButton, `pick-${level}`), ...gaps)
-    assert.equal(await run(() => location.search), `?heap=${level}`)
-    assert.deepEqual(await run(savedHeap, level), byName(piglets))
-    assert.equal(await run(canUndo), false)
-  }
-
-  await chooseAgain("night-8", trio, 100, 100)
-  for (const gap of [60, 300, 450]) await chooseAgain("night-8", trio, gap)
-  await sleep(1000)
-  await tap(await middleOfCell(page, 1, 0))
-  assert.deepEqual((await run(savedHeap, "night-8")).dot, pose("dot", 1, 0, 2, { rolled: true }))
-
-  // All out is under this night's button.
-  await resize(844, 390, true)
-  await chooseAgain("night-11", [
-    pose("fig", 0, -2, 0),
-    pose("otis", -2, 2, 4, { curled: true }),
-    pose("mabel", 2, -1, 4, { rolled: true }),
-  ], 450)
 })
