@@ -8,11 +8,13 @@ import { extname, join } from "node:path"
 import { setTimeout as sleep } from "node:timers/promises"
 
 const timeLimit = 300_000
-const types = { ".html": "text/html", ".js": "text/javascript", ".css": "text/css" }
+const types = { ".html": "text/html", ".js": "text/javascript", ".mjs": "text/javascript", ".css": "text/css" }
 
+// The files in this folder are served too, for the page to import.
 async function serveFile(request, response) {
   const { pathname } = new URL(request.url, "http://127.0.0.1")
-  const file = join(process.env.SITE, pathname === "/" ? "index.html" : pathname)
+  const folder = pathname.startsWith("/support/") ? join(import.meta.dirname, "..") : process.env.SITE
+  const file = join(folder, pathname === "/" ? "index.html" : pathname)
   const body = await readFile(file).catch(() => null)
   response.writeHead(body ? 200 : 404, { "content-type": types[extname(file)] ?? "text/plain" })
   response.end(body)
