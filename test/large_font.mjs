@@ -3,8 +3,8 @@
 import assert from "node:assert/strict"
 import { withPage } from "./support/chromium.mjs"
 import { openHeap } from "./support/heaps.mjs"
-import { chosen, click, middleOfButton, savedHeap, waitForMessage } from "./support/player.mjs"
-import { faults, faultsAtEverySize, sizesFor } from "./support/sizes.mjs"
+import { chosen, middleOfButton, savedHeap, waitForMessage } from "./support/player.mjs"
+import { faults, faultsAtEverySize, faultsOnEveryScreen, sizesFor } from "./support/sizes.mjs"
 
 // The size of each kind of words that's on show.
 function wordSizes() {
@@ -28,14 +28,10 @@ await withPage(async page => {
     assert.deepEqual(await run(faults), [])
   }
 
-  const found = []
-  async function tryEverySize(what, fontSize) {
-    await setFontSize(fontSize)
-    found.push(...await faultsAtEverySize(page, `${what} with a font of ${fontSize} px`, sizesFor(fontSize)))
-  }
-
+  const found = await faultsOnEveryScreen(page, sizesFor(24))
   await openHeap(page, "night-12", [])
-  for (const fontSize of [20, 24]) await tryEverySize("an empty pen", fontSize)
+  await setFontSize(20)
+  found.push(...await faultsAtEverySize(page, "an empty pen with a font of 20 px", sizesFor(20)))
 
   // No words go missing, and none gives up more than a little of its growth to make room.
   for (const size of sizesFor(24)) {
@@ -49,12 +45,5 @@ await withPage(async page => {
     }
   }
 
-  await run(click, ...Array(8).fill("Hint"))
-  await tryEverySize("a sleeping heap", 24)
-  await run(click, "Nights")
-  await tryEverySize("Nights", 24)
-  await run(click, "Close", "How to play")
-  await run(() => { document.querySelector("details").open = true })
-  await tryEverySize("How to play", 24)
   assert.equal(found.length, 0, found.join("\n"))
 })

@@ -3,7 +3,7 @@
 import assert from "node:assert/strict"
 import { withPage } from "./support/chromium.mjs"
 import { click } from "./support/player.mjs"
-import { faultsAtEverySize } from "./support/sizes.mjs"
+import { faultsOnEveryScreen } from "./support/sizes.mjs"
 
 // The size in pixels at which the smallest name is drawn.
 function smallestName() {
@@ -11,19 +11,9 @@ function smallestName() {
   return Math.min(...[...document.querySelectorAll(".name")].map(sizeOf))
 }
 
-await withPage(async ({ visit, run, resize }) => {
-  const found = []
-  const tryEverySize = async what => found.push(...await faultsAtEverySize({ run, resize }, what))
-
-  await visit("/?heap=night-12")
-  await tryEverySize("an empty pen")
-  await run(click, ...Array(8).fill("Hint"))
-  await tryEverySize("a sleeping heap")
-  await run(click, "Nights")
-  await tryEverySize("Nights")
-  await run(click, "Close", "How to play")
-  await run(() => { document.querySelector("details").open = true })
-  await tryEverySize("How to play")
+await withPage(async page => {
+  const { visit, run, resize } = page
+  const found = await faultsOnEveryScreen(page)
 
   for (let night = 1; night <= 12; night++) {
     await run(() => localStorage.clear())

@@ -1,4 +1,6 @@
 // Checks the layout of whatever is on show, in windows of many sizes.
+import { openHeap } from "./heaps.mjs"
+import { click } from "./player.mjs"
 
 // These are on both sides of each size at which the layout changes, as site/layouts.css has them.
 const sizes = [
@@ -31,5 +33,22 @@ export async function faultsAtEverySize({ run, resize }, what, windows = sizes) 
     }
   }
 
+  return found
+}
+
+// The same, for each of the four screens that the largest litter has.
+export async function faultsOnEveryScreen(page, windows = sizes) {
+  const { run } = page, found = []
+  const tryEverySize = async what => found.push(...await faultsAtEverySize(page, what, windows))
+
+  await openHeap(page, "night-12", [])
+  await tryEverySize("an empty pen")
+  await run(click, ...Array(8).fill("Hint"))
+  await tryEverySize("a sleeping heap")
+  await run(click, "Nights")
+  await tryEverySize("Nights")
+  await run(click, "Close", "How to play")
+  await run(() => { document.querySelector("details").open = true })
+  await tryEverySize("How to play")
   return found
 }
