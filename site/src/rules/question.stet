@@ -39,7 +39,9 @@ spec fn is_right_for(outcome: Outcome, asked: Question) -> Bool {
   }
 }
 
-pub fn Answer.advice(self) -> Advice? { if @outcome is :advice(advice) { advice } else { none } }
+pub fn Answer.advice(self) -> Advice? {
+  if @outcome is :advice(advice) { advice } else { none }
+}
 
 pub fn Question.new(request: Request, puzzle: Puzzle, heap: Heap, plan: Heap) -> Question {
   proved require heap.has_pen_and_litter_of(puzzle.answer) and puzzle.is_solved_by(plan)
